@@ -1,0 +1,141 @@
+// The viewing schedule, and the reader for its text.
+
+const byte_order_mark: [u8] = [0xef, 0xbb, 0xbf]
+
+pub type Seconds = Size
+
+pub data Show { name: Text, length: Seconds }
+
+// A show or a viewer is named by its index in the schedule's lists.
+pub type Action =
+  | start(show: Size, position: Seconds)
+  | pause
+  | resume
+  | seek(position: Seconds)
+  | leave
+
+pub data Event { time: Seconds, viewer: Size, action: Action, line: Size }
+
+// The events are in order of time. Each one but a start is for a viewer who has started a show and
+// not left it, and no position is past the end of its show.
+pub type Schedule {
+  pub readonly shows: List<Show>,
+  pub readonly viewers: List<Text>,
+  pub readonly events: List<Event>,
+}
+
+pub table Problem | message: Str {
+  not_utf8        | "the line isn't UTF-8"
+  bad_show        | "expected show NAME LENGTH"
+  bad_event       | "expected TIME VIEWER, then start SHOW [POSITION], pause, resume, seek POSITION or leave"
+  bad_time        | "expected a time such as 90, 1:30 or 1:01:30"
+  empty_show      | "a show must last at least a second"
+  repeated_show   | "there is already a show with this name"
+  unknown_show    | "no show with this name is declared above"
+  not_watching    | "the viewer isn't watching a show at this time"
+  past_the_end    | "the position is past the end of the show"
+}
+
+pub data Mistake { line: Size, problem: Problem }
+
+pub fn parse(text: [u8]) -> Schedule {
+  var draft = Draft {}
+  for bytes in (text.strip_prefix(byte_order_mark) else text).split('\n') {
+    draft.line += 1
+    draft.add_line(bytes) catch problem { fail Mistake { line: draft.line, problem } }
+  }
+
+  draft.events.sort_by_int(event => event.time)
+  schedule = Schedule { shows: draft.shows, viewers: draft.viewers.keys(), events: draft.events }
+  schedule.check_sessions()
+  schedule
+}
+
+// Reads S, M:SS or H:MM:SS. The first number can be as large as it likes.
+fn parse_time(text: Str) -> Seconds? {
+  parts = text.split(':').list()
+  if parts.size > 3 { return none }
+  var total: Seconds = 0
+  for index, part in parts {
+    number = try Seconds.of(try part.parse_digits(10))
+    if index > 0 and (part.size != 2 or number >= 60) { return none }
+    total = try Seconds.of(total * 60 + number)
+  }
+
+  total
+}
+
+pub fn time_text(time: Seconds) -> Text {
+  "{time / 3600}:{(time / 60 % 60).zero_pad(2)}:{(time % 60).zero_pad(2)}"
+}
+
+// A schedule that has been read as far as `line`. The maps give each name's index.
+type Draft {
+  line: Size = 0,
+  shows: List<Show> = [],
+  show_indexes: Map<Text, Size> = Map(),
+  viewers: Map<Text, Size> = Map(),
+  events: List<Event> = [],
+}
+
+fn Draft.add_line(edit self, bytes: [u8]) {
+  (before_comment, _) = bytes.cut('#')
+  text = before_comment.utf8() else fail Problem.not_utf8
+  words = text.words().list()
+  match words {
+    [] => {}
+    ["show", name, length] => @add_show(name, time_in(length))
+    ["show", ..] => fail Problem.bad_show
+    [time, name, _, ..] => @add_event(time_in(time), name, @action_in(words[2..]))
+    else => fail Problem.bad_event
+  }
+}
+
+fn time_in(word: Str) -> Seconds { parse_time(word) else fail Problem.bad_time }
+
+fn Draft.action_in(self, words: [Str]) -> Action {
+  match words {
+    ["start", show] => :start(@show_index(show), 0)
+    ["start", show, position] => :start(@show_index(show), time_in(position))
+    ["pause"] => :pause
+    ["resume"] => :resume
+    ["seek", position] => :seek(time_in(position))
+    ["leave"] => :leave
+    else => fail Problem.bad_event
+  }
+}
+
+fn Draft.show_index(self, name: Str) -> Size {
+  @show_indexes.get(name) else fail Problem.unknown_show
+}
+
+fn Draft.add_show(edit self, name: Str, length: Seconds) {
+  if length == 0 { fail Problem.empty_show }
+  if @show_indexes.has(name) { fail Problem.repeated_show }
+  @show_indexes[name] = @shows.size
+  @shows.push(Show { name, length })
+}
+
+fn Draft.add_event(edit self, time: Seconds, name: Str, action: Action) {
+  next_index = @viewers.size
+  viewer = @viewers.get_or_insert(name, next_index)
+  @events.push(Event { time, viewer, action, line: @line })
+}
+
+// Follows each viewer through the events, to find one that makes no sense at its time.
+fn Schedule.check_sessions(self) {
+  var show_lengths = List<Seconds?>.filled(@viewers.size, none)
+  for event in @events {
+    if event.action is :start(show, _) { show_lengths[event.viewer] = @shows[show].length }
+    length = show_lengths[event.viewer]
+      else fail Mistake { line: event.line, problem: :not_watching }
+
+    match event.action {
+      :start(_, position) | :seek(position) => if position > length {
+        fail Mistake { line: event.line, problem: :past_the_end }
+      }
+      :leave => show_lengths[event.viewer] = none
+      :pause | :resume => {}
+    }
+  }
+}

@@ -1,0 +1,79 @@
+const sample = """
+  # Lines needn't be in order of time.
+  show news 30:00
+  1:00 ann start news  # from the top
+  1:01:00 ann leave
+  0 bob start news 5:00
+  60 bob pause
+  70 bob seek 30:00
+  80 bob resume
+  """
+
+test "events are sorted by time, and ties keep the order of their lines" {
+  schedule = parse(sample)
+  expect schedule.shows == [Show { name: "news", length: 1800 }]
+  expect schedule.viewers == ["ann", "bob"]
+  expect schedule.events == [
+    Event { time: 0, viewer: 1, action: :start(0, 300), line: 5 },
+    Event { time: 60, viewer: 0, action: :start(0, 0), line: 3 },
+    Event { time: 60, viewer: 1, action: :pause, line: 6 },
+    Event { time: 70, viewer: 1, action: :seek(1800), line: 7 },
+    Event { time: 80, viewer: 1, action: :resume, line: 8 },
+    Event { time: 3660, viewer: 0, action: :leave, line: 4 },
+  ]
+}
+
+test "a file that was saved on Windows reads the same" {
+  expect parse(concat([byte_order_mark, sample.replace("\n", "\r\n")])) == parse(sample)
+}
+
+fn mistake_in(text: [u8]) -> Mistake? {
+  _ = parse(text) catch mistake { return mistake }
+  none
+}
+
+test "each mistake is reported with its line" {
+  cases: List<(Str, Problem)> = [
+    ("show film", :bad_show),
+    ("show film 0", :empty_show),
+    ("show news 5", :repeated_show),
+    ("show film soon", :bad_time),
+    ("5 ann", :bad_event),
+    ("5 ann dance", :bad_event),
+    ("5 ann pause now", :bad_event),
+    ("5 ann start film", :unknown_show),
+    ("5 ann start news 11", :past_the_end),
+    ("5 ann seek 11", :past_the_end),
+    ("5 bob pause", :not_watching),
+    ("0 ann pause", :not_watching),
+    ("9 ann resume", :not_watching),
+  ]
+
+  for (line, problem) in cases {
+    text = "show news 10\n1 ann start news\n8 ann leave\n{line}"
+    expect mistake_in(text) == Mistake { line: 4, problem }
+  }
+
+  expect parse([0xff]) fails Mistake { line: 1, problem: :not_utf8 }
+}
+
+test "what isn't a time is refused" {
+  text = each("", "-1", "+1", "1.5", "1:5", "1:60", ":30", "1:00:00:00", "72057594037927936:00")
+  expect parse_time(text) is none
+}
+
+expect parse_time("90:00") == 5400
+expect time_text(93784) == "26:03:04"
+
+test "a time reads back as it was written" (time: Seconds) {
+  expect parse_time(time_text(time)) == time
+}
+
+test "a damaged schedule is read or refused, and never crashes" (position: u16, new_byte: u8?) {
+  var input = copy sample.bytes
+  index = Int(position) % input.size
+  if new_byte is some(byte) { input[index] = byte } else { input.truncate(index) }
+  if mistake_in(input) is some(mistake) {
+    expect 1 <= mistake.line <= input.count(byte => byte == '\n') + 1
+  }
+}

@@ -1,0 +1,11 @@
+#!/bin/sh
+# Tests the output and exit codes of the built program, $PROGRAM. It runs in an empty folder.
+set -eu
+
+printf 'show news 100\n0 ann start news\n10 bob start news\n' > pair
+"$PROGRAM" pair | grep -q '2 viewers'
+
+code=0
+"$PROGRAM" missing 2> err || code=$?
+[ "$code" = 2 ]
+grep -q 'no such file or folder' err
