@@ -1,0 +1,56 @@
+// Each step acts on one of two chains, and on the other if it needs a second.
+type Move = extend | pass | prepend | release | split(u8)
+data Step { is_swapped: Bool, move: Move }
+
+fn Pool.labels(self, chain: Chain) -> List<u64> {
+  var labels = List<u64>(), slot = chain.first
+  for _ in 0..chain.size {
+    labels.push(@bytes.load_le64(Int(slot) * @slot_bytes))
+    slot = @links[slot]
+  }
+
+  labels
+}
+
+test "chains behave like lists, and released slots are reused" (steps: List<Step>) {
+  var pool = Pool.new(3 * steps.size, 8), one = Chain.new(), other = Chain.new()
+  var one_model = List<u64>(), other_model = List<u64>(), peak = 0
+  for label, step in steps {
+    if step.is_swapped {
+      swap(edit one, edit other)
+      swap(edit one_model, edit other_model)
+    }
+
+    match step.move {
+      :extend => for part in 0..3 {
+        pool.extend(edit one)
+        pool.newest(one).store_le64(0, u64(label * 3 + part))
+        one_model.push(u64(label * 3 + part))
+      }
+      :pass => if one.size > 0 {
+        pool.pass(edit one, edit other)
+        other_model.push(one_model.remove(0))
+      }
+      :prepend => {
+        pool.prepend(edit one, edit other)
+        other_model = one_model.take() + other_model
+      }
+      :release => {
+        pool.release(edit one)
+        one_model.clear()
+      }
+      :split(pick) => {
+        count = Int(pick) % (one.size + 1)
+        pool.release(edit other)
+        other = pool.split(edit one, count)
+        other_model = copy one_model[..count]
+        one_model.remove_range(0, count)
+      }
+    }
+
+    peak = max(peak, one_model.size + other_model.size)
+    expect pool.labels(one) == one_model and pool.labels(other) == other_model
+    expect pool.slots_in_use() == one_model.size + other_model.size
+    expect pool.links.size == peak
+  }
+}
