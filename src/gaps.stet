@@ -1,0 +1,129 @@
+// Decides which gaps deserve the memory.
+part proofs/gaps
+
+// The stretch of a show between a viewer and a source of chunks ahead of them. Bridging it saves
+// one stream, for `length` chunks of memory. `cost` is the part of those that no shorter gap of the
+// same viewer covers. A gap is new if it holds at most one chunk so far.
+pub data Gap { length: Size, cost: Size, is_new: Bool }
+
+// Lower ranks go first. A new gap loses a tie, so that it can't evict a chain that's just as good.
+fn Gap.rank(self) -> Int { 2 * @length + Int(@is_new) }
+
+const last_rank = (1 << 57) + 1
+
+// The gaps are taken in order of rank, and then of index, until one doesn't fit. That's the one at
+// `refused`, if there is one. `spare` is the room that the ones before it leave.
+pub type Choice { rank: Int, pub readonly refused: Size?, pub readonly spare: Size }
+
+pub fn Choice.has(self, index: Int, gap: Gap) -> Bool {
+  refused = @refused else return true
+  gap.rank() < @rank or (gap.rank() == @rank and index < refused)
+}
+
+// No gap is chosen in place of a shorter one.
+pub proof fn shorter_goes_first(choice: Choice, i: Int, chosen: Gap, j: Int, other: Gap) {
+  claim if choice.has(i, chosen) and other.length < chosen.length { choice.has(j, other) }
+}
+
+// Remembers where the last choice ended, since the next is nearly always close to it. That takes
+// the place of a sort, and has no effect on what's chosen.
+pub type Chooser { guess: Int = 0 } where 0 <= guess <= last_rank
+
+pub fn Chooser.new() -> Chooser { Chooser {} }
+
+pub fn Chooser.choose(edit self, gaps: [Gap], room: Size) -> Choice {
+  // The chosen gaps fit, and what they leave is spare.
+  claim chosen_cost(result, gaps) + result.spare == room
+
+  // If any gap is left out, a shortest one of those is too large for the spare room.
+  claim match result.refused {
+    none => every i, gap in gaps { result.has(i, gap) }
+    some(at) => at < gaps.size
+      and not result.has(at, gaps[at])
+      and gaps[at].cost > result.spare
+      and every i, gap in gaps { result.has(i, gap) or gap.length >= gaps[at].length }
+  }
+
+  if room_left(gaps, last_rank + 1, room) is some(all_fit) {
+    proof same_as_ahead(
+      Choice { rank: 0, refused: none, spare: all_fit },
+      gaps,
+      gaps.size,
+      last_rank + 1,
+      0,
+    )
+    return Choice { rank: 0, refused: none, spare: all_fit }
+  }
+
+  var (rank, spare) = find_cutoff(gaps, room, @guess)
+  for index, gap in gaps {
+    invariant spare == room - cost_ahead(gaps, gaps.size, rank, index)
+
+    proof one_more_tie(gaps, gaps.size, rank, index)
+    if gap.rank() != rank { continue }
+    if gap.cost > spare {
+      proof same_as_ahead(Choice { rank, refused: index, spare }, gaps, gaps.size, rank, index)
+      @guess = rank
+      return Choice { rank, refused: index, spare }
+    }
+
+    spare -= gap.cost
+  }
+
+  proof all_ties(gaps, gaps.size, rank)
+  prove false
+  panic("the gaps at the cutoff don't all fit")
+}
+
+pub spec fn chosen_cost(choice: Choice, gaps: [Gap]) -> Int {
+  range_list(0, gaps.size).sum(i => if choice.has(i, gaps[i]) { gaps[i].cost } else { 0 })
+}
+
+// Returns the highest rank such that all the gaps below it fit, and the room that they leave. It
+// moves out from `guess` in growing steps, and then halves the range that's left.
+fn find_cutoff(gaps: [Gap], room: Size, guess: Int) -> (Int, Size) {
+  require 0 <= guess <= last_rank
+  proved require cost_ahead(gaps, gaps.size, last_rank + 1, 0) > room
+  claim 0 <= result.0 <= last_rank
+  claim result.1 == room - cost_ahead(gaps, gaps.size, result.0, 0)
+  claim cost_ahead(gaps, gaps.size, result.0 + 1, 0) > room
+
+  var low = 0, high = last_rank + 1, spare = room, probe = guess, step = 1
+  while high - low > 1 {
+    invariant 0 <= low < high <= last_rank + 1
+    invariant spare == room - cost_ahead(gaps, gaps.size, low, 0)
+    invariant cost_ahead(gaps, gaps.size, high, 0) > room
+
+    if not low < probe < high { probe = low + (high - low) / 2 }
+    if room_left(gaps, probe, room) is some(left) {
+      (low, spare) = (probe, left)
+      probe += step
+    } else {
+      high = probe
+      probe -= step
+    }
+
+    step = min(step * 2, high - low)
+  }
+
+  (low, spare)
+}
+
+// Returns the room that's left after every gap below `rank`, or none if they don't fit.
+fn room_left(gaps: [Gap], rank: Int, room: Size) -> Size? {
+  claim match result {
+    some(left) => left == room - cost_ahead(gaps, gaps.size, rank, 0)
+    none => cost_ahead(gaps, gaps.size, rank, 0) > room
+  }
+
+  var left: Int = room
+  for index, gap in gaps {
+    invariant left == room - cost_ahead(gaps, index, rank, 0) and left >= 0
+
+    proof only_grows(gaps, index + 1, gaps.size, rank)
+    left -= gap.cost * Int(gap.rank() < rank)
+    if left < 0 { return none }
+  }
+
+  left
+}
