@@ -1,0 +1,129 @@
+// One show's viewers, and the chains of chunks between them.
+//
+// Chunks flow backward through a lane. Each second, the viewers at a stop take the oldest chunk of
+// the chain ahead of them, or else fetch it from the satellite, and then add it to the chain behind
+// them. So nobody ever searches for a chunk.
+import ./content
+import ./pool { Chain, Pool }
+import ./schedule { Seconds }
+
+// A position where there are viewers, or where a chain ends. `position` is the next chunk that its
+// viewers need, and `chain` has the chunks just before that, back to the previous stop at most.
+type Stop {
+  position: Seconds,
+  chain: Chain = Chain.new(),
+  playing: List<Size> = [],
+  paused_count: Size = 0,
+}
+
+fn Stop.is_vacant(self) -> Bool { @playing.is_empty() and @paused_count == 0 }
+
+fn Stop.chain_start(self) -> Int { @position - @chain.size }
+
+// The stops are in order of position, and no two have the same one.
+pub type Lane { pub readonly show: Size, length: Seconds, stops: List<Stop> }
+
+pub fn Lane.new(show: Size, length: Seconds) -> Lane { Lane { show, length, stops: [] } }
+
+pub fn Lane.is_empty(self) -> Bool { @stops.is_empty() }
+
+pub fn Lane.add(edit self, edit pool: Pool, viewer: Size, position: Seconds, is_paused: Bool) {
+  require position < @length
+
+  index = @make_stop(edit pool, position)
+  edit stop = @stops[index]
+  if is_paused { stop.paused_count += 1 } else { stop.playing.push(viewer) }
+}
+
+// The chain behind the viewer stays, for those who follow.
+pub fn Lane.remove(edit self, viewer: Size, position: Seconds, is_paused: Bool) {
+  index = @stops.partition_point(stop => stop.position < position)
+  edit stop = @stops[index]
+  if is_paused {
+    stop.paused_count -= 1
+  } else {
+    stop.playing.swap_remove(
+      stop.playing.find(viewer) else panic("a viewer is where they were added")
+    )
+  }
+}
+
+// Returns the index of the stop at this position. If it has to add one, it splits any chain there.
+fn Lane.make_stop(edit self, edit pool: Pool, position: Seconds) -> Int {
+  index = @stops.partition_point(stop => stop.position < position)
+  var stop = Stop { position }
+  if index < @stops.size {
+    edit next = @stops[index]
+    if next.position == position { return index }
+    behind = position - next.chain_start()
+    if behind > 0 { stop.chain = pool.split(edit next.chain, behind) }
+  }
+
+  @stops.insert(index, stop)
+  index
+}
+
+// Whether the chunk that this stop needs next is in memory.
+fn Lane.is_fed(self, index: Size) -> Bool {
+  index + 1 < @stops.size and @stops[index + 1].chain_start() == @stops[index].position
+}
+
+// Gives each playing viewer their next chunk, and returns how many chunks it fetched. Viewers who
+// reach the end of the show drop out of the lane.
+pub fn Lane.play(edit self, edit pool: Pool, deliver: fn(Size, [u8])) -> Size {
+  var fetched = 0, index = 0
+  while index < @stops.size {
+    if not @stops[index].playing.is_empty() {
+      if @stops[index].paused_count > 0 {
+        // The paused viewers keep this stop, and the others move on from a new one.
+        playing = @stops[index].playing.take()
+        @stops.insert(index + 1, Stop { position: @stops[index].position, playing })
+        index += 1
+      }
+
+      if @is_fed(index) {
+        pool.pass(edit @stops[index + 1].chain, edit @stops[index].chain)
+      } else {
+        pool.extend(edit @stops[index].chain)
+        content.fill(edit pool.newest(@stops[index].chain), @show, @stops[index].position)
+        fetched += 1
+      }
+
+      edit stop = @stops[index]
+      for viewer in stop.playing { deliver(viewer, pool.newest(stop.chain)) }
+      stop.position += 1
+      if stop.position == @length { stop.playing.clear() }
+    }
+
+    index += 1
+  }
+
+  @merge_stops(edit pool)
+  fetched
+}
+
+// Merges stops that have met, joins chains that no viewer stands between, and drops unused stops.
+fn Lane.merge_stops(edit self, edit pool: Pool) {
+  var kept = 0
+  for index in 0..@stops.size {
+    if @stops[index].is_vacant() and @stops[index].chain.size == 0 { continue }
+    if kept > 0 and can_merge(@stops[kept - 1], @stops[index]) {
+      kept -= 1
+      @stops.edit_two(kept, index, (edit behind, edit ahead) => {
+        pool.prepend(edit behind.chain, edit ahead.chain)
+        ahead.playing.append(behind.playing.take())
+        ahead.paused_count += behind.paused_count
+      })
+    }
+
+    if kept != index { @stops.swap(kept, index) }
+    kept += 1
+  }
+
+  @stops.truncate(kept)
+}
+
+fn can_merge(behind: Stop, ahead: Stop) -> Bool {
+  behind.position == ahead.position
+    or (behind.is_vacant() and behind.position == ahead.chain_start())
+}

@@ -1,0 +1,64 @@
+// A lane of show 7, with all the memory that it wants.
+type Bench {
+  lane: Lane = Lane.new(7, 20),
+  pool: Pool = Pool.new(100, content.header_bytes),
+  positions: Map<Size, Seconds> = Map(),
+}
+
+fn Bench.add(edit self, viewer: Size, position: Seconds, is_paused: Bool = false) {
+  @lane.add(edit @pool, viewer, position, is_paused)
+  @positions[viewer] = position
+}
+
+// Returns how many chunks were fetched.
+fn Bench.play(edit self, seconds: Size) -> Int {
+  var fetched = 0
+  for _ in 0..seconds {
+    fetched += @lane.play(edit @pool, (viewer, chunk) => {
+      edit position = @positions.get(viewer) else panic("the viewer was added")
+      expect content.has_header(chunk, 7, position)
+      position += 1
+    })
+  }
+
+  fetched
+}
+
+// Each stop's position, and the size of its chain.
+fn Bench.layout(self) -> List<(Int, Int)> {
+  @lane.stops.map(stop => (Int(stop.position), Int(stop.chain.size)))
+}
+
+test "a follower fetches only until they reach the leader's chain" {
+  var bench = Bench {}
+  bench.add(0, 5)
+  bench.add(1, 0)
+  expect bench.play(5) == 10
+  expect bench.play(5) == 5
+  expect bench.layout() == [(10, 10), (15, 5)]
+  expect bench.play(99) == 5
+  expect bench.positions.values() == [20, 20]
+}
+
+test "a viewer who lands in a chain splits it, and it's joined again when they go" {
+  var bench = Bench {}
+  bench.add(0, 0)
+  _ = bench.play(10)
+  bench.add(1, 4)
+  expect bench.play(1) == 1
+  expect bench.layout() == [(5, 5), (11, 6)]
+  bench.lane.remove(1, 5, false)
+  _ = bench.play(1)
+  expect bench.layout() == [(12, 12)]
+}
+
+test "a viewer meets one who is paused, and passes them" {
+  var bench = Bench {}
+  bench.add(0, 3, is_paused: true)
+  bench.add(1, 0)
+  _ = bench.play(3)
+  expect bench.layout() == [(3, 3)]
+  _ = bench.play(2)
+  expect bench.layout() == [(3, 3), (5, 2)]
+  expect bench.positions.values() == [3, 5]
+}
