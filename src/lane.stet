@@ -4,6 +4,7 @@
 // the chain ahead of them, or else fetch it from the satellite, and then add it to the chain behind
 // them. So nobody ever searches for a chunk.
 import ./content
+import ./gaps { Gap }
 import ./pool { Chain, Pool }
 import ./schedule { Seconds }
 
@@ -14,9 +15,13 @@ type Stop {
   chain: Chain = Chain.new(),
   playing: List<Size> = [],
   paused_count: Size = 0,
+  reserved: Size = 0,  // How many positions just before this one have been given memory.
 }
 
 fn Stop.is_vacant(self) -> Bool { @playing.is_empty() and @paused_count == 0 }
+
+// Whether a viewer behind this stop could get chunks from it, now or as its viewers play.
+fn Stop.is_source(self) -> Bool { not @playing.is_empty() or @chain.size > 0 }
 
 fn Stop.chain_start(self) -> Int { @position - @chain.size }
 
@@ -126,4 +131,33 @@ fn Lane.merge_stops(edit self, edit pool: Pool) {
 fn can_merge(behind: Stop, ahead: Stop) -> Bool {
   behind.position == ahead.position
     or (behind.is_vacant() and behind.position == ahead.chain_start())
+}
+
+// Visits the gap from each source back to the nearest playing viewer, with the source's index.
+pub fn Lane.each_playing_gap(self, visit: fn(Size, Gap)) {
+  var follower: Seconds? = none, covered: Seconds = 0
+  for index, stop in @stops {
+    if not stop.is_source() { continue }
+    if follower is some(from) { visit(index, stop.gap(from, covered)) }
+    if not stop.playing.is_empty() { follower = stop.position }
+    covered = stop.position
+  }
+}
+
+// The gap to this stop from a viewer whose shorter gaps reach as far as `covered`.
+fn Stop.gap(self, follower: Seconds, covered: Seconds) -> Gap {
+  Gap { length: @position - follower, cost: @position - covered, is_new: @chain.size <= 1 }
+}
+
+// Withdraws the memory that the last plan gave out. The chunks stay until `release_unreserved`.
+pub fn Lane.clear_reservations(edit self) {
+  for edit stop in @stops { stop.reserved = 0 }
+}
+
+pub fn Lane.reserve(edit self, index: Size, gap: Gap) { @stops[index].reserved = gap.cost }
+
+pub fn Lane.release_unreserved(edit self, edit pool: Pool) {
+  for edit stop in @stops {
+    if stop.reserved == 0 { pool.release(edit stop.chain) }
+  }
 }

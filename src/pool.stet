@@ -8,9 +8,9 @@ pub unique type Chain { first: u32, last: u32, pub readonly size: Size }
 pub fn Chain.new() -> Chain { Chain { first: 0, last: 0, size: 0 } }
 
 // Slots are made when they're first needed, so a huge capacity costs nothing until it's used.
-pub type Pool { slot_bytes: Size, capacity: Size, links: List<u32>, bytes: List<u8>, free: Chain }
+pub type Pool { slot_bytes: Size, capacity: Int, links: List<u32>, bytes: List<u8>, free: Chain }
 
-pub fn Pool.new(capacity: Size, slot_bytes: Size) -> Pool {
+pub fn Pool.new(capacity: Int, slot_bytes: Size) -> Pool {
   Pool { slot_bytes, capacity, links: [], bytes: [], free: Chain.new() }
 }
 

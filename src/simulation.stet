@@ -1,0 +1,155 @@
+// Plays a schedule, one second at a time. In each second the events happen, everyone who is playing
+// gets a chunk, and then the memory is shared out again.
+import ./content
+import ./lane { Lane }
+import ./planner { Planner }
+import ./pool { Pool }
+import ./schedule { Event, Schedule, Seconds }
+
+pub data Setup {
+  memory: Size,                                // In chunks.
+  carried_bytes: Size = content.header_bytes,  // How much of each chunk is really stored.
+}
+
+// These count chunks, each of which is a second of viewing.
+pub data ShowTotals { delivered: Size = 0, fetched: Size = 0 }
+
+pub data Outcome {
+  shows: List<ShowTotals>,
+  peak_held: Size = 0,
+  peak_reserved: Size = 0,
+  peak_streams: Size = 0,
+}
+
+type State = away | playing | paused
+
+// A viewer's position is counted here, apart from the lanes, so that each delivery can be checked.
+type Viewer { state: State = :away, show: Size = 0, position: Seconds = 0 }
+
+pub type Simulation {
+  schedule: read Schedule,
+  setup: Setup,
+  next_event: Size = 0,
+  now: Int = 0,
+  viewers: List<Viewer>,
+  playing_count: Size = 0,
+  lanes: List<Lane> = [],  // Only the shows that are being watched, in the schedule's order.
+  pool: Pool,
+  planner: Planner = Planner.new(),
+  pub readonly outcome: Outcome,
+}
+
+pub fn Simulation.new(schedule: Schedule, setup: Setup) -> Simulation {
+  // Each stream receives into a slot of its own, which the plan then keeps or releases.
+  slots = setup.memory + schedule.viewers.size
+  Simulation {
+    schedule,
+    setup,
+    viewers: List.filled(schedule.viewers.size, Viewer {}),
+    pool: Pool.new(slots, setup.carried_bytes),
+    outcome: Outcome { shows: List.filled(schedule.shows.size, ShowTotals {}) },
+  }
+}
+
+pub fn simulate_all(schedule: Schedule, setup: Setup) -> Outcome {
+  var simulation = Simulation.new(schedule, setup)
+  while not simulation.is_over() {
+    _ = simulation.step((_, _) => {})
+  }
+
+  simulation.outcome
+}
+
+pub fn Simulation.is_over(self) -> Bool {
+  @playing_count == 0 and @next_event == @schedule.events.size
+}
+
+// Plays the next second in which anything happens, and returns its time. `receive` is given each
+// viewer who gets a chunk, and its bytes.
+pub fn Simulation.step(edit self, receive: fn(Size, [u8])) -> Int {
+  require not @is_over()
+
+  if @playing_count == 0 { @now = @schedule.events[@next_event].time }
+  while @schedule.events.get(@next_event) is some(event) and event.time == @now {
+    @apply(event)
+    @next_event += 1
+  }
+
+  @play(receive)
+  @share_memory()
+  @now += 1
+  @now - 1
+}
+
+fn Simulation.apply(edit self, event: Event) {
+  @leave_lane(event.viewer)
+  edit viewer = @viewers[event.viewer]
+  match event.action {
+    :start(show, position) =>
+      (viewer.state, viewer.show, viewer.position) = (:playing, show, position)
+    :pause => viewer.state = :paused
+    :resume => viewer.state = :playing
+    :seek(position) => viewer.position = position
+    :leave => viewer.state = :away
+  }
+
+  @enter_lane(event.viewer)
+}
+
+// A viewer who has reached the end needs no chunks, unless they seek back.
+fn Simulation.is_in_lane(self, viewer: Viewer) -> Bool {
+  viewer.state != :away and viewer.position < @schedule.shows[viewer.show].length
+}
+
+fn Simulation.enter_lane(edit self, id: Size) {
+  viewer = @viewers[id]
+  if not @is_in_lane(viewer) { return }
+  index = @lanes.partition_point(lane => lane.show < viewer.show)
+  if @lanes.get(index)?.show != viewer.show {
+    @lanes.insert(index, Lane.new(viewer.show, @schedule.shows[viewer.show].length))
+  }
+
+  @lanes[index].add(edit @pool, id, viewer.position, viewer.state == :paused)
+  if viewer.state == :playing { @playing_count += 1 }
+}
+
+fn Simulation.leave_lane(edit self, id: Size) {
+  viewer = @viewers[id]
+  if not @is_in_lane(viewer) { return }
+  index = @lanes.partition_point(lane => lane.show < viewer.show)
+  @lanes[index].remove(id, viewer.position, viewer.state == :paused)
+  if viewer.state == :playing { @playing_count -= 1 }
+}
+
+fn Simulation.play(edit self, receive: fn(Size, [u8])) {
+  var streams = 0
+  for edit lane in @lanes {
+    length = @schedule.shows[lane.show].length
+    edit totals = @outcome.shows[lane.show]
+    fetched = lane.play(edit @pool, (id, chunk) => {
+      edit viewer = @viewers[id]
+      if not content.has_header(chunk, viewer.show, viewer.position) {
+        panic("a viewer was sent the wrong chunk")
+      }
+
+      receive(id, chunk)
+      totals.delivered += 1
+      viewer.position += 1
+      if viewer.position == length { @playing_count -= 1 }
+    })
+
+    totals.fetched += fetched
+    streams += fetched
+  }
+
+  @lanes.retain(lane => not lane.is_empty())
+  @outcome.peak_streams = max(@outcome.peak_streams, streams)
+}
+
+fn Simulation.share_memory(edit self) {
+  reserved = @planner.plan(edit @lanes, edit @pool, @setup.memory)
+  held = @pool.slots_in_use()
+  if held > reserved { panic("a chunk was kept outside the reserved gaps") }
+  @outcome.peak_held = max(@outcome.peak_held, held)
+  @outcome.peak_reserved = max(@outcome.peak_reserved, reserved)
+}
