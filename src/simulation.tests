@@ -1,3 +1,5 @@
+import random
+import ./model { Chunk, Model }
 import ./schedule { parse }
 
 // Two shows of 100 seconds, with events that are separated by semicolons.
@@ -46,4 +48,89 @@ test "a viewer who has reached the end can seek back" {
 
 test "idle years cost nothing, and a viewer who never resumes doesn't hold up the end" {
   expect fetched("0 ann start news; 5 ann pause; 72057594037927936 bob start film", 9) == [5, 100]
+}
+
+// A crowded schedule of short shows, in which viewers keep running into each other.
+fn random_schedule(seed: u64) -> Schedule {
+  var rng = random.new(seed), text = ""
+  lengths = List.filled_by(1 + rng.below(3), _ => 1 + rng.below(50))
+  for show, length in lengths { text.add("show s{show} {length}\n") }
+  for viewer in 0..1 + rng.below(12) {
+    var time = rng.below(30), length: Int? = none
+    for _ in 0..1 + rng.below(7) {
+      kind = rng.below(10)
+      if length is some(end) and kind > 0 {
+        action = match kind {
+          1..=3 => "pause"
+          4..=6 => "resume"
+          7..=8 => "seek {rng.below(end + 1)}"
+          else => "leave"
+        }
+
+        text.add("{time} v{viewer} {action}\n")
+        if action == "leave" { length = none }
+      } else {
+        show = rng.below(lengths.size)
+        position = if rng.below(3) == 0 { rng.below(lengths[show] + 1) } else { 0 }
+        text.add("{time} v{viewer} start s{show} {position}\n")
+        length = lengths[show]
+      }
+
+      time += rng.below(12)
+    }
+  }
+
+  parse(text)
+}
+
+fn expect_same_as_model(schedule: Schedule, setup: Setup) {
+  var simulation = Simulation.new(schedule, setup), model = Model.new(schedule, setup.memory)
+  var expected = Outcome { shows: List.filled(schedule.shows.size, ShowTotals {}) }, now = 0
+  while not simulation.is_over() {
+    var deliveries = List<(Int, Chunk)>()
+    time = simulation.step((viewer, bytes) => {
+      deliveries.push((viewer, (Int(bytes.load_le64(0)), Int(bytes.load_le64(8)))))
+    })
+
+    // The model also plays the seconds that the simulation skips, and nothing may happen in them.
+    while now < time {
+      held = copy model.held
+      model.run_second(schedule, now)
+      expect model.deliveries.is_empty() and model.held == held
+      now += 1
+    }
+
+    model.run_second(schedule, now)
+    now += 1
+    expected.count_second(model)
+    expect deliveries.sorted() == model.deliveries
+    expect simulation.pool.slots_in_use() == model.held.size
+    expect simulation.outcome == expected
+    expect_no_harm(model, setup)
+  }
+
+  expect model.playing(schedule).is_empty() and schedule.events.all(event => event.time < now)
+  expect model.people.any(person => person.is_here and person.is_paused) or model.held.is_empty()
+}
+
+fn Outcome.count_second(edit self, model: Model) {
+  for (_, (show, _)) in model.deliveries { @shows[show].delivered += 1 }
+  for (show, _) in model.fetched { @shows[show].fetched += 1 }
+  @peak_held = max(@peak_held, model.held.size)
+  @peak_reserved = max(@peak_reserved, model.reserved.size)
+  @peak_streams = max(@peak_streams, model.fetched.size)
+}
+
+// These don't depend on how gaps are chosen.
+fn expect_no_harm(model: Model, setup: Setup) {
+  expect model.held.size <= setup.memory
+  for (show, position) in model.held {
+    expect model.people.any(person => {
+      person.is_here and person.show == show and person.position <= position
+    })
+  }
+}
+
+test "every second agrees with the plain model" (seed: u64, memory: u8) {
+  expect_same_as_model(random_schedule(seed), Setup { memory: memory % 64 })
 }

@@ -1,0 +1,95 @@
+// A slow, plain version of the simulation. It has no chains, lanes or pool: memory is a set of
+// chunks, and every second is worked out afresh.
+import ./schedule { Schedule }
+
+// A show's index, and a second of it.
+pub type Chunk = (Int, Int)
+
+pub data Person { show: Int = 0, position: Int = 0, is_here: Bool = false, is_paused: Bool = false }
+
+pub data Model {
+  memory: Int,
+  people: List<Person>,
+  held: Set<Chunk> = Set(),
+  reserved: Set<Chunk> = Set(),
+  fetched: List<Chunk> = [],            // In the last second.
+  deliveries: List<(Int, Chunk)> = [],  // In the last second, by viewer.
+}
+
+data Span { show: Int, from: Int, to: Int }
+
+pub fn Model.new(schedule: Schedule, memory: Int) -> Model {
+  Model { memory, people: List.filled(schedule.viewers.size, Person {}) }
+}
+
+pub fn Model.run_second(edit self, schedule: Schedule, now: Int) {
+  for event in schedule.events.filter(event => event.time == now) {
+    edit person = @people[event.viewer]
+    match event.action {
+      :start(show, position) => person = Person { show, position, is_here: true }
+      :pause => person.is_paused = true
+      :resume => person.is_paused = false
+      :seek(position) => person.position = position
+      :leave => person.is_here = false
+    }
+  }
+
+  @play(schedule)
+  @reserved = Set()
+  @reserve(@gaps(schedule))
+  @held = @held.intersection(@reserved)
+}
+
+fn Person.needs(self, schedule: Schedule) -> Chunk? {
+  if @is_here and @position < schedule.shows[@show].length { (@show, @position) } else { none }
+}
+
+pub fn Model.playing(self, schedule: Schedule) -> List<Chunk> {
+  @people.filter(person => not person.is_paused).filter_map(person => person.needs(schedule))
+}
+
+fn Model.play(edit self, schedule: Schedule) {
+  @fetched = Set.of(@playing(schedule)).difference(@held).keys().sorted()
+  @held.extend(@fetched)
+  @deliveries = []
+  for id, edit person in @people {
+    if not person.is_paused and person.needs(schedule) is some(chunk) {
+      @deliveries.push((id, chunk))
+      person.position += 1
+    }
+  }
+}
+
+// A gap ends at a playing viewer or at the end of a chain, and starts at the playing viewer behind.
+// The best gaps come first.
+fn Model.gaps(self, schedule: Schedule) -> List<Span> {
+  playing = @playing(schedule)
+  everyone = @people.filter_map(person => person.needs(schedule))
+  var ranked = List<((Int, Bool), Span)>()
+  for show, details in schedule.shows {
+    for to in 1..=details.length {
+      is_chain_end =
+        @held.has((show, to - 1)) and (not @held.has((show, to)) or everyone.has((show, to)))
+      if not (is_chain_end or playing.has((show, to))) { continue }
+      from = nearest_behind(playing, show, to) else continue
+      has_two_chunks =
+        @held.has_all(Set.of([(show, to - 1), (show, to - 2)])) and not everyone.has((show, to - 1))
+      ranked.push(((to - from, not has_two_chunks), Span { show, from, to }))
+    }
+  }
+
+  ranked.sorted_by(entry => entry.0).map(entry => entry.1)
+}
+
+fn nearest_behind(places: [Chunk], show: Int, position: Int) -> Int? {
+  places.filter(place => place.0 == show and place.1 < position).map(place => place.1).max()
+}
+
+fn Model.reserve(edit self, gaps: [Span]) {
+  for gap in gaps {
+    chunks = List.filled_by(gap.to - gap.from, offset => (gap.show, gap.from + offset))
+    wanted = chunks.filter(chunk => not @reserved.has(chunk))
+    if wanted.size > @memory - @reserved.size { return }
+    @reserved.extend(wanted)
+  }
+}
