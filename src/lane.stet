@@ -156,6 +156,18 @@ pub fn Lane.clear_reservations(edit self) {
 
 pub fn Lane.reserve(edit self, index: Size, gap: Gap) { @stops[index].reserved = gap.cost }
 
+// Cuts the chain of a gap that doesn't fit, and keeps the part within `room` of where its cost
+// begins. Returns false, and reserves nothing, if none of the chain is that near.
+pub fn Lane.reserve_part(edit self, edit pool: Pool, index: Size, gap: Gap, room: Size) -> Bool {
+  require room < gap.cost
+
+  end = @stops[index].position - gap.cost + room
+  if end <= @stops[index].chain_start() { return false }
+  cut = @make_stop(edit pool, end)
+  @stops[cut].reserved = room
+  true
+}
+
 pub fn Lane.release_unreserved(edit self, edit pool: Pool) {
   for edit stop in @stops {
     if stop.reserved == 0 { pool.release(edit stop.chain) }

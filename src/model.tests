@@ -89,7 +89,12 @@ fn Model.reserve(edit self, gaps: [Span]) {
   for gap in gaps {
     chunks = List.filled_by(gap.to - gap.from, offset => (gap.show, gap.from + offset))
     wanted = chunks.filter(chunk => not @reserved.has(chunk))
-    if wanted.size > @memory - @reserved.size { return }
+    room = @memory - @reserved.size
+    if wanted.size > room {
+      if @held.has_any(Set.of(wanted[..room])) { @reserved.extend(wanted[..room]) }
+      return
+    }
+
     @reserved.extend(wanted)
   }
 }

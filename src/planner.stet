@@ -30,6 +30,14 @@ pub fn Planner.plan(edit self, edit lanes: [Lane], edit pool: Pool, memory: Size
     if choice.has(index, gap) { lanes[place.lane].reserve(place.stop, gap) }
   }
 
+  // A gap that only just loses keeps most of its chain, so its follower needs no stream for a
+  // while. This comes last, since it adds a stop and so moves the places after it.
+  var spare = choice.spare
+  if choice.refused is some(index) {
+    place = @places[index]
+    if lanes[place.lane].reserve_part(edit pool, place.stop, @gaps[index], spare) { spare = 0 }
+  }
+
   for edit lane in lanes { lane.release_unreserved(edit pool) }
-  memory - choice.spare
+  memory - spare
 }

@@ -42,6 +42,13 @@ test "a follower still gets the chain when the leader goes" {
   expect fetched("{pair}; 50 ann {each("leave", "pause", "seek 100")}", 10) == [110, 0]
 }
 
+test "a gap that loses to a shorter one keeps the part of its chain that still fits" {
+  // At 40, bob keeps chunks 31 to 38 of his ten. His gap fits again as ann plays chunk 50, so he
+  // only has to fetch 39 to 49.
+  events = "{pair}; 40 cat start film 2; 40 dan start film; 50 cat leave; 50 dan leave"
+  expect fetched(events, 10) == [121, 12]
+}
+
 test "a viewer who has reached the end can seek back" {
   expect fetched("0 ann start news; 500 ann seek 90", 0) == [110, 0]
 }
