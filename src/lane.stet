@@ -144,6 +144,21 @@ pub fn Lane.each_playing_gap(self, visit: fn(Size, Gap)) {
   }
 }
 
+// Visits the gap from each source that has no memory yet back to the nearest viewer, if they're
+// paused.
+pub fn Lane.each_paused_gap(self, visit: fn(Size, Gap)) {
+  var follower: Seconds? = none, covered: Seconds = 0
+  for index, stop in @stops {
+    if follower is some(from) and stop.is_source() and stop.reserved == 0 {
+      visit(index, stop.gap(from, covered))
+    }
+
+    if stop.paused_count > 0 { follower = stop.position }
+    if not stop.playing.is_empty() { follower = none }
+    covered = stop.position
+  }
+}
+
 // The gap to this stop from a viewer whose shorter gaps reach as far as `covered`.
 fn Stop.gap(self, follower: Seconds, covered: Seconds) -> Gap {
   Gap { length: @position - follower, cost: @position - covered, is_new: @chain.size <= 1 }

@@ -36,7 +36,8 @@ pub fn Model.run_second(edit self, schedule: Schedule, now: Int) {
 
   @play(schedule)
   @reserved = Set()
-  @reserve(@gaps(schedule))
+  @reserve(@gaps(schedule, for_paused: false))
+  @reserve(@gaps(schedule, for_paused: true))
   @held = @held.intersection(@reserved)
 }
 
@@ -60,9 +61,9 @@ fn Model.play(edit self, schedule: Schedule) {
   }
 }
 
-// A gap ends at a playing viewer or at the end of a chain, and starts at the playing viewer behind.
-// The best gaps come first.
-fn Model.gaps(self, schedule: Schedule) -> List<Span> {
+// A gap ends at a playing viewer or at the end of a chain, and starts at the playing viewer behind,
+// or for the second round at the very nearest viewer, if they're paused. The best gaps come first.
+fn Model.gaps(self, schedule: Schedule, for_paused: Bool) -> List<Span> {
   playing = @playing(schedule)
   everyone = @people.filter_map(person => person.needs(schedule))
   var ranked = List<((Int, Bool), Span)>()
@@ -71,7 +72,8 @@ fn Model.gaps(self, schedule: Schedule) -> List<Span> {
       is_chain_end =
         @held.has((show, to - 1)) and (not @held.has((show, to)) or everyone.has((show, to)))
       if not (is_chain_end or playing.has((show, to))) { continue }
-      from = nearest_behind(playing, show, to) else continue
+      from = nearest_behind(if for_paused { everyone } else { playing }, show, to) else continue
+      if for_paused and playing.has((show, from)) { continue }
       has_two_chunks =
         @held.has_all(Set.of([(show, to - 1), (show, to - 2)])) and not everyone.has((show, to - 1))
       ranked.push(((to - from, not has_two_chunks), Span { show, from, to }))

@@ -6,25 +6,45 @@ import ./pool { Pool }
 // Where a gap ends.
 data Place { lane: Size, stop: Size }
 
-// The two lists run side by side, and are only kept to save allocating them each second.
-pub type Planner { chooser: Chooser, gaps: List<Gap>, places: List<Place> }
+// Chooses among one kind of gap. The two lists run side by side, and are only kept to save
+// allocating them each second.
+type Round { chooser: Chooser = Chooser.new(), gaps: List<Gap> = [], places: List<Place> = [] }
 
-pub fn Planner.new() -> Planner { Planner { chooser: Chooser.new(), gaps: [], places: [] } }
+pub type Planner { playing: Round, paused: Round }
+
+pub fn Planner.new() -> Planner { Planner { playing: Round {}, paused: Round {} } }
 
 // Reserves memory for the best gaps, and releases every chunk outside them. A gap's whole cost is
 // reserved from the start, though its chain takes a while to grow. Returns how much is reserved.
 pub fn Planner.plan(edit self, edit lanes: [Lane], edit pool: Pool, memory: Size) -> Size {
-  @gaps.clear()
-  @places.clear()
   for index, edit lane in lanes {
     lane.clear_reservations()
-    lane.each_playing_gap((stop, gap) => {
-      @gaps.push(gap)
-      @places.push(Place { lane: index, stop })
-    })
+    lane.each_playing_gap((stop, gap) => @playing.offer(gap, Place { lane: index, stop }))
   }
 
-  choice = @chooser.choose(@gaps, memory)
+  var spare = @playing.award(edit lanes, edit pool, memory)
+
+  // A paused viewer needs no stream, so their gap saves none yet, and only gets what's left over.
+  if spare > 0 {
+    for index, lane in lanes {
+      lane.each_paused_gap((stop, gap) => @paused.offer(gap, Place { lane: index, stop }))
+    }
+
+    spare = @paused.award(edit lanes, edit pool, spare)
+  }
+
+  for edit lane in lanes { lane.release_unreserved(edit pool) }
+  memory - spare
+}
+
+fn Round.offer(edit self, gap: Gap, place: Place) {
+  @gaps.push(gap)
+  @places.push(place)
+}
+
+// Reserves room for the best of the gaps that were offered, and returns the room that's left.
+fn Round.award(edit self, edit lanes: [Lane], edit pool: Pool, room: Size) -> Size {
+  choice = @chooser.choose(@gaps, room)
   for index, gap in @gaps {
     place = @places[index]
     if choice.has(index, gap) { lanes[place.lane].reserve(place.stop, gap) }
@@ -38,6 +58,7 @@ pub fn Planner.plan(edit self, edit lanes: [Lane], edit pool: Pool, memory: Size
     if lanes[place.lane].reserve_part(edit pool, place.stop, @gaps[index], spare) { spare = 0 }
   }
 
-  for edit lane in lanes { lane.release_unreserved(edit pool) }
-  memory - spare
+  @gaps.clear()
+  @places.clear()
+  spare
 }

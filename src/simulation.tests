@@ -49,6 +49,20 @@ test "a gap that loses to a shorter one keeps the part of its chain that still f
   expect fetched(events, 10) == [121, 12]
 }
 
+test "a paused follower's chain grows into the spare memory, and is cut when that runs out" {
+  events = "{pair}; 30 bob pause; 50 bob resume"
+  expect fetched(events, 30) == [110, 0]
+
+  // He keeps chunks 20 to 44, and 30 seconds is too far behind to rejoin.
+  expect fetched(events, 25) == [100 + 10 + 55, 0]
+}
+
+test "a paused viewer's gap gives way to a playing viewer's, even a longer one" {
+  events = "{pair}; 30 ann leave; 30 bob pause; 40 cat start film 20; 40 dan start film"
+  expect fetched("{events}; 200 bob resume", 30) == [110, 100]
+  expect fetched("{events}; 200 bob resume", 20) == [120, 100]
+}
+
 test "a viewer who has reached the end can seek back" {
   expect fetched("0 ann start news; 500 ann seek 90", 0) == [110, 0]
 }
