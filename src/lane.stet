@@ -15,7 +15,8 @@ type Stop {
   chain: Chain = Chain.new(),
   playing: List<Size> = [],
   paused_count: Size = 0,
-  reserved: Size = 0,  // How many positions just before this one have been given memory.
+  is_stalled: Bool = false,  // Whether its playing viewers have been refused a stream this second.
+  reserved: Size = 0,        // How many positions just before this one have been given memory.
 }
 
 fn Stop.is_vacant(self) -> Bool { @playing.is_empty() and @paused_count == 0 }
@@ -27,6 +28,9 @@ fn Stop.chain_start(self) -> Int { @position - @chain.size }
 
 // The stops are in order of position, and no two have the same one.
 pub type Lane { pub readonly show: Size, length: Seconds, stops: List<Stop> }
+
+// A stop, by the index of its lane and its index there. Any change to the stops can move it.
+pub data Place { lane: Size, stop: Size }
 
 pub fn Lane.new(show: Size, length: Seconds) -> Lane { Lane { show, length, stops: [] } }
 
@@ -73,12 +77,26 @@ fn Lane.is_fed(self, index: Size) -> Bool {
   index + 1 < @stops.size and @stops[index + 1].chain_start() == @stops[index].position
 }
 
+// Visits the index of each stop whose viewers need a stream this second.
+pub fn Lane.each_unfed(self, visit: fn(Size)) {
+  for index, stop in @stops {
+    if not stop.playing.is_empty() and not @is_fed(index) { visit(index) }
+  }
+}
+
+pub fn Lane.playing_at(self, index: Size) -> [Size] { @stops[index].playing }
+
+// Makes the next `play` pass over this stop.
+pub fn Lane.stall(edit self, index: Size) { @stops[index].is_stalled = true }
+
 // Gives each playing viewer their next chunk, and returns how many chunks it fetched. Viewers who
 // reach the end of the show drop out of the lane.
 pub fn Lane.play(edit self, edit pool: Pool, deliver: fn(Size, [u8])) -> Size {
   var fetched = 0, index = 0
   while index < @stops.size {
-    if not @stops[index].playing.is_empty() {
+    if @stops[index].is_stalled {
+      @stops[index].is_stalled = false
+    } else if not @stops[index].playing.is_empty() {
       if @stops[index].paused_count > 0 {
         // The paused viewers keep this stop, and the others move on from a new one.
         playing = @stops[index].playing.take()

@@ -5,28 +5,42 @@ import ./schedule { Schedule }
 // A show's index, and a second of it.
 pub type Chunk = (Int, Int)
 
-pub data Person { show: Int = 0, position: Int = 0, is_here: Bool = false, is_paused: Bool = false }
+pub data Person {
+  show: Int = 0,
+  position: Int = 0,
+  is_here: Bool = false,
+  is_paused: Bool = false,
+  waited: Int = 0,
+  stalled: Int = 0,
+}
 
 pub data Model {
   memory: Int,
+  streams: Int?,
   people: List<Person>,
   held: Set<Chunk> = Set(),
   reserved: Set<Chunk> = Set(),
   fetched: List<Chunk> = [],            // In the last second.
   deliveries: List<(Int, Chunk)> = [],  // In the last second, by viewer.
+  stalls: List<Int> = [],               // Who stalled in the last second.
 }
 
 data Span { show: Int, from: Int, to: Int }
 
-pub fn Model.new(schedule: Schedule, memory: Int) -> Model {
-  Model { memory, people: List.filled(schedule.viewers.size, Person {}) }
+pub fn Model.new(schedule: Schedule, memory: Int, streams: Int?) -> Model {
+  Model { memory, streams, people: List.filled(schedule.viewers.size, Person {}) }
 }
 
 pub fn Model.run_second(edit self, schedule: Schedule, now: Int) {
   for event in schedule.events.filter(event => event.time == now) {
     edit person = @people[event.viewer]
     match event.action {
-      :start(show, position) => person = Person { show, position, is_here: true }
+      :start(show, position) => person = Person {
+        show,
+        position,
+        is_here: true,
+        stalled: person.stalled,
+      }
       :pause => person.is_paused = true
       :resume => person.is_paused = false
       :seek(position) => person.position = position
@@ -50,13 +64,29 @@ pub fn Model.playing(self, schedule: Schedule) -> List<Chunk> {
 }
 
 fn Model.play(edit self, schedule: Schedule) {
-  @fetched = Set.of(@playing(schedule)).difference(@held).keys().sorted()
+  wanted = Set.of(@playing(schedule)).difference(@held).keys()
+  queue = wanted.sorted_by(chunk => {
+    party = @people.filter(person => not person.is_paused and person.needs(schedule) == chunk)
+    waited = party.map(person => person.waited).max() else panic("someone wants it")
+    stalled = party.map(person => person.stalled).max() else panic("someone wants it")
+    (-waited, -party.size, -stalled, chunk)
+  })
+
+  @fetched = copy queue.first_items(@streams else queue.size)
   @held.extend(@fetched)
   @deliveries = []
+  @stalls = []
   for id, edit person in @people {
-    if not person.is_paused and person.needs(schedule) is some(chunk) {
+    chunk = person.needs(schedule) else continue
+    if person.is_paused { continue }
+    if @held.has(chunk) {
       @deliveries.push((id, chunk))
       person.position += 1
+      person.waited = 0
+    } else {
+      @stalls.push(id)
+      person.waited += 1
+      person.stalled += 1
     }
   }
 }

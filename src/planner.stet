@@ -1,10 +1,7 @@
 // Shares the memory among the gaps of all the shows.
 import ./gaps { Chooser, Gap }
-import ./lane { Lane }
+import ./lane { Lane, Place }
 import ./pool { Pool }
-
-// Where a gap ends.
-data Place { lane: Size, stop: Size }
 
 // Chooses among one kind of gap. The two lists run side by side, and are only kept to save
 // allocating them each second.

@@ -1,30 +1,48 @@
-// Plays a schedule, one second at a time. In each second the events happen, everyone who is playing
-// gets a chunk, and then the memory is shared out again.
+// Plays a schedule, one second at a time. In each second the events happen, the link is shared out,
+// everyone who is playing and hasn't stalled gets a chunk, and then the memory is shared out again.
 import ./content
-import ./lane { Lane }
+import ./lane { Lane, Place }
+import ./link { Request }
 import ./planner { Planner }
 import ./pool { Pool }
 import ./schedule { Event, Schedule, Seconds }
 
 pub data Setup {
-  memory: Size,                                // In chunks.
+  memory: Size,  // In chunks.
+  streams: Streams? = none,  // How many the link carries at once, if there's a limit.
   carried_bytes: Size = content.header_bytes,  // How much of each chunk is really stored.
 }
 
+pub type Streams = Size where it >= 1
+
 // These count chunks, each of which is a second of viewing.
-pub data ShowTotals { delivered: Size = 0, fetched: Size = 0 }
+pub data ShowTotals { delivered: Size = 0, fetched: Size = 0, stalled: Size = 0 }
+pub data ViewerTotals { played: Size = 0, stalled: Size = 0, longest_stall: Size = 0 }
 
 pub data Outcome {
   shows: List<ShowTotals>,
+  viewers: List<ViewerTotals>,
   peak_held: Size = 0,
   peak_reserved: Size = 0,
   peak_streams: Size = 0,
 }
 
+fn Outcome.new(schedule: Schedule) -> Outcome {
+  Outcome {
+    shows: List.filled(schedule.shows.size, ShowTotals {}),
+    viewers: List.filled(schedule.viewers.size, ViewerTotals {}),
+  }
+}
+
 type State = away | playing | paused
 
 // A viewer's position is counted here, apart from the lanes, so that each delivery can be checked.
-type Viewer { state: State = :away, show: Size = 0, position: Seconds = 0 }
+type Viewer {
+  state: State = :away,
+  show: Size = 0,
+  position: Seconds = 0,
+  waited: Size = 0,  // Seconds stalled since their last chunk, or since they started the show.
+}
 
 pub type Simulation {
   schedule: read Schedule,
@@ -35,19 +53,20 @@ pub type Simulation {
   playing_count: Size = 0,
   lanes: List<Lane> = [],  // Only the shows that are being watched, in the schedule's order.
   pool: Pool,
+  requests: List<Request> = [],
   planner: Planner = Planner.new(),
   pub readonly outcome: Outcome,
 }
 
 pub fn Simulation.new(schedule: Schedule, setup: Setup) -> Simulation {
   // Each stream receives into a slot of its own, which the plan then keeps or releases.
-  slots = setup.memory + schedule.viewers.size
+  slots = setup.memory + (setup.streams else schedule.viewers.size)
   Simulation {
     schedule,
     setup,
     viewers: List.filled(schedule.viewers.size, Viewer {}),
     pool: Pool.new(slots, setup.carried_bytes),
-    outcome: Outcome { shows: List.filled(schedule.shows.size, ShowTotals {}) },
+    outcome: Outcome.new(schedule),
   }
 }
 
@@ -75,6 +94,7 @@ pub fn Simulation.step(edit self, receive: fn(Size, [u8])) -> Int {
     @next_event += 1
   }
 
+  @share_link()
   @play(receive)
   @share_memory()
   @now += 1
@@ -85,8 +105,7 @@ fn Simulation.apply(edit self, event: Event) {
   @leave_lane(event.viewer)
   edit viewer = @viewers[event.viewer]
   match event.action {
-    :start(show, position) =>
-      (viewer.state, viewer.show, viewer.position) = (:playing, show, position)
+    :start(show, position) => viewer = Viewer { state: :playing, show, position }
     :pause => viewer.state = :paused
     :resume => viewer.state = :playing
     :seek(position) => viewer.position = position
@@ -121,6 +140,41 @@ fn Simulation.leave_lane(edit self, id: Size) {
   if viewer.state == :playing { @playing_count -= 1 }
 }
 
+// Stalls the viewers who need a stream and can't have one.
+fn Simulation.share_link(edit self) {
+  streams = @setup.streams else return
+  @requests.clear()
+  for index, lane in @lanes {
+    lane.each_unfed(stop => @requests.push(Request {
+      place: Place { lane: index, stop },
+      viewer_count: lane.playing_at(stop).size,
+    }))
+  }
+
+  if @requests.size <= streams { return }
+  for edit request in @requests {
+    for id in @lanes[request.place.lane].playing_at(request.place.stop) {
+      request.waited = max(request.waited, @viewers[id].waited)
+      request.stalled = max(request.stalled, @outcome.viewers[id].stalled)
+    }
+  }
+
+  link.put_served_first(edit @requests, streams)
+  for index in streams..@requests.size { @stall(@requests[index].place) }
+}
+
+fn Simulation.stall(edit self, place: Place) {
+  edit lane = @lanes[place.lane]
+  lane.stall(place.stop)
+  for id in lane.playing_at(place.stop) {
+    @viewers[id].waited += 1
+    edit totals = @outcome.viewers[id]
+    totals.stalled += 1
+    totals.longest_stall = max(totals.longest_stall, @viewers[id].waited)
+    @outcome.shows[lane.show].stalled += 1
+  }
+}
+
 fn Simulation.play(edit self, receive: fn(Size, [u8])) {
   var streams = 0
   for edit lane in @lanes {
@@ -134,7 +188,9 @@ fn Simulation.play(edit self, receive: fn(Size, [u8])) {
 
       receive(id, chunk)
       totals.delivered += 1
+      @outcome.viewers[id].played += 1
       viewer.position += 1
+      viewer.waited = 0
       if viewer.position == length { @playing_count -= 1 }
     })
 
@@ -142,6 +198,7 @@ fn Simulation.play(edit self, receive: fn(Size, [u8])) {
     streams += fetched
   }
 
+  if @setup.streams is some(limit) and streams > limit { panic("the link was overloaded") }
   @lanes.retain(lane => not lane.is_empty())
   @outcome.peak_streams = max(@outcome.peak_streams, streams)
 }

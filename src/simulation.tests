@@ -22,6 +22,7 @@ test "a gap is bridged if all of it fits, and holds no more than its length" {
   expect fetched(pair, 9) == [200, 0]
   expect outcome_of(pair, each(10, 1 << 56)) == Outcome {
     shows: [ShowTotals { delivered: 200, fetched: 110 }, ShowTotals {}],
+    viewers: [ViewerTotals { played: 100 }, ViewerTotals { played: 100 }],
     peak_held: 10,
     peak_reserved: 10,
     peak_streams: 2,
@@ -71,6 +72,20 @@ test "idle years cost nothing, and a viewer who never resumes doesn't hold up th
   expect fetched("0 ann start news; 5 ann pause; 72057594037927936 bob start film", 9) == [5, 100]
 }
 
+fn stalls(events: Str, memory: Size, streams: Streams) -> List<(Int, Int)> {
+  outcome = simulate_all(schedule_of(events), Setup { memory, streams })
+  outcome.viewers.map(totals => (Int(totals.stalled), Int(totals.longest_stall)))
+}
+
+test "two viewers take turns on one stream" {
+  expect stalls("0 ann start news; 0 bob start film", 0, 1) == [(99, 1), (100, 1)]
+}
+
+test "memory stops the stalls once the follower reaches the chain" {
+  expect stalls(pair, 10, 1) == [(10, 1), (9, 1)]
+  expect stalls(pair, 10, 2) == [(0, 0), (0, 0)]
+}
+
 // A crowded schedule of short shows, in which viewers keep running into each other.
 fn random_schedule(seed: u64) -> Schedule {
   var rng = random.new(seed), text = ""
@@ -105,8 +120,9 @@ fn random_schedule(seed: u64) -> Schedule {
 }
 
 fn expect_same_as_model(schedule: Schedule, setup: Setup) {
-  var simulation = Simulation.new(schedule, setup), model = Model.new(schedule, setup.memory)
-  var expected = Outcome { shows: List.filled(schedule.shows.size, ShowTotals {}) }, now = 0
+  var simulation = Simulation.new(schedule, setup)
+  var model = Model.new(schedule, setup.memory, setup.streams)
+  var expected = Outcome.new(schedule), now = 0
   while not simulation.is_over() {
     var deliveries = List<(Int, Chunk)>()
     time = simulation.step((viewer, bytes) => {
@@ -135,16 +151,29 @@ fn expect_same_as_model(schedule: Schedule, setup: Setup) {
 }
 
 fn Outcome.count_second(edit self, model: Model) {
-  for (_, (show, _)) in model.deliveries { @shows[show].delivered += 1 }
+  for (viewer, (show, _)) in model.deliveries {
+    @shows[show].delivered += 1
+    @viewers[viewer].played += 1
+  }
+
+  for viewer in model.stalls {
+    @shows[model.people[viewer].show].stalled += 1
+    @viewers[viewer].stalled += 1
+    @viewers[viewer].longest_stall =
+      max(@viewers[viewer].longest_stall, model.people[viewer].waited)
+  }
+
   for (show, _) in model.fetched { @shows[show].fetched += 1 }
   @peak_held = max(@peak_held, model.held.size)
   @peak_reserved = max(@peak_reserved, model.reserved.size)
   @peak_streams = max(@peak_streams, model.fetched.size)
 }
 
-// These don't depend on how gaps are chosen.
+// These don't depend on how gaps or streams are chosen.
 fn expect_no_harm(model: Model, setup: Setup) {
   expect model.held.size <= setup.memory
+  expect model.stalls.is_empty() or model.fetched.size == setup.streams
+  expect model.people.all(person => person.waited < model.people.size)
   for (show, position) in model.held {
     expect model.people.any(person => {
       person.is_here and person.show == show and person.position <= position
@@ -152,6 +181,7 @@ fn expect_no_harm(model: Model, setup: Setup) {
   }
 }
 
-test "every second agrees with the plain model" (seed: u64, memory: u8) {
-  expect_same_as_model(random_schedule(seed), Setup { memory: memory % 64 })
+test "every second agrees with the plain model" (seed: u64, memory: u8, streams: u8) {
+  setup = Setup { memory: memory % 64, streams: Streams.of(streams % 6) }
+  expect_same_as_model(random_schedule(seed), setup)
 }
