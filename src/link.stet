@@ -16,8 +16,8 @@ fn goes_before(a: Request, b: Request) -> Bool {
 }
 
 // Reorders the requests so that the first `streams` of them are the ones to serve.
-pub fn put_served_first(edit requests: [Request], streams: Size) {
-  require streams < requests.size
+pub fn put_served_first(edit requests: [Request], streams: Int) {
+  require 0 <= streams < requests.size
 
   sorted.select_nth(edit requests, streams, goes_before)
 }

@@ -1,15 +1,44 @@
 // The command: it reads the options and the schedule, and prints the results.
 import cli
 import io
+import settings
 import system
+import ./content
+import ./report { Report }
 import ./schedule { Schedule }
+import ./simulation { Setup, Streams }
 
 // Simulates passengers sharing satellite streams through a fixed amount of buffer memory.
 data Options {
   file: cli.FileOrDash?,  // the viewing schedule, or else standard input
+  memory: ByteCount,  // the buffer memory, such as 512M or 2GiB
+  streams: Streams?,  // how many streams the link carries at once, or else no limit
+  chunk: ByteCount = ByteCount { bytes: 500_000 },  // the size of one second of a show
+  viewers: Bool,  // also list each viewer's stalls
+} where chunk.bytes >= content.header_bytes, "--chunk must be at least 16 bytes"
+
+Options is cli.Cli {
+  file as "SCHEDULE", memory as "--memory SIZE", chunk as "--chunk SIZE"
 }
 
-Options is cli.Cli { file as "SCHEDULE" }
+data ByteCount { bytes: Size }
+
+ByteCount is Shown {
+  fn text(self) -> Text { "{@bytes}" }
+}
+
+ByteCount is FromText {
+  misfit = "must be a size, such as 512M or 2GiB"
+
+  fn read(text: Str) -> ByteCount? {
+    ByteCount { bytes: try Size.of(try settings.SizeBase.decimal.parse_size(text)) }
+  }
+}
+
+// Memory that's too little for another whole chunk goes unused.
+fn Options.setup(self, memory: ByteCount) -> Setup {
+  Setup { memory: memory.bytes / @chunk.bytes, streams: @streams }
+}
 
 // Why a run stopped, in words for the user.
 data Refusal { message: Text }
@@ -23,7 +52,12 @@ fn read_schedule(file: cli.FileOrDash?) -> Schedule {
 
 fn run(options: Options) {
   plan = read_schedule(options.file)
-  Console.print("{plan.viewers.size.with_noun("viewer", "viewers")}")
+  setup = options.setup(options.memory)
+  outcome = simulation.simulate_all(plan, setup)
+  report = Report { schedule: plan, chunk_bytes: options.chunk.bytes }
+  var sections: List<Text> = [report.summary(setup, outcome), report.by_show(outcome)]
+  if options.viewers { sections.push(report.by_viewer(outcome)) }
+  Console.print(sections.join("\n").trim_end())
 }
 
 fn main() -> u8 {

@@ -15,17 +15,74 @@ fn refused(message: Str) -> CommandResult {
   CommandResult { exit_code: 2, stderr: "shipstream: {message}\n" }
 }
 
-test "the schedule comes from a file or from standard input" with scenarios {
+test "the report says what was saved, in all and for each show" with scenarios {
   with_tool(() => {
-    expect run_command("pair") == CommandResult { stdout: "2 viewers\n" }
-    expect run_command(each("", "-"), input: pair) == run_command("pair")
+    expect run_command("pair --memory 5M") == CommandResult {
+      stdout: """
+        Received      100.0 MB (100,000,000 bytes)
+        By satellite  55.0 MB (55,000,000 bytes)
+        Saved         45.0 MB (45,000,000 bytes), or 45.0%
+        Stalls        none
+        Peak streams  2 with no limit
+        Peak memory   5.0 MB of 5.0 MB
+
+        Show  Received  By satellite    Saved  Share  Stalled
+        news  100.0 MB       55.0 MB  45.0 MB  45.0%  0:00:00
+
+        """,
+    }
+  })
+}
+
+test "stalls are reported in all and for each viewer" with scenarios {
+  with_tool(() => {
+    output = run_command("pair --memory 5M --streams 1 --viewers").stdout
+    expect output.contains("Stalls        2 of 2 viewers, 0:00:19 in all, longest 0:00:01\n")
+    expect output.contains("Peak streams  1 of 1\n")
+    expect output.ends_with("""
+      Viewer  Watched  Stalled  Longest stall
+      ann     0:01:40  0:00:10        0:00:01
+      bob     0:01:40  0:00:09        0:00:01
+
+      """)
+  })
+}
+
+test "memory is counted in whole chunks" with scenarios {
+  with_tool(() => {
+    expect run_command("pair --chunk 1KiB --memory 10240").stdout
+      .contains("(92,160 bytes), or 45.0%")
+    expect run_command("pair --chunk 1KiB --memory 10239").stdout.contains("(0 bytes), or 0.0%")
+  })
+}
+
+test "the schedule comes from a file or from standard input, and may be empty" with scenarios {
+  with_tool(() => {
+    expect run_command("--memory 5M {each("", "-")}", input: pair)
+      == run_command("pair --memory 5M")
+    expect run_command("--memory 0", input: "").stdout.starts_with("Received      0 B (0 bytes)\n")
   })
 }
 
 test "a schedule that can't be read is refused" with scenarios {
   with_tool(() => {
-    expect run_command("x") == refused("\"x\": no such file or folder")
-    expect run_command("", input: "\n0 ann pause")
+    expect run_command("x --memory 0") == refused("\"x\": no such file or folder")
+    expect run_command("--memory 0", input: "\n0 ann pause")
       == refused("line 2: the viewer isn't watching a show at this time")
+  })
+}
+
+test "a wrong option is refused by name" with scenarios {
+  with_tool(() => {
+    (arguments, name) = each(
+      ("", "--memory"),
+      ("--memory lots", "--memory"),
+      ("--memory 100P", "--memory"),
+      ("--memory 1M --streams 0", "--streams"),
+      ("--memory 1M --chunk 15", "--chunk"),
+    )
+
+    result = run_command("pair {arguments}")
+    expect result.exit_code == 2 and result.stdout == "" and result.stderr.lines()[0].contains(name)
   })
 }

@@ -13,7 +13,7 @@ pub data Setup {
   carried_bytes: Size = content.header_bytes,  // How much of each chunk is really stored.
 }
 
-pub type Streams = Size where it >= 1
+pub type Streams = Int where it >= 1
 
 // These count chunks, each of which is a second of viewing.
 pub data ShowTotals { delivered: Size = 0, fetched: Size = 0, stalled: Size = 0 }
@@ -33,6 +33,17 @@ fn Outcome.new(schedule: Schedule) -> Outcome {
     viewers: List.filled(schedule.viewers.size, ViewerTotals {}),
   }
 }
+
+pub fn Outcome.totals(self) -> ShowTotals {
+  ShowTotals {
+    delivered: @shows.sum(show => show.delivered),
+    fetched: @shows.sum(show => show.fetched),
+    stalled: @shows.sum(show => show.stalled),
+  }
+}
+
+// With no sharing, every chunk that's delivered would have crossed the link.
+pub fn ShowTotals.saved(self) -> Size { @delivered - @fetched }
 
 type State = away | playing | paused
 
@@ -60,7 +71,8 @@ pub type Simulation {
 
 pub fn Simulation.new(schedule: Schedule, setup: Setup) -> Simulation {
   // Each stream receives into a slot of its own, which the plan then keeps or releases.
-  slots = setup.memory + (setup.streams else schedule.viewers.size)
+  // There are never more streams in use than viewers.
+  slots = setup.memory + min(setup.streams else schedule.viewers.size, schedule.viewers.size)
   Simulation {
     schedule,
     setup,

@@ -3,9 +3,10 @@
 set -eu
 
 printf 'show news 100\n0 ann start news\n10 bob start news\n' > pair
-"$PROGRAM" pair | grep -q '2 viewers'
+"$PROGRAM" pair --memory 5M > out
+grep -q 'Saved .*(45,000,000 bytes)' out
 
 code=0
-"$PROGRAM" missing 2> err || code=$?
+"$PROGRAM" missing --memory 5M 2> err || code=$?
 [ "$code" = 2 ]
 grep -q 'no such file or folder' err
