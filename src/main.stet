@@ -3,6 +3,7 @@ import cli
 import io
 import settings
 import system
+import ./benefit
 import ./content
 import ./report { Report }
 import ./schedule { Schedule }
@@ -14,11 +15,16 @@ data Options {
   memory: ByteCount,  // the buffer memory, such as 512M or 2GiB
   streams: Streams?,  // how many streams the link carries at once, or else no limit
   chunk: ByteCount = ByteCount { bytes: 500_000 },  // the size of one second of a show
+  // an amount of memory to try, in place of 0, 1.5, 2 and 4 times --memory
+  compare: List<ByteCount>,
   viewers: Bool,  // also list each viewer's stalls
 } where chunk.bytes >= content.header_bytes, "--chunk must be at least 16 bytes"
 
 Options is cli.Cli {
-  file as "SCHEDULE", memory as "--memory SIZE", chunk as "--chunk SIZE"
+  file as "SCHEDULE",
+  memory as "--memory SIZE",
+  chunk as "--chunk SIZE",
+  compare as "--compare SIZE"
 }
 
 data ByteCount { bytes: Size }
@@ -36,9 +42,7 @@ ByteCount is FromText {
 }
 
 // Memory that's too little for another whole chunk goes unused.
-fn Options.setup(self, memory: ByteCount) -> Setup {
-  Setup { memory: memory.bytes / @chunk.bytes, streams: @streams }
-}
+fn Options.in_chunks(self, memory: ByteCount) -> Size { memory.bytes / @chunk.bytes }
 
 // Why a run stopped, in words for the user.
 data Refusal { message: Text }
@@ -52,10 +56,22 @@ fn read_schedule(file: cli.FileOrDash?) -> Schedule {
 
 fn run(options: Options) {
   plan = read_schedule(options.file)
-  setup = options.setup(options.memory)
-  outcome = simulation.simulate_all(plan, setup)
+  setup = Setup { memory: options.in_chunks(options.memory), streams: options.streams }
+  other_amounts = if options.compare.is_empty() {
+    benefit.usual_amounts(setup.memory)
+  } else {
+    options.compare.map(memory => options.in_chunks(memory))
+  }
+
+  comparison = benefit.compare(plan, setup, other_amounts)
+  outcome = comparison.given.outcome
   report = Report { schedule: plan, chunk_bytes: options.chunk.bytes }
-  var sections: List<Text> = [report.summary(setup, outcome), report.by_show(outcome)]
+  var sections: List<Text> = [
+    report.summary(setup, outcome),
+    report.by_show(outcome),
+    report.by_memory(comparison),
+  ]
+
   if options.viewers { sections.push(report.by_viewer(outcome)) }
   Console.print(sections.join("\n").trim_end())
 }

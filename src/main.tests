@@ -15,7 +15,7 @@ fn refused(message: Str) -> CommandResult {
   CommandResult { exit_code: 2, stderr: "shipstream: {message}\n" }
 }
 
-test "the report says what was saved, in all and for each show" with scenarios {
+test "the report says what was saved, in all, for each show and with other memory" with scenarios {
   with_tool(() => {
     expect run_command("pair --memory 5M") == CommandResult {
       stdout: """
@@ -28,6 +28,14 @@ test "the report says what was saved, in all and for each show" with scenarios {
 
         Show  Received  By satellite    Saved  Share  Stalled
         news  100.0 MB       55.0 MB  45.0 MB  45.0%  0:00:00
+
+        Memory     Saved  Share    Change  Stalled  Peak streams
+        0 B          0 B   0.0%  -45.0 MB  0:00:00             2
+        5.0 MB   45.0 MB  45.0%  as given  0:00:00             2
+        7.5 MB   45.0 MB  45.0%      +0 B  0:00:00             2
+        10.0 MB  45.0 MB  45.0%      +0 B  0:00:00             2
+        20.0 MB  45.0 MB  45.0%      +0 B  0:00:00             2
+        Every gap fits in 5.0 MB (5,000,000 bytes), so more adds nothing.
 
         """,
     }
@@ -44,6 +52,18 @@ test "stalls are reported in all and for each viewer" with scenarios {
       ann     0:01:40  0:00:10        0:00:01
       bob     0:01:40  0:00:09        0:00:01
 
+      """)
+  })
+}
+
+test "the user can choose the amounts of memory to compare" with scenarios {
+  with_tool(() => {
+    expect run_command("pair --memory 1M --compare 6M --compare 2M").stdout.contains("""
+      Memory    Saved  Share    Change  Stalled  Peak streams
+      1.0 MB      0 B   0.0%  as given  0:00:00             2
+      2.0 MB      0 B   0.0%      +0 B  0:00:00             2
+      5.0 MB  45.0 MB  45.0%  +45.0 MB  0:00:00             2
+      6.0 MB  45.0 MB  45.0%  +45.0 MB  0:00:00             2
       """)
   })
 }

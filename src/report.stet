@@ -1,5 +1,6 @@
 // Turns the outcome of a simulation into text.
 import unicode
+import ./benefit { Comparison }
 import ./schedule { Schedule, time_text }
 import ./simulation { Outcome, Setup, ShowTotals }
 
@@ -49,6 +50,30 @@ pub fn Report.by_show(self, outcome: Outcome) -> Text {
   }
 
   figures(rows)
+}
+
+pub fn Report.by_memory(self, comparison: Comparison) -> Text {
+  var rows: List<List<Text>> = [["Memory", "Saved", "Share", "Change", "Stalled", "Peak streams"]]
+  saved_now = comparison.given.outcome.totals().saved()
+  for trial in comparison.trials {
+    totals = trial.outcome.totals()
+    change = totals.saved() - saved_now
+    is_given = trial.memory == comparison.given.memory
+    rows.push([
+      @size(trial.memory),
+      @size(totals.saved()),
+      share_saved(totals),
+      if is_given {
+        "as given"
+      } else {
+        "{if change < 0 { "-" } else { "+" }}{@size(change.abs())}"
+      },
+      time_text(totals.stalled),
+      trial.outcome.peak_streams.with_commas(),
+    ])
+  }
+
+  "{figures(rows)}Every gap fits in {@exact_size(comparison.enough)}, so more adds nothing.\n"
 }
 
 pub fn Report.by_viewer(self, outcome: Outcome) -> Text {
