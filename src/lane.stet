@@ -14,12 +14,12 @@ type Stop {
   position: Seconds,
   chain: Chain = Chain.new(),
   playing: List<Size> = [],
-  paused_count: Size = 0,
+  paused: List<Size> = [],
   is_stalled: Bool = false,  // Whether its playing viewers have been refused a stream this second.
   reserved: Size = 0,        // How many positions just before this one have been given memory.
 }
 
-fn Stop.is_vacant(self) -> Bool { @playing.is_empty() and @paused_count == 0 }
+fn Stop.is_vacant(self) -> Bool { @playing.is_empty() and @paused.is_empty() }
 
 // Whether a viewer behind this stop could get chunks from it, now or as its viewers play.
 fn Stop.is_source(self) -> Bool { not @playing.is_empty() or @chain.size > 0 }
@@ -41,20 +41,14 @@ pub fn Lane.add(edit self, edit pool: Pool, viewer: Size, position: Seconds, is_
 
   index = @make_stop(edit pool, position)
   edit stop = @stops[index]
-  if is_paused { stop.paused_count += 1 } else { stop.playing.push(viewer) }
+  if is_paused { stop.paused.push(viewer) } else { stop.playing.push(viewer) }
 }
 
 // The chain behind the viewer stays, for those who follow.
 pub fn Lane.remove(edit self, viewer: Size, position: Seconds, is_paused: Bool) {
   index = @stops.partition_point(stop => stop.position < position)
-  edit stop = @stops[index]
-  if is_paused {
-    stop.paused_count -= 1
-  } else {
-    stop.playing.swap_remove(
-      stop.playing.find(viewer) else panic("a viewer is where they were added")
-    )
-  }
+  edit viewers = if is_paused { @stops[index].paused } else { @stops[index].playing }
+  viewers.swap_remove(viewers.find(viewer) else panic("a viewer is where they were added"))
 }
 
 // Returns the index of the stop at this position. If it has to add one, it splits any chain there.
@@ -97,7 +91,7 @@ pub fn Lane.play(edit self, edit pool: Pool, deliver: fn(Size, [u8])) -> Size {
     if @stops[index].is_stalled {
       @stops[index].is_stalled = false
     } else if not @stops[index].playing.is_empty() {
-      if @stops[index].paused_count > 0 {
+      if not @stops[index].paused.is_empty() {
         // The paused viewers keep this stop, and the others move on from a new one.
         playing = @stops[index].playing.take()
         @stops.insert(index + 1, Stop { position: @stops[index].position, playing })
@@ -135,7 +129,7 @@ fn Lane.merge_stops(edit self, edit pool: Pool) {
       @stops.edit_two(kept, index, (edit behind, edit ahead) => {
         pool.prepend(edit behind.chain, edit ahead.chain)
         ahead.playing.append(behind.playing.take())
-        ahead.paused_count += behind.paused_count
+        ahead.paused.append(behind.paused.take())
       })
     }
 
@@ -171,7 +165,7 @@ pub fn Lane.each_paused_gap(self, visit: fn(Size, Gap)) {
       visit(index, stop.gap(from, covered))
     }
 
-    if stop.paused_count > 0 { follower = stop.position }
+    if not stop.paused.is_empty() { follower = stop.position }
     if not stop.playing.is_empty() { follower = none }
     covered = stop.position
   }
@@ -205,4 +199,26 @@ pub fn Lane.release_unreserved(edit self, edit pool: Pool) {
   for edit stop in @stops {
     if stop.reserved == 0 { pool.release(edit stop.chain) }
   }
+}
+
+pub data Member { viewer: Size, is_paused: Bool }
+
+// Viewers who have memory reserved for everything between them, with the leader first.
+pub type Group = List<Member>
+
+// Returns the groups that the last plan made, with the one that's furthest into the show first.
+pub fn Lane.groups(self) -> List<Group> {
+  var groups = List<Group>(), reserved_from: Int = @length + 1, is_split = true
+  for stop in reverse @stops {
+    if stop.position < reserved_from { is_split = true }
+    reserved_from = min(reserved_from, stop.position - stop.reserved)
+    if stop.is_vacant() { continue }
+    if is_split { groups.push([]) }
+    is_split = false
+    members = stop.playing.map(viewer => Member { viewer, is_paused: false })
+      + stop.paused.map(viewer => Member { viewer, is_paused: true })
+    groups[groups.size - 1].append(members.sorted_by(member => member.viewer))
+  }
+
+  groups
 }

@@ -1,10 +1,12 @@
 // The command: it reads the options and the schedule, and prints the results.
 import cli
 import io
+import printf
 import settings
 import system
 import ./benefit
 import ./content
+import ./group_log
 import ./report { Report }
 import ./schedule { Schedule }
 import ./simulation { Setup, Streams }
@@ -18,6 +20,7 @@ data Options {
   // an amount of memory to try, in place of 0, 1.5, 2 and 4 times --memory
   compare: List<ByteCount>,
   viewers: Bool,  // also list each viewer's stalls
+  groups: Bool,   // print the groups as they split and join, in place of the report
 } where chunk.bytes >= content.header_bytes, "--chunk must be at least 16 bytes"
 
 Options is cli.Cli {
@@ -57,6 +60,14 @@ fn read_schedule(file: cli.FileOrDash?) -> Schedule {
 fn run(options: Options) {
   plan = read_schedule(options.file)
   setup = Setup { memory: options.in_chunks(options.memory), streams: options.streams }
+  if options.groups {
+    group_log.run(plan, setup, line => Console.print(printf.replace_control_chars(line)))
+  } else {
+    Console.print(report_text(options, plan, setup).trim_end())
+  }
+}
+
+fn report_text(options: Options, plan: Schedule, setup: Setup) -> Text {
   other_amounts = if options.compare.is_empty() {
     benefit.usual_amounts(setup.memory)
   } else {
@@ -73,7 +84,7 @@ fn run(options: Options) {
   ]
 
   if options.viewers { sections.push(report.by_viewer(outcome)) }
-  Console.print(sections.join("\n").trim_end())
+  sections.join("\n")
 }
 
 fn main() -> u8 {

@@ -68,6 +68,34 @@ test "the user can choose the amounts of memory to compare" with scenarios {
   })
 }
 
+test "groups split and join as people pause, seek and leave" with scenarios {
+  events = """
+    show news 10:00
+    0:00 ann start news
+    0:10 bob start news
+    0:20 cat start news
+    1:00 cat pause
+    1:30 cat resume
+    2:00 cat seek 1:55
+    3:00 ann leave
+    """
+
+  with_tool(() => {
+    expect run_command("--memory 15M --groups", input: events).stdout.lines() == [
+      "0:00:00  news  [ann]",
+      "0:00:10  news  [ann bob]",
+      "0:00:20  news  [ann bob cat]",
+      "0:01:00  news  [ann bob cat(paused)]",
+      "0:01:10  news  [ann bob] [cat(paused)]",
+      "0:01:30  news  [ann bob] [cat]",
+      "0:02:00  news  [ann cat bob]",
+      "0:03:00  news  [cat bob]",
+      "0:10:04  news  [bob]",
+      "0:10:09  news  nobody",
+    ]
+  })
+}
+
 test "memory is counted in whole chunks" with scenarios {
   with_tool(() => {
     expect run_command("pair --chunk 1KiB --memory 10240").stdout

@@ -130,3 +130,28 @@ fn Model.reserve(edit self, gaps: [Span]) {
     @reserved.extend(wanted)
   }
 }
+
+// Two neighbors are in the same group if every chunk between them is reserved.
+pub fn Model.groups(self, schedule: Schedule, show: Int) -> List<List<(Int, Bool)>> {
+  viewers = List
+    .filled_by(@people.size, id => id)
+    .filter(id => @people[id].needs(schedule) is some(chunk) and chunk.0 == show)
+    .sorted_by(id => -@people[id].position)
+
+  var groups = List<List<(Int, Bool)>>()
+  for index, id in viewers {
+    position = @people[id].position
+    is_joined = index > 0
+      and List
+        .filled_by(
+          @people[viewers[index - 1]].position - position,
+          offset => (show, position + offset),
+        )
+        .all(chunk => @reserved.has(chunk))
+
+    if not is_joined { groups.push([]) }
+    groups[groups.size - 1].push((id, @people[id].is_paused))
+  }
+
+  groups
+}

@@ -1,7 +1,7 @@
 // Plays a schedule, one second at a time. In each second the events happen, the link is shared out,
 // everyone who is playing and hasn't stalled gets a chunk, and then the memory is shared out again.
 import ./content
-import ./lane { Lane, Place }
+import ./lane { Group, Lane, Place }
 import ./link { Request }
 import ./planner { Planner }
 import ./pool { Pool }
@@ -111,6 +111,13 @@ pub fn Simulation.step(edit self, receive: fn(Size, [u8])) -> Int {
   @share_memory()
   @now += 1
   @now - 1
+}
+
+// Leaves out the shows that nobody is watching.
+pub fn Simulation.groups_by_show(self) -> Map<Size, List<Group>> {
+  var groups = Map.of(@lanes, lane => (lane.show, lane.groups()))
+  groups.retain((_, each) => not each.is_empty())
+  groups
 }
 
 fn Simulation.apply(edit self, event: Event) {

@@ -111,6 +111,14 @@ fn expect_same_as_model(schedule: Schedule, setup: Setup) {
     expect simulation.pool.slots_in_use() == model.held.size
     expect simulation.outcome == expected
     expect_no_harm(model, setup)
+    groups = simulation.groups_by_show()
+    for show in 0..schedule.shows.size {
+      members = groups.get(show).map(all => all.map(group => {
+        group.map(member => (Int(member.viewer), member.is_paused))
+      }))
+
+      expect (members else []) == model.groups(schedule, show)
+    }
   }
 
   expect model.playing(schedule).is_empty() and schedule.events.all(event => event.time < now)
