@@ -9,7 +9,7 @@ import ./content
 import ./group_log
 import ./report { Report }
 import ./schedule { Schedule }
-import ./simulation { Setup, Streams }
+import ./simulation { Setup, Simulation, Streams }
 
 // Simulates passengers sharing satellite streams through a fixed amount of buffer memory.
 data Options {
@@ -21,13 +21,18 @@ data Options {
   compare: List<ByteCount>,
   viewers: Bool,  // also list each viewer's stalls
   groups: Bool,   // print the groups as they split and join, in place of the report
-} where chunk.bytes >= content.header_bytes, "--chunk must be at least 16 bytes"
+  dump: Text?,    // write the bytes that this viewer receives, in place of the report
+}
+  where chunk.bytes >= content.header_bytes, "--chunk must be at least 16 bytes",
+    Int(groups) + Int(dump is not none) + Int(viewers or not compare.is_empty()) <= 1,
+    "--groups and --dump replace the report, so they can't go with its options or each other"
 
 Options is cli.Cli {
   file as "SCHEDULE",
   memory as "--memory SIZE",
   chunk as "--chunk SIZE",
-  compare as "--compare SIZE"
+  compare as "--compare SIZE",
+  dump as "--dump VIEWER"
 }
 
 data ByteCount { bytes: Size }
@@ -60,11 +65,28 @@ fn read_schedule(file: cli.FileOrDash?) -> Schedule {
 fn run(options: Options) {
   plan = read_schedule(options.file)
   setup = Setup { memory: options.in_chunks(options.memory), streams: options.streams }
-  if options.groups {
+  if options.dump is some(name) {
+    viewer = plan.viewers.find(name)
+      else fail Refusal { message: "the schedule has no viewer {name}" }
+    dump(plan, Setup { ..setup, carried_bytes: options.chunk.bytes }, viewer) catch e {
+      fail Refusal { message: "the output is incomplete: {e}" }
+    }
+  } else if options.groups {
     group_log.run(plan, setup, line => Console.print(printf.replace_control_chars(line)))
   } else {
     Console.print(report_text(options, plan, setup).trim_end())
   }
+}
+
+fn dump(plan: Schedule, setup: Setup, viewer: Size) {
+  var simulation = Simulation.new(plan, setup), received = List<u8>()
+  io.with_stdout(
+    write => while not simulation.is_over() {
+      _ = simulation.step((receiver, chunk) => if receiver == viewer { received.extend(chunk) })
+      write(received)
+      received.clear()
+    }
+  )
 }
 
 fn report_text(options: Options, plan: Schedule, setup: Setup) -> Text {

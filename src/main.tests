@@ -128,6 +128,10 @@ test "a wrong option is refused by name" with scenarios {
       ("--memory 100P", "--memory"),
       ("--memory 1M --streams 0", "--streams"),
       ("--memory 1M --chunk 15", "--chunk"),
+      ("--memory 1M --groups --dump ann", "--groups"),
+      ("--memory 1M --groups --viewers", "--groups"),
+      ("--memory 1M --dump ann --compare 2M", "--dump"),
+      ("--memory 1M --dump zoe", "no viewer zoe"),
     )
 
     result = run_command("pair {arguments}")

@@ -93,7 +93,11 @@ fn expect_same_as_model(schedule: Schedule, setup: Setup) {
   while not simulation.is_over() {
     var deliveries = List<(Int, Chunk)>()
     time = simulation.step((viewer, bytes) => {
-      deliveries.push((viewer, (Int(bytes.load_le64(0)), Int(bytes.load_le64(8)))))
+      (show, position) = (Int(bytes.load_le64(0)), Int(bytes.load_le64(8)))
+      var whole = List.filled(setup.carried_bytes, u8(0))
+      content.fill(edit whole, show, position)
+      expect bytes == whole
+      deliveries.push((viewer, (show, position)))
     })
 
     // The model also plays the seconds that the simulation skips, and nothing may happen in them.
@@ -157,6 +161,6 @@ fn expect_no_harm(model: Model, setup: Setup) {
 }
 
 test "every second agrees with the plain model" (seed: u64, memory: u8, streams: u8) {
-  setup = Setup { memory: memory % 64, streams: Streams.of(streams % 6) }
+  setup = Setup { memory: memory % 64, streams: Streams.of(streams % 6), carried_bytes: 27 }
   expect_same_as_model(random_schedule(seed), setup)
 }
