@@ -1,0 +1,64 @@
+#!/usr/bin/env python3
+# Runs a large ship's schedule through the built program, and checks that the report adds up.
+# With a number of days as its argument, it only prints the schedule.
+import os
+import random
+import re
+import subprocess
+import sys
+
+PASSENGERS = 7000
+SHOWS = 300
+HOUR = 3600
+
+
+def schedule(days):
+    """Returns the text, and the seconds that would be watched if nobody stalled."""
+    rng = random.Random(1)
+    lengths = [rng.choice([22, 45, 60, 95, 130]) * 60 for _ in range(SHOWS)]
+    popularity = [1 / rank for rank in range(1, SHOWS + 1)]
+    lines = [f"show s{show} {length}" for show, length in enumerate(lengths)]
+    watched = 0
+    for passenger in range(PASSENGERS):
+        time = 0
+        for day in range(days):
+            for hour in [9, 15, 21]:
+                time = max(time, int(rng.gauss((day * 24 + hour) * HOUR, HOUR)))
+                [show] = rng.choices(range(SHOWS), popularity)
+                length, position = lengths[show], 0
+                lines.append(f"{time} p{passenger} start s{show}")
+                while True:
+                    played = min(int(rng.expovariate(1 / 1500)), length - position)
+                    time, position, watched = time + played, position + played, watched + played
+                    roll = rng.random()
+                    if position == length or roll < 0.15:
+                        lines.append(f"{time} p{passenger} leave")
+                        break
+                    if roll < 0.7:
+                        lines.append(f"{time} p{passenger} pause")
+                        time += int(rng.expovariate(1 / 120))
+                        lines.append(f"{time} p{passenger} resume")
+                    else:
+                        position = min(max(position + rng.randint(-120, 300), 0), length)
+                        lines.append(f"{time} p{passenger} seek {position}")
+    return "\n".join(lines) + "\n", watched
+
+
+def run(text, *options):
+    command = [os.environ["PROGRAM"], "--memory", "32G", "--compare", "64G", *options]
+    report = subprocess.check_output(command, input=text, text=True)
+    sizes = re.findall(r"\(([\d,]+) bytes\)", report)
+    received, by_satellite, saved, _ = (int(size.replace(",", "")) for size in sizes)
+    assert 0 < saved == received - by_satellite, report
+    assert 0 < float(re.search(r"Peak memory +([\d.]+) GB of 32.0 GB", report)[1]) <= 32, report
+    return report, received
+
+
+if len(sys.argv) > 1:
+    sys.stdout.write(schedule(int(sys.argv[1]))[0])
+else:
+    text, watched = schedule(days=1)
+    report, received = run(text)
+    assert received == watched * 500_000 and "Stalls        none" in report, report
+    report, received = run(text, "--streams", "600")
+    assert received < watched * 500_000 and "Peak streams  600 of 600" in report, report
