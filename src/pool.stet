@@ -35,6 +35,10 @@ pub fn Pool.pass(edit self, edit from: Chain, edit to: Chain) {
   require from.size > 0
 
   move_first(edit @links, edit from, edit to)
+
+  // The next chunk is wanted a simulated second from now, and has probably left the CPU's cache.
+  @links.prefetch(from.first)
+  @bytes.prefetch(Int(from.first) * @slot_bytes)
 }
 
 // Moves all of `older` to the start of `chain`.
