@@ -32,6 +32,9 @@ pub type Chooser { guess: Int = 0 } where 0 <= guess <= last_rank
 pub fn Chooser.new() -> Chooser { Chooser {} }
 
 pub fn Chooser.choose(edit self, gaps: [Gap], room: Size) -> Choice {
+  claim never panics
+  claim terminates
+
   // The chosen gaps fit, and what they leave is spare.
   claim chosen_cost(result, gaps) + result.spare == room
 
@@ -93,6 +96,7 @@ fn find_cutoff(gaps: [Gap], room: Size, guess: Int) -> (Int, Size) {
     invariant 0 <= low < high <= last_rank + 1
     invariant spare == room - cost_ahead(gaps, gaps.size, low, 0)
     invariant cost_ahead(gaps, gaps.size, high, 0) > room
+    decreases high - low
 
     if not low < probe < high { probe = low + (high - low) / 2 }
     if room_left(gaps, probe, room) is some(left) {
