@@ -125,11 +125,11 @@ fn Lane.merge_stops(edit self, edit pool: Pool) {
   for index in 0..@stops.size {
     if @stops[index].is_vacant() and @stops[index].chain.size == 0 { continue }
     if kept > 0 and can_merge(@stops[kept - 1], @stops[index]) {
+      // The stop behind is vacant or has just moved, so nobody is paused there.
       kept -= 1
       @stops.edit_two(kept, index, (edit behind, edit ahead) => {
         pool.prepend(edit behind.chain, edit ahead.chain)
         ahead.playing.append(behind.playing.take())
-        ahead.paused.append(behind.paused.take())
       })
     }
 
