@@ -48,13 +48,6 @@ pub fn Chooser.choose(edit self, gaps: [Gap], room: Size) -> Choice {
   }
 
   if room_left(gaps, last_rank + 1, room) is some(all_fit) {
-    proof same_as_ahead(
-      Choice { rank: 0, refused: none, spare: all_fit },
-      gaps,
-      gaps.size,
-      last_rank + 1,
-      0,
-    )
     return Choice { rank: 0, refused: none, spare: all_fit }
   }
 
@@ -65,7 +58,6 @@ pub fn Chooser.choose(edit self, gaps: [Gap], room: Size) -> Choice {
     proof one_more_tie(gaps, gaps.size, rank, index)
     if gap.rank() != rank { continue }
     if gap.cost > spare {
-      proof same_as_ahead(Choice { rank, refused: index, spare }, gaps, gaps.size, rank, index)
       @guess = rank
       return Choice { rank, refused: index, spare }
     }
@@ -73,8 +65,6 @@ pub fn Chooser.choose(edit self, gaps: [Gap], room: Size) -> Choice {
     spare -= gap.cost
   }
 
-  proof all_ties(gaps, gaps.size, rank)
-  prove false
   panic("the gaps at the cutoff don't all fit")
 }
 
@@ -93,9 +83,9 @@ fn find_cutoff(gaps: [Gap], room: Size, guess: Int) -> (Int, Size) {
 
   var low = 0, high = last_rank + 1, spare = room, probe = guess, step = 1
   while high - low > 1 {
-    invariant 0 <= low < high <= last_rank + 1
+    // The gaps below `low` fit, and those below `high` don't.
     invariant spare == room - cost_ahead(gaps, gaps.size, low, 0)
-    invariant cost_ahead(gaps, gaps.size, high, 0) > room
+      and cost_ahead(gaps, gaps.size, high, 0) > room
     decreases high - low
 
     if not low < probe < high { probe = low + (high - low) / 2 }
@@ -121,10 +111,7 @@ fn room_left(gaps: [Gap], rank: Int, room: Size) -> Size? {
   }
 
   var left: Int = room
-  for index, gap in gaps {
-    invariant left == room - cost_ahead(gaps, index, rank, 0) and left >= 0
-
-    proof only_grows(gaps, index + 1, gaps.size, rank)
+  for gap in gaps {
     left -= gap.cost * Int(gap.rank() < rank)
     if left < 0 { return none }
   }

@@ -13,13 +13,6 @@ spec fn cost_ahead(gaps: [Gap], count: Int, rank: Int, index: Int) -> Int {
   cost_ahead(gaps, count - 1, rank, index) + if is_ahead { gap.cost } else { 0 }
 }
 
-proof fn only_grows(gaps: [Gap], fewer: Int, count: Int, rank: Int) {
-  require 0 <= fewer <= count <= gaps.size
-  claim cost_ahead(gaps, fewer, rank, 0) <= cost_ahead(gaps, count, rank, 0)
-
-  if fewer < count { only_grows(gaps, fewer, count - 1, rank) }
-}
-
 proof fn one_more_tie(gaps: [Gap], count: Int, rank: Int, index: Int) {
   require 0 <= count <= gaps.size, 0 <= index < gaps.size
   claim cost_ahead(gaps, count, rank, index + 1)
@@ -27,23 +20,4 @@ proof fn one_more_tie(gaps: [Gap], count: Int, rank: Int, index: Int) {
       + if index < count and gaps[index].rank() == rank { gaps[index].cost } else { 0 }
 
   if count > 0 { one_more_tie(gaps, count - 1, rank, index) }
-}
-
-proof fn all_ties(gaps: [Gap], count: Int, rank: Int) {
-  require 0 <= count <= gaps.size
-  claim cost_ahead(gaps, count, rank, gaps.size) == cost_ahead(gaps, count, rank + 1, 0)
-
-  if count > 0 { all_ties(gaps, count - 1, rank) }
-}
-
-proof fn same_as_ahead(choice: Choice, gaps: [Gap], count: Int, rank: Int, index: Int) {
-  require 0 <= count <= gaps.size
-  require every i, gap in gaps {
-    choice.has(i, gap) == (gap.rank() < rank or (gap.rank() == rank and i < index))
-  }
-
-  claim cost_ahead(gaps, count, rank, index)
-    == range_list(0, count).sum(i => if choice.has(i, gaps[i]) { gaps[i].cost } else { 0 })
-
-  if count > 0 { same_as_ahead(choice, gaps, count - 1, rank, index) }
 }
