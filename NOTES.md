@@ -13,3 +13,18 @@
 4. A chunk is released as soon as its group's last viewer has passed it.
 5. The link never carries more streams than it has. I stall only when all of them are in use, and never for ever.
 6. The report adds up: the bytes saved are those that viewers received, less those that crossed the link.
+
+## Other rules that a user would notice
+- Of two gaps of the same length, one that already has a chain (two chunks or more) goes first. After that it's the show that was declared first, and then the earlier position.
+- A chosen gap has its whole length reserved at once, though its chain takes that long to fill. So peak memory, which counts the chunks held, can be below what had to be reserved.
+- The first gap that doesn't fit keeps as much of its chain as does, at the follower's end.
+- When a leader leaves, pauses, seeks or finishes, the chain behind them stays, and competes as a gap from the follower to its end.
+- Nothing is kept for a viewer who hasn't started yet, or who might seek back.
+- Of viewers who have waited equally long for a stream, the larger party goes first, and then the one with the most stalls so far.
+- Waiting for a show's first chunk counts as a stall. The longest stall is the most seconds stalled between two chunks.
+- Events keep their times whatever the stalls, so a viewer who stalls sees less before they leave. Stalls also bunch viewers together, which saves bytes. So with `--streams`, compare amounts of memory by their stalls as well.
+- More memory can occasionally save less, and the report then shows a negative change.
+- `start` switches shows for someone who is already watching. A second `pause` or `resume` does nothing, and a viewer who seeks while paused stays paused.
+- A viewer who has reached the end can seek back, until they leave. Any event but `start` for someone who isn't watching is an error, as is a position past the end.
+- The run ends when there are no more events and nobody is playing, even if someone is still paused.
+- Memory is rounded down to whole chunks, and a chunk is at least 16 bytes. `k`, `M` and `G` are powers of 1,000.
