@@ -1,3 +1,18 @@
+import ./pool { chunks_in }
+
+// The bytes of every chunk in the lane's chains, in the lane's order.
+pub fn held_chunks(lane: Lane, pool: Pool) -> List<List<u8>> {
+  lane.stops.flat_map(stop => chunks_in(pool, stop.chain))
+}
+
+// The show and position of every chunk that has memory reserved, in the lane's order.
+pub fn reserved_chunks(lane: Lane) -> List<(Int, Int)> {
+  lane.stops.flat_map(stop => {
+    start = stop.position - stop.reserved
+    List.filled_by(stop.reserved, offset => (Int(lane.show), start + offset))
+  })
+}
+
 // A lane of show 7, with all the memory that it wants.
 type Bench {
   lane: Lane = Lane.new(7, 20),

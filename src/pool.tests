@@ -2,14 +2,20 @@
 type Move = extend | pass | prepend | release | split(u8)
 data Step { is_swapped: Bool, move: Move }
 
-fn Pool.labels(self, chain: Chain) -> List<u64> {
-  var labels = List<u64>(), slot = chain.first
+// The bytes of each chunk in a chain, found by following its links.
+pub fn chunks_in(pool: Pool, chain: Chain) -> List<List<u8>> {
+  var chunks = List<List<u8>>(), slot = chain.first
   for _ in 0..chain.size {
-    labels.push(@bytes.load_le64(Int(slot) * @slot_bytes))
-    slot = @links[slot]
+    start = Int(slot) * pool.slot_bytes
+    chunks.push(copy pool.bytes[start..start + pool.slot_bytes])
+    slot = pool.links[slot]
   }
 
-  labels
+  chunks
+}
+
+fn Pool.labels(self, chain: Chain) -> List<u64> {
+  chunks_in(self, chain).map(chunk => chunk.load_le64(0))
 }
 
 test "chains behave like lists, and released slots are reused" (steps: List<Step>) {

@@ -1,3 +1,4 @@
+import ./lane { held_chunks, reserved_chunks }
 import ./model { Chunk, Model }
 import ./samples { random_schedule }
 import ./schedule { parse }
@@ -86,19 +87,28 @@ test "memory stops the stalls once the follower reaches the chain" {
   expect stalls(pair, 10, 2) == [(0, 0), (0, 0)]
 }
 
+// Returns the chunk that the header names, once it has checked the rest of the bytes.
+fn identify(bytes: [u8], setup: Setup) -> Chunk {
+  (show, position) = (Int(bytes.load_le64(0)), Int(bytes.load_le64(8)))
+  var whole = List.filled(setup.carried_bytes, u8(0))
+  content.fill(edit whole, show, position)
+  expect bytes == whole
+  (show, position)
+}
+
+fn Simulation.held(self) -> List<Chunk> {
+  @lanes.flat_map(lane => held_chunks(lane, @pool)).map(bytes => identify(bytes, @setup))
+}
+
+fn Simulation.reserved(self) -> List<Chunk> { @lanes.flat_map(reserved_chunks) }
+
 fn expect_same_as_model(schedule: Schedule, setup: Setup) {
   var simulation = Simulation.new(schedule, setup)
   var model = Model.new(schedule, setup.memory, setup.streams)
   var expected = Outcome.new(schedule), now = 0
   while not simulation.is_over() {
     var deliveries = List<(Int, Chunk)>()
-    time = simulation.step((viewer, bytes) => {
-      (show, position) = (Int(bytes.load_le64(0)), Int(bytes.load_le64(8)))
-      var whole = List.filled(setup.carried_bytes, u8(0))
-      content.fill(edit whole, show, position)
-      expect bytes == whole
-      deliveries.push((viewer, (show, position)))
-    })
+    time = simulation.step((viewer, bytes) => deliveries.push((viewer, identify(bytes, setup))))
 
     // The model also plays the seconds that the simulation skips, and nothing may happen in them.
     while now < time {
@@ -113,8 +123,11 @@ fn expect_same_as_model(schedule: Schedule, setup: Setup) {
     expected.count_second(model)
     expect deliveries.sorted() == model.deliveries
     expect simulation.pool.slots_in_use() == model.held.size
+    expect simulation.held() == model.held.keys().sorted()
+    expect simulation.reserved() == model.reserved.keys().sorted()
     expect simulation.outcome == expected
     expect_no_harm(model, setup)
+    expect_nothing_kept_in_vain(simulation)
     groups = simulation.groups_by_show()
     for show in 0..schedule.shows.size {
       members = groups.get(show).map(all => all.map(group => {
@@ -158,6 +171,33 @@ fn expect_no_harm(model: Model, setup: Setup) {
       person.is_here and person.show == show and person.position <= position
     })
   }
+}
+
+// Rule 4, of the program's own memory. A viewer who is merely somewhere behind a chunk isn't reason
+// enough to keep it. They have to be in its group, with memory reserved all the way up to it.
+fn expect_nothing_kept_in_vain(simulation: Simulation) {
+  reserved = Set.of(simulation.reserved())
+  expect reserved.size <= simulation.setup.memory
+  for (show, position) in simulation.held() {
+    expect simulation.viewers.any(viewer => {
+      viewer.state != :away
+        and viewer.show == show
+        and viewer.position <= position
+        and every between in viewer.position..=position { reserved.has((show, between)) }
+    })
+  }
+}
+
+test "a chunk goes as its group's last viewer passes it, though another group is still to come" {
+  schedule = schedule_of("0 ann start news 53; 0 bob start news 50; 0 cat start news")
+  var simulation = Simulation.new(schedule, Setup { memory: 20 })
+  for _ in 0..3 {
+    _ = simulation.step((_, _) => {})
+  }
+
+  expect simulation.held() == [(0, 53), (0, 54), (0, 55)]
+  _ = simulation.step((_, _) => {})
+  expect simulation.held() == [(0, 54), (0, 55), (0, 56)]
 }
 
 test "every second agrees with the plain model" (seed: u64, memory: u8, streams: u8) {
