@@ -1,5 +1,7 @@
 import ./lane { held_chunks, reserved_chunks }
 import ./model { Chunk, Model }
+import ./panics { panic_of }
+import ./pool { Chain }
 import ./samples { random_schedule }
 import ./schedule { parse }
 
@@ -85,6 +87,67 @@ test "two viewers take turns on one stream" {
 test "memory stops the stalls once the follower reaches the chain" {
   expect stalls(pair, 10, 1) == [(10, 1), (9, 1)]
   expect stalls(pair, 10, 2) == [(0, 0), (0, 0)]
+}
+
+// Plays half a minute of `pair`, does some damage, and returns how the next second panics.
+fn panic_after(setup: Setup, damage: concurrent fn(edit Simulation)) -> Text? {
+  panic_of(() => {
+    schedule = schedule_of(pair)
+    var simulation = Simulation.new(schedule, setup)
+    for _ in 0..30 {
+      _ = simulation.step((_, _) => {})
+    }
+
+    damage(edit simulation)
+    _ = simulation.step((_, _) => {})
+  })
+}
+
+// Takes slots from the pool that no lane knows of.
+fn Simulation.leak(edit self, count: Size) {
+  var chain = Chain.new()
+  for _ in 0..count { @pool.extend(edit chain) }
+}
+
+test "a chunk from the wrong show or position stops the run" {
+  setup = Setup { memory: each(0, 10) }
+  (id, wrong) = (each(0, 1), "a viewer was sent the wrong chunk")
+  expect panic_after(setup, (edit _simulation) => {}) is none
+  expect panic_after(setup, (edit simulation) => simulation.viewers[id].show = 1) == wrong
+  expect panic_after(setup, (edit simulation) => simulation.viewers[id].position += 1) == wrong
+  expect panic_after(setup, (edit simulation) => simulation.viewers[id].position -= 1) == wrong
+}
+
+test "one chunk more than was reserved stops the run, even with memory to spare" {
+  expect panic_after(Setup { memory: 50 }, (edit simulation) => simulation.leak(1))
+    == "a chunk was kept outside the reserved gaps"
+}
+
+test "more streams than the link has stop the run" {
+  expect panic_of(() => {
+    schedule = schedule_of("0 ann start news; 0 bob start film")
+    var simulation = Simulation.new(schedule, Setup { memory: 9, streams: 1 })
+    for event in schedule.events { simulation.apply(event) }
+    simulation.play((_, _) => {})  // The link hasn't been shared out.
+  }) == "the link was overloaded"
+}
+
+test "the pool has the memory and a slot for each stream, and not one more" {
+  // There are two viewers, so they never use more than two streams.
+  (setup, slots) = each(
+    (Setup { memory: 10, streams: 1 }, 11),
+    (Setup { memory: 10, streams: 5 }, 12),
+    (Setup { memory: 10 }, 12),
+    (Setup { memory: 0 }, 2),
+  )
+
+  outcomes = [slots, slots + 1].map(count => panic_of(() => {
+    schedule = schedule_of(pair)
+    var simulation = Simulation.new(schedule, setup)
+    simulation.leak(count)
+  }))
+
+  expect outcomes == [none, "the plan never keeps more chunks than the pool has slots"]
 }
 
 // Returns the chunk that the header names, once it has checked the rest of the bytes.
