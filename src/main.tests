@@ -96,6 +96,27 @@ test "groups split and join as people pause, seek and leave" with scenarios {
   })
 }
 
+test "stalls on a full link delay the groups" with scenarios {
+  with_tool(() => {
+    // Ann stalls for 10 seconds and bob for 9, so they finish that much later than 1:39 and 1:49.
+    expect run_command("pair --memory 5M --groups --streams 1").stdout.lines() == [
+      "0:00:00  news  [ann]",
+      "0:00:10  news  [ann bob]",
+      "0:01:49  news  [bob]",
+      "0:01:58  news  nobody",
+    ]
+  })
+}
+
+test "a viewer who stalls has received less when they leave" with scenarios {
+  events = "{pair}\n20 ann leave"
+  (streams, seconds) = each((2, 20), (1, 15))
+  with_tool(() => {
+    output = run_command("--memory 0 --chunk 16 --dump ann --streams {streams}", input: events)
+    expect output.stdout.size == 16 * seconds
+  })
+}
+
 test "memory is counted in whole chunks" with scenarios {
   with_tool(() => {
     expect run_command("pair --chunk 1KiB --memory 10240").stdout
