@@ -108,6 +108,15 @@ test "stalls on a full link delay the groups" with scenarios {
   })
 }
 
+test "groups are followed past the latest time that a schedule can name" with scenarios {
+  events = "show news 100\n72057594037927936 ann start news"
+  with_tool(() => {
+    expect run_command("--memory 0 --groups", input: events) == CommandResult {
+      stdout: "20015998343868:52:16  news  [ann]\n20015998343868:53:55  news  nobody\n",
+    }
+  })
+}
+
 test "a viewer who stalls has received less when they leave" with scenarios {
   events = "{pair}\n20 ann leave"
   (streams, seconds) = each((2, 20), (1, 15))

@@ -65,7 +65,10 @@ fn parse_time(text: Str) -> Seconds? {
   total
 }
 
-pub fn time_text(time: Seconds) -> Text {
+// A show that starts at the latest time there is goes on past it, so this takes more than Seconds.
+pub fn time_text(time: Int) -> Text {
+  require time >= 0
+
   "{time / 3600}:{(time / 60 % 60).zero_pad(2)}:{(time % 60).zero_pad(2)}"
 }
 
