@@ -38,13 +38,12 @@ pub fn Chooser.choose(edit self, gaps: [Gap], room: Size) -> Choice {
   // The chosen gaps fit, and what they leave is spare.
   claim chosen_cost(result, gaps) + result.spare == room
 
-  // If any gap is left out, a shortest one of those is too large for the spare room.
+  // If any gap is left out, the next one in line is too large for the spare room.
   claim match result.refused {
     none => every i, gap in gaps { result.has(i, gap) }
     some(at) => at < gaps.size
-      and not result.has(at, gaps[at])
       and gaps[at].cost > result.spare
-      and every i, gap in gaps { result.has(i, gap) or gap.length >= gaps[at].length }
+      and every i, gap in gaps { result.has(i, gap) == is_ahead_in_line(gaps, i, at) }
   }
 
   if room_left(gaps, last_rank + 1, room) is some(all_fit) {
@@ -66,6 +65,15 @@ pub fn Chooser.choose(edit self, gaps: [Gap], room: Size) -> Choice {
   }
 
   panic("the gaps at the cutoff don't all fit")
+}
+
+// The order that NOTES.md gives, in words that don't depend on `rank`.
+pub spec fn is_ahead_in_line(gaps: [Gap], i: Int, j: Int) -> Bool {
+  require 0 <= i < gaps.size, 0 <= j < gaps.size
+
+  if gaps[i].length != gaps[j].length { return gaps[i].length < gaps[j].length }
+  if gaps[i].is_new != gaps[j].is_new { return gaps[j].is_new }
+  i < j
 }
 
 pub spec fn chosen_cost(choice: Choice, gaps: [Gap]) -> Int {

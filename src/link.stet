@@ -1,5 +1,5 @@
 // Decides who stalls when more streams are wanted than the satellite link carries.
-import sorted
+import splitmix
 import ./lane { Place }
 
 // The viewers at one stop, who need a chunk that isn't in memory. `waited` and `stalled` are the
@@ -12,12 +12,78 @@ fn goes_before(a: Request, b: Request) -> Bool {
   if a.waited != b.waited { return a.waited > b.waited }
   if a.viewer_count != b.viewer_count { return a.viewer_count > b.viewer_count }
   if a.stalled != b.stalled { return a.stalled > b.stalled }
-  (a.place.lane, a.place.stop) < (b.place.lane, b.place.stop)
+  if a.place.lane != b.place.lane { return a.place.lane < b.place.lane }
+  a.place.stop < b.place.stop
 }
 
-// Reorders the requests so that the first `streams` of them are the ones to serve.
+// Nobody is served in place of someone who has waited longer. Between equal waits it's the larger
+// party, and then the one with the most stalls.
+pub spec fn is_as_deserving(served: Request, refused: Request) -> Bool {
+  served.waited >= refused.waited
+    and if served.waited == refused.waited {
+      served.viewer_count >= refused.viewer_count
+        and if served.viewer_count == refused.viewer_count { served.stalled >= refused.stalled }
+    }
+}
+
+// Reorders the requests so that the first `streams` of them are the ones to serve. It's a
+// quickselect, since a sort is slower and `sorted.select_nth` claims nothing about the order.
 pub fn put_served_first(edit requests: [Request], streams: Int) {
   require 0 <= streams < requests.size
+  claim never panics
+  claim terminates
+  claim is_permutation(requests, old requests)
+  claim every served in 0..streams {
+    every refused in streams..requests.size { is_as_deserving(requests[served], requests[refused]) }
+  }
 
-  sorted.select_nth(edit requests, streams, goes_before)
+  var low = 0, high = requests.size
+  while low < streams < high {
+    invariant 0 <= low <= streams <= high <= requests.size
+    invariant is_permutation(requests, old requests)
+    invariant is_divided_at(requests, low) and is_divided_at(requests, high)
+    decreases high - low
+
+    middle = partition(edit requests, low, high)
+    if middle < streams { low = middle + 1 } else { high = middle }
+  }
+}
+
+// Picks one of the requests from `low` to `high`, moves it to where a sort would put it, and
+// returns its index.
+fn partition(edit requests: [Request], low: Size, high: Size) -> Size {
+  require low < high <= requests.size
+  proved require is_divided_at(requests, low) and is_divided_at(requests, high)
+  claim never panics
+  claim low <= result < high
+  claim is_permutation(requests, old requests)
+  claim is_divided_at(requests, low) and is_divided_at(requests, high)
+  claim is_divided_at(requests, result) and is_divided_at(requests, result + 1)
+
+  // A scrambled pick keeps any pattern in the waits from making this quadratic.
+  last = high - 1
+  requests.swap(last, low + Int(splitmix.mix(u64(low + high)) % u64(high - low)))
+  pivot = requests[last]
+  var middle = low
+  for index in low..last {
+    invariant low <= middle <= index and requests[last] == pivot
+    invariant is_permutation(requests, old requests)
+    invariant is_divided_at(requests, low) and is_divided_at(requests, high)
+    invariant every i in low..middle { goes_before(requests[i], pivot) }
+    invariant every i in middle..index { not goes_before(requests[i], pivot) }
+
+    if goes_before(requests[index], pivot) {
+      requests.swap(middle, index)
+      middle += 1
+    }
+  }
+
+  requests.swap(middle, last)
+  middle
+}
+
+spec fn is_divided_at(requests: [Request], index: Int) -> Bool {
+  0 <= index <= requests.size and every i in 0..index {
+    every j in index..requests.size { is_as_deserving(requests[i], requests[j]) }
+  }
 }
