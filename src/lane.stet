@@ -3,7 +3,6 @@
 // Chunks flow backward through a lane. Each second, the viewers at a stop take the oldest chunk of
 // the chain ahead of them, or else fetch it from the satellite, and then add it to the chain behind
 // them. So nobody ever searches for a chunk.
-import ./content
 import ./gaps { Gap }
 import ./pool { Chain, Pool }
 import ./schedule { Seconds }
@@ -101,8 +100,7 @@ pub fn Lane.play(edit self, edit pool: Pool, deliver: fn(Size, [u8])) -> Size {
       if @is_fed(index) {
         pool.pass(edit @stops[index + 1].chain, edit @stops[index].chain)
       } else {
-        pool.extend(edit @stops[index].chain)
-        content.fill(edit pool.newest(@stops[index].chain), @show, @stops[index].position)
+        pool.fetch(edit @stops[index].chain, @show, @stops[index].position)
         fetched += 1
       }
 

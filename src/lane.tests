@@ -1,3 +1,4 @@
+import ./content
 import ./pool { chunks_in }
 
 // The bytes of every chunk in the lane's chains, in the lane's order.

@@ -1,40 +1,132 @@
 // The fixed memory: a pool of equal slots, each of which holds one chunk. Slots are linked into
 // chains, so a chunk changes hands, and whole chains are joined or released, without moving a byte.
+part proofs/pool
+
+import ./content
 
 // A run of slots, oldest chunk first. It can't be copied, so a slot is never in two chains.
 // `first` and `last` mean nothing while it's empty, and nor does the link out of `last`.
-pub unique type Chain { first: u32, last: u32, pub readonly size: Size }
+pub unique type Chain {
+  first: u32 = 0,
+  last: u32 = 0,
+  pub readonly size: Size = 0,
+  slots: ProofOnly<List<u32>> = proof_only([]),
+  // It stands for the seconds of this show that come just before `end`.
+  pub readonly show: ProofOnly<Size> = proof_only(0),
+  pub readonly end: ProofOnly<Int> = proof_only(0),
+}
+  claim @slots.size == @size
+  claim @size == 0 or (@slots[0] == @first and @slots[@size - 1] == @last)
+  claim every j in 0..@slots.size {
+    every i in 0..j { @slots[i] != @slots[j] }
+  }
 
-pub fn Chain.new() -> Chain { Chain { first: 0, last: 0, size: 0 } }
+pub fn Chain.new() -> Chain { Chain {} }
+
+pub spec fn Chain.start(self) -> Int { @end - @size }
+
+pub spec fn Chain.ends_at(self, show: Int, end: Int) -> Bool {
+  @size == 0 or (@show == show and @end == end)
+}
+
+// Whether the two chains stand for different chunks.
+pub spec fn Chain.is_apart_from(self, other: Chain) -> Bool {
+  @size == 0
+    or other.size == 0
+    or @show != other.show
+    or @end <= other.start()
+    or other.end <= @start()
+}
 
 // Slots are made when they're first needed, so a huge capacity costs nothing until it's used.
 pub type Pool { slot_bytes: Size, capacity: Int, links: List<u32>, bytes: List<u8>, free: Chain }
+  claim is_linked(@links, @free.slots)
+  claim @bytes.size == @links.size * @slot_bytes
+  claim @links.size <= max(@capacity, 0)
+
+// Whether following the chain's links gives every byte of the chunks that it stands for, in order,
+// in slots that aren't free.
+pub spec fn Pool.holds(self, chain: Chain) -> Bool {
+  opaque
+  is_linked(@links, chain.slots)
+    and are_disjoint(chain.slots, @free.slots)
+    and every i, slot in chain.slots {
+      slot_has(@bytes, @slot_bytes, slot, chain.show, chain.start() + i)
+    }
+}
+
+// Whether every chain that's apart from these two is as sound as it was.
+pub spec fn Pool.spares_others(self, before: Pool, one: Chain, two: Chain) -> Bool {
+  every other: Chain {
+    if before.holds(other) and other.is_apart_from(one) and other.is_apart_from(two) {
+      @holds(other)
+    }
+  }
+}
+
+// No slot is in two chains that stand for different chunks.
+pub proof fn share_no_slot(pool: Pool, one: Chain, other: Chain) {
+  about pool.holds(one), pool.holds(other)
+  claim if pool.holds(one) and pool.holds(other) and one.is_apart_from(other) {
+    are_disjoint(one.slots, other.slots)
+  }
+}
+
+pub proof fn holds_empty(pool: Pool, chain: Chain) {
+  about pool.holds(chain)
+  claim if chain.size == 0 { pool.holds(chain) }
+}
 
 pub fn Pool.new(capacity: Int, slot_bytes: Size) -> Pool {
+  claim result.slots_in_use() == 0
+
   Pool { slot_bytes, capacity, links: [], bytes: [], free: Chain.new() }
 }
 
 pub fn Pool.slots_in_use(self) -> Int { @links.size - @free.size }
 
 // Returns the bytes of the chunk that was added to the chain last.
-pub fn Pool.newest(self, chain: Chain) -> edit [u8] {
+pub fn Pool.newest(self, chain: Chain) -> [u8] {
   require chain.size > 0
+  proved require @holds(chain)
+  claim chain.end >= 1
+    and chain.end - 1 <= 1 << 56
+    and content.is_chunk(result, chain.show, chain.end - 1)
 
   start = Int(chain.last) * @slot_bytes
   @bytes[start..start + @slot_bytes]
 }
 
-// Adds a slot to the end of the chain. The caller fills it through `newest`.
-pub fn Pool.extend(edit self, edit chain: Chain) {
+// Receives a chunk from the satellite, into a new slot at the end of the chain.
+pub fn Pool.fetch(edit self, edit chain: Chain, show: Size, position: Size) {
+  proved require @holds(chain) and chain.ends_at(show, position)
+  claim @holds(chain) and chain.size == old chain.size + 1 and chain.ends_at(show, position + 1)
+  claim @spares_others(old self, old chain, old chain)
+  claim @slots_in_use() == (old self).slots_in_use() + 1
+
   if @free.size == 0 { @add_slot() }
+  fill_slot(edit @bytes, @slot_bytes, @free.first, show, position)
   move_first(edit @links, edit @free, edit chain)
+  chain.show = proof_only(show)
+  chain.end = proof_only(position + 1)
 }
 
 // Moves the oldest chunk of one chain to the end of another.
 pub fn Pool.pass(edit self, edit from: Chain, edit to: Chain) {
   require from.size > 0
+  proved require @holds(from) and @holds(to) and to.ends_at(from.show, from.start())
+  claim @holds(from)
+    and from.size == old from.size - 1
+    and from.ends_at(old from.show, old from.end)
+  claim @holds(to)
+    and to.size == old to.size + 1
+    and to.ends_at(old from.show, (old from).start() + 1)
+  claim @spares_others(old self, old from, old to)
+  claim @slots_in_use() == (old self).slots_in_use()
 
   move_first(edit @links, edit from, edit to)
+  to.show = from.show
+  to.end = proof_only(from.start())
 
   // The next chunk is wanted a simulated second from now, and has probably left the CPU's cache.
   @links.prefetch(from.first)
@@ -43,50 +135,132 @@ pub fn Pool.pass(edit self, edit from: Chain, edit to: Chain) {
 
 // Moves all of `older` to the start of `chain`.
 pub fn Pool.prepend(edit self, edit older: Chain, edit chain: Chain) {
+  proved require @holds(older) and @holds(chain)
+  proved require chain.size == 0 or older.ends_at(chain.show, chain.start())
+  claim older.size == 0
+  claim @holds(chain) and chain.size == old older.size + old chain.size
+  claim if old chain.size > 0 {
+    chain.ends_at(old chain.show, old chain.end)
+  } else {
+    chain.ends_at(old older.show, old older.end)
+  }
+
+  claim @spares_others(old self, old older, old chain)
+  claim @slots_in_use() == (old self).slots_in_use()
+
+  if chain.size == 0 {
+    chain.show = older.show
+    chain.end = older.end
+  }
+
   splice(edit @links, edit older, edit chain)
 }
 
 // Empties the chain. Its slots are the first to be reused, while they're still in the CPU's cache.
-pub fn Pool.release(edit self, edit chain: Chain) { splice(edit @links, edit chain, edit @free) }
+pub fn Pool.release(edit self, edit chain: Chain) {
+  proved require @holds(chain)
+  claim chain.size == 0
+  claim @spares_others(old self, old chain, old chain)
+  claim @slots_in_use() == (old self).slots_in_use() - old chain.size
+
+  splice(edit @links, edit chain, edit @free)
+}
 
 // Removes the chain's `count` oldest chunks, and returns them. It takes one step for each.
 pub fn Pool.split(self, edit chain: Chain, count: Int) -> Chain {
   require 0 <= count <= chain.size
+  proved require @holds(chain)
+  claim @holds(chain)
+    and chain.size == old chain.size - count
+    and chain.ends_at(old chain.show, old chain.end)
+  claim @holds(result)
+    and result.size == count
+    and result.ends_at(old chain.show, (old chain).start() + count)
 
-  var older = Chain { first: chain.first, last: chain.first, size: count }
-  for _ in 0..count {
-    older.last = chain.first
-    chain.first = @links[chain.first]
+  var last = chain.first, next = chain.first
+  for done in 0..count {
+    invariant done == 0 or last == chain.slots[done - 1]
+    invariant done == chain.size or next == chain.slots[done]
+
+    last = next
+    next = @links[next]
   }
 
+  older = Chain {
+    first: chain.first,
+    last,
+    size: count,
+    slots: proof_only(chain.slots[..count]),
+    show: chain.show,
+    end: proof_only(if count == 0 { 0 } else { chain.start() + count }),
+  }
+
+  chain.first = next
   chain.size -= count
+  chain.slots = proof_only(chain.slots[count..])
   older
 }
 
 fn Pool.add_slot(edit self) {
-  if @links.size == @capacity {
+  require @free.size == 0
+  claim @free.size == 1 and @slots_in_use() == (old self).slots_in_use()
+  claim every chain: Chain {
+    if (old self).holds(chain) { @holds(chain) }
+  }
+
+  if @links.size >= @capacity {
     panic("the plan never keeps more chunks than the pool has slots")
   }
 
   slot = u32(@links.size)
   @links.push(slot)
   @bytes.grow_by(@slot_bytes, 0)
-  @free = Chain { first: slot, last: slot, size: 1 }
+  @free = Chain { first: slot, last: slot, size: 1, slots: proof_only([slot]) }
+}
+
+fn fill_slot(edit bytes: [u8], slot_bytes: Size, slot: u32, show: Size, position: Size) {
+  claim slot_has(bytes, slot_bytes, slot, show, position)
+  claim every other: u32 {
+    other == slot or in_slot(bytes, slot_bytes, other) == in_slot(old bytes, slot_bytes, other)
+  }
+
+  start = Int(slot) * slot_bytes
+  content.fill(edit bytes[start..start + slot_bytes], show, position)
 }
 
 fn move_first(edit links: [u32], edit from: Chain, edit to: Chain) {
+  proved require from.size > 0 and are_disjoint(from.slots, to.slots)
+  proved require is_linked(links, from.slots) and is_linked(links, to.slots)
+  claim from.slots == (old from.slots)[1..] and to.slots == old to.slots + [old from.first]
+  claim is_linked(links, from.slots) and is_linked(links, to.slots)
+  claim every slot in 0..links.size {
+    links[slot] == (old links)[slot] or (old to.size > 0 and slot == old to.last)
+  }
+
   slot = from.first
   from.first = links[slot]
   from.size -= 1
+  from.slots = proof_only(from.slots[1..])
   if to.size == 0 { to.first = slot } else { links[to.last] = slot }
   to.last = slot
   to.size += 1
+  to.slots = proof_only(to.slots + [slot])
 }
 
 fn splice(edit links: [u32], edit older: Chain, edit chain: Chain) {
+  proved require are_disjoint(older.slots, chain.slots)
+  proved require is_linked(links, older.slots) and is_linked(links, chain.slots)
+  claim older.size == 0 and chain.slots == old older.slots + old chain.slots
+  claim is_linked(links, chain.slots)
+  claim every slot in 0..links.size {
+    links[slot] == (old links)[slot] or (old older.size > 0 and slot == old older.last)
+  }
+
   if older.size == 0 { return }
   if chain.size == 0 { chain.last = older.last } else { links[older.last] = chain.first }
   chain.first = older.first
   chain.size += older.size
+  chain.slots = proof_only(older.slots + chain.slots)
   older.size = 0
+  older.slots = proof_only([])
 }

@@ -1,5 +1,5 @@
 // Each step acts on one of two chains, and on the other if it needs a second.
-type Move = extend | pass | prepend | release | split(u8)
+type Move = fetch | pass | prepend | release | split(u8)
 data Step { is_swapped: Bool, move: Move }
 
 // The bytes of each chunk in a chain, found by following its links.
@@ -18,8 +18,9 @@ fn Pool.labels(self, chain: Chain) -> List<u64> {
   chunks_in(self, chain).map(chunk => chunk.load_le64(0))
 }
 
+// The pool never reads a chunk, so this labels each one by its show, and joins them in any order.
 test "chains behave like lists, and released slots are reused" (steps: List<Step>) {
-  var pool = Pool.new(3 * steps.size, 8), one = Chain.new(), other = Chain.new()
+  var pool = Pool.new(3 * steps.size, content.header_bytes), one = Chain.new(), other = Chain.new()
   var one_model = List<u64>(), other_model = List<u64>(), peak = 0
   for label, step in steps {
     if step.is_swapped {
@@ -28,9 +29,9 @@ test "chains behave like lists, and released slots are reused" (steps: List<Step
     }
 
     match step.move {
-      :extend => for part in 0..3 {
-        pool.extend(edit one)
-        pool.newest(one).store_le64(0, u64(label * 3 + part))
+      :fetch => for part in 0..3 {
+        pool.fetch(edit one, label * 3 + part, 0)
+        expect content.has_header(pool.newest(one), label * 3 + part, 0)
         one_model.push(u64(label * 3 + part))
       }
       :pass => if one.size > 0 {

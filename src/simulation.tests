@@ -106,7 +106,7 @@ fn panic_after(setup: Setup, damage: concurrent fn(edit Simulation)) -> Text? {
 // Takes slots from the pool that no lane knows of.
 fn Simulation.leak(edit self, count: Size) {
   var chain = Chain.new()
-  for _ in 0..count { @pool.extend(edit chain) }
+  for position in 0..count { @pool.fetch(edit chain, 1, position) }
 }
 
 test "a chunk from the wrong show or position stops the run" {
