@@ -3,6 +3,8 @@
 // Chunks flow backward through a lane. Each second, the viewers at a stop take the oldest chunk of
 // the chain ahead of them, or else fetch it from the satellite, and then add it to the chain behind
 // them. So nobody ever searches for a chunk.
+part proofs/lane
+
 import ./gaps { Gap }
 import ./pool { Chain, Pool }
 import ./schedule { Seconds }
@@ -25,8 +27,37 @@ fn Stop.is_source(self) -> Bool { not @playing.is_empty() or @chain.size > 0 }
 
 fn Stop.chain_start(self) -> Int { @position - @chain.size }
 
-// The stops are in order of position, and no two have the same one.
 pub type Lane { pub readonly show: Size, length: Seconds, stops: List<Stop> }
+  // The stops are in order of position, no two have the same one, and their chains don't overlap.
+  claim are_lined_up(@stops, @show) and rise_from(@stops, 0)
+
+// Whether each chain really has the chunks just before its stop.
+pub spec fn Lane.is_sound(self, pool: Pool) -> Bool { are_held(@stops, pool) }
+
+// How many chunks its chains have.
+pub spec fn Lane.held(self) -> Int { total_held(@stops) }
+
+// Whether a change has left this lane sound, harmed no other show's chains, and lost no slot.
+pub spec fn Lane.keeps_chains(self, pool: Pool, was: Lane, old_pool: Pool) -> Bool {
+  @show == was.show
+    and @length == was.length
+    and keep_chains(@stops, pool, was.stops, old_pool, @show)
+}
+
+pub spec fn Lane.has_same_chains(self, was: Lane) -> Bool {
+  @show == was.show and @length == was.length and @held() == was.held() and every pool: Pool {
+    if was.is_sound(pool) { @is_sound(pool) }
+  }
+}
+
+// Whether the lanes are sound and in the order of their shows, and have every slot that's in use.
+pub spec fn are_sound(lanes: [Lane], pool: Pool) -> Bool {
+  (every lane in lanes { lane.is_sound(pool) })
+    and (every j in 0..lanes.size {
+      every i in 0..j { lanes[i].show < lanes[j].show }
+    })
+    and pool.slots_in_use() == lanes.sum(lane => lane.held())
+}
 
 // A stop, by the index of its lane and its index there. Any change to the stops can move it.
 pub data Place { lane: Size, stop: Size }
@@ -37,6 +68,8 @@ pub fn Lane.is_empty(self) -> Bool { @stops.is_empty() }
 
 pub fn Lane.add(edit self, edit pool: Pool, viewer: Size, position: Seconds, is_paused: Bool) {
   require position < @length
+  proved require @is_sound(pool)
+  claim @keeps_chains(pool, old self, old pool)
 
   index = @make_stop(edit pool, position)
   edit stop = @stops[index]
@@ -45,6 +78,8 @@ pub fn Lane.add(edit self, edit pool: Pool, viewer: Size, position: Seconds, is_
 
 // The chain behind the viewer stays, for those who follow.
 pub fn Lane.remove(edit self, viewer: Size, position: Seconds, is_paused: Bool) {
+  claim @has_same_chains(old self)
+
   index = @stops.partition_point(stop => stop.position < position)
   edit viewers = if is_paused { @stops[index].paused } else { @stops[index].playing }
   viewers.swap_remove(viewers.find(viewer) else panic("a viewer is where they were added"))
@@ -52,6 +87,10 @@ pub fn Lane.remove(edit self, viewer: Size, position: Seconds, is_paused: Bool) 
 
 // Returns the index of the stop at this position. If it has to add one, it splits any chain there.
 fn Lane.make_stop(edit self, edit pool: Pool, position: Seconds) -> Int {
+  proved require @is_sound(pool)
+  claim @keeps_chains(pool, old self, old pool)
+  claim 0 <= result < @stops.size and @stops[result].position == position
+
   index = @stops.partition_point(stop => stop.position < position)
   var stop = Stop { position }
   if index < @stops.size {
@@ -66,76 +105,119 @@ fn Lane.make_stop(edit self, edit pool: Pool, position: Seconds) -> Int {
 }
 
 // Whether the chunk that this stop needs next is in memory.
-fn Lane.is_fed(self, index: Size) -> Bool {
-  index + 1 < @stops.size and @stops[index + 1].chain_start() == @stops[index].position
+fn is_fed(stops: [Stop], index: Size) -> Bool {
+  index + 1 < stops.size and stops[index + 1].chain_start() == stops[index].position
 }
 
 // Visits the index of each stop whose viewers need a stream this second.
 pub fn Lane.each_unfed(self, visit: fn(Size)) {
   for index, stop in @stops {
-    if not stop.playing.is_empty() and not @is_fed(index) { visit(index) }
+    if not stop.playing.is_empty() and not is_fed(@stops, index) { visit(index) }
   }
 }
 
 pub fn Lane.playing_at(self, index: Size) -> [Size] { @stops[index].playing }
 
 // Makes the next `play` pass over this stop.
-pub fn Lane.stall(edit self, index: Size) { @stops[index].is_stalled = true }
+pub fn Lane.stall(edit self, index: Size) {
+  claim @has_same_chains(old self)
+
+  @stops[index].is_stalled = true
+}
 
 // Gives each playing viewer their next chunk, and returns how many chunks it fetched. Viewers who
 // reach the end of the show drop out of the lane.
 pub fn Lane.play(edit self, edit pool: Pool, deliver: fn(Size, [u8])) -> Size {
+  proved require @is_sound(pool)
+  claim @keeps_chains(pool, old self, old pool)
+
   var fetched = 0, index = 0
   while index < @stops.size {
+    invariant 0 <= index and are_lined_up(@stops, @show) and rise_from(@stops, index)
+    invariant keep_chains(@stops, pool, old @stops, old pool, @show)
+
     if @stops[index].is_stalled {
       @stops[index].is_stalled = false
     } else if not @stops[index].playing.is_empty() {
       if not @stops[index].paused.is_empty() {
-        // The paused viewers keep this stop, and the others move on from a new one.
-        playing = @stops[index].playing.take()
-        @stops.insert(index + 1, Stop { position: @stops[index].position, playing })
+        leave_paused_behind(edit @stops, index)
         index += 1
       }
 
-      if @is_fed(index) {
-        pool.pass(edit @stops[index + 1].chain, edit @stops[index].chain)
-      } else {
-        pool.fetch(edit @stops[index].chain, @show, @stops[index].position)
-        fetched += 1
-      }
-
+      if advance(edit @stops, edit pool, @show, index) { fetched += 1 }
       edit stop = @stops[index]
       for viewer in stop.playing { deliver(viewer, pool.newest(stop.chain)) }
-      stop.position += 1
       if stop.position == @length { stop.playing.clear() }
     }
 
     index += 1
   }
 
-  @merge_stops(edit pool)
+  merge_stops(edit @stops, edit pool, proof_only(@show))
   fetched
 }
 
+// The paused viewers keep this stop, and the others move on from a new one.
+fn leave_paused_behind(edit stops: List<Stop>, index: Size) {
+  playing = stops[index].playing.take()
+  stops.insert(index + 1, Stop { position: stops[index].position, playing })
+}
+
+// Moves a stop on by a second, with its next chunk. Returns whether that came by satellite.
+fn advance(edit stops: [Stop], edit pool: Pool, show: Size, index: Size) -> Bool {
+  require index < stops.size
+  proved require are_lined_up(stops, show) and rise_from(stops, index) and are_held(stops, pool)
+  claim are_lined_up(stops, show) and rise_from(stops, index + 1)
+  claim keep_chains(stops, pool, old stops, old pool, show)
+  claim stops[index].position == (old stops)[index].position + 1 and stops[index].chain.size > 0
+
+  needs_stream = not is_fed(stops, index)
+  if needs_stream {
+    pool.fetch(edit stops[index].chain, show, stops[index].position)
+  } else {
+    pool.pass(edit stops[index + 1].chain, edit stops[index].chain)
+  }
+
+  stops[index].position += 1
+  needs_stream
+}
+
 // Merges stops that have met, joins chains that no viewer stands between, and drops unused stops.
-fn Lane.merge_stops(edit self, edit pool: Pool) {
+fn merge_stops(edit stops: List<Stop>, edit pool: Pool, show: ProofOnly<Size>) {
+  proved require are_lined_up(stops, show) and are_held(stops, pool)
+  claim are_lined_up(stops, show) and rise_from(stops, 0)
+  claim keep_chains(stops, pool, old stops, old pool, show)
+
   var kept = 0
-  for index in 0..@stops.size {
-    if @stops[index].is_vacant() and @stops[index].chain.size == 0 { continue }
-    if kept > 0 and can_merge(@stops[kept - 1], @stops[index]) {
+  for index in 0..stops.size {
+    invariant 0 <= kept <= index and stops.size == old stops.size
+    invariant keep_chains(stops, pool, old stops, old pool, show)
+    invariant every i in kept..index { stops[i].chain.size == 0 }
+    invariant every stop in stops { stop.chain.ends_at(show, stop.position) }
+    invariant every j in 0..stops.size {
+      every i in 0..j {
+        if not (kept <= i < index) and not (kept <= j < index) {
+          stops[i].position <= stops[j].chain_start()
+            and (j >= kept or stops[i].position < stops[j].position)
+        }
+      }
+    }
+
+    if stops[index].is_vacant() and stops[index].chain.size == 0 { continue }
+    if kept > 0 and can_merge(stops[kept - 1], stops[index]) {
       // The stop behind is vacant or has just moved, so nobody is paused there.
       kept -= 1
-      @stops.edit_two(kept, index, (edit behind, edit ahead) => {
+      stops.edit_two(kept, index, (edit behind, edit ahead) => {
         pool.prepend(edit behind.chain, edit ahead.chain)
         ahead.playing.append(behind.playing.take())
       })
     }
 
-    if kept != index { @stops.swap(kept, index) }
+    if kept != index { stops.swap(kept, index) }
     kept += 1
   }
 
-  @stops.truncate(kept)
+  stops.truncate(kept)
 }
 
 fn can_merge(behind: Stop, ahead: Stop) -> Bool {
@@ -176,15 +258,23 @@ fn Stop.gap(self, follower: Seconds, covered: Seconds) -> Gap {
 
 // Withdraws the memory that the last plan gave out. The chunks stay until `release_unreserved`.
 pub fn Lane.clear_reservations(edit self) {
+  claim @has_same_chains(old self)
+
   for edit stop in @stops { stop.reserved = 0 }
 }
 
-pub fn Lane.reserve(edit self, index: Size, gap: Gap) { @stops[index].reserved = gap.cost }
+pub fn Lane.reserve(edit self, index: Size, gap: Gap) {
+  claim @has_same_chains(old self)
+
+  @stops[index].reserved = gap.cost
+}
 
 // Cuts the chain of a gap that doesn't fit, and keeps the part within `room` of where its cost
 // begins. Returns false, and reserves nothing, if none of the chain is that near.
 pub fn Lane.reserve_part(edit self, edit pool: Pool, index: Size, gap: Gap, room: Size) -> Bool {
   require room < gap.cost
+  proved require @is_sound(pool)
+  claim @keeps_chains(pool, old self, old pool)
 
   end = @stops[index].position - gap.cost + room
   if end <= @stops[index].chain_start() { return false }
@@ -194,7 +284,13 @@ pub fn Lane.reserve_part(edit self, edit pool: Pool, index: Size, gap: Gap, room
 }
 
 pub fn Lane.release_unreserved(edit self, edit pool: Pool) {
+  proved require @is_sound(pool)
+  claim @keeps_chains(pool, old self, old pool)
+
   for edit stop in @stops {
+    invariant are_lined_up(@stops, @show) and rise_from(@stops, 0)
+    invariant keep_chains(@stops, pool, old @stops, old pool, @show)
+
     if stop.reserved == 0 { pool.release(edit stop.chain) }
   }
 }

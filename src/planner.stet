@@ -1,6 +1,6 @@
 // Shares the memory among the gaps of all the shows.
 import ./gaps { Chooser, Gap }
-import ./lane { Lane, Place }
+import ./lane { Lane, Place, are_sound }
 import ./pool { Pool }
 
 // Chooses among one kind of gap. The two lists run side by side, and are only kept to save
@@ -14,7 +14,12 @@ pub fn Planner.new() -> Planner { Planner { playing: Round {}, paused: Round {} 
 // Reserves memory for the best gaps, and releases every chunk outside them. A gap's whole cost is
 // reserved from the start, though its chain takes a while to grow. Returns how much is reserved.
 pub fn Planner.plan(edit self, edit lanes: [Lane], edit pool: Pool, memory: Size) -> Size {
+  proved require are_sound(lanes, pool)
+  claim are_sound(lanes, pool)
+
   for index, edit lane in lanes {
+    invariant are_sound(lanes, pool)
+
     lane.clear_reservations()
     lane.each_playing_gap((stop, gap) => @playing.offer(gap, Place { lane: index, stop }))
   }
@@ -30,7 +35,12 @@ pub fn Planner.plan(edit self, edit lanes: [Lane], edit pool: Pool, memory: Size
     spare = @paused.award(edit lanes, edit pool, spare)
   }
 
-  for edit lane in lanes { lane.release_unreserved(edit pool) }
+  for edit lane in lanes {
+    invariant are_sound(lanes, pool)
+
+    lane.release_unreserved(edit pool)
+  }
+
   memory - spare
 }
 
@@ -41,8 +51,13 @@ fn Round.offer(edit self, gap: Gap, place: Place) {
 
 // Reserves room for the best of the gaps that were offered, and returns the room that's left.
 fn Round.award(edit self, edit lanes: [Lane], edit pool: Pool, room: Size) -> Size {
+  proved require are_sound(lanes, pool)
+  claim are_sound(lanes, pool)
+
   choice = @chooser.choose(@gaps, room)
   for index, gap in @gaps {
+    invariant are_sound(lanes, pool)
+
     place = @places[index]
     if choice.has(index, gap) { lanes[place.lane].reserve(place.stop, gap) }
   }

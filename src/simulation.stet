@@ -1,7 +1,7 @@
 // Plays a schedule, one second at a time. In each second the events happen, the link is shared out,
 // everyone who is playing and hasn't stalled gets a chunk, and then the memory is shared out again.
 import ./content
-import ./lane { Group, Lane, Place }
+import ./lane { Group, Lane, Place, are_sound }
 import ./link { Request }
 import ./planner { Planner }
 import ./pool { Pool }
@@ -68,6 +68,7 @@ pub type Simulation {
   planner: Planner = Planner.new(),
   pub readonly outcome: Outcome,
 }
+  claim are_sound(@lanes, @pool)
 
 pub fn Simulation.new(schedule: Schedule, setup: Setup) -> Simulation {
   // Each stream receives into a slot of its own, which the plan then keeps or releases.
@@ -197,6 +198,8 @@ fn Simulation.stall(edit self, place: Place) {
 fn Simulation.play(edit self, receive: fn(Size, [u8])) {
   var streams = 0
   for edit lane in @lanes {
+    invariant are_sound(@lanes, @pool)
+
     length = @schedule.shows[lane.show].length
     edit totals = @outcome.shows[lane.show]
     fetched = lane.play(edit @pool, (id, chunk) => {

@@ -1,0 +1,30 @@
+// The terms behind the proof that a lane's chains have the right chunks.
+part of lane
+
+// Whether each chain ends at its stop, and goes back no further than the stop before.
+spec fn are_lined_up(stops: [Stop], show: Size) -> Bool {
+  (every stop in stops { stop.chain.ends_at(show, stop.position) }) and every j in 0..stops.size {
+    every i in 0..j { stops[i].position <= stops[j].chain_start() }
+  }
+}
+
+// Whether no two stops from `first` on have the same position.
+spec fn rise_from(stops: [Stop], first: Int) -> Bool {
+  every j in 0..stops.size {
+    every i in 0..j { i < first or stops[i].position < stops[j].position }
+  }
+}
+
+spec fn are_held(stops: [Stop], pool: Pool) -> Bool {
+  every stop in stops { pool.holds(stop.chain) }
+}
+
+spec fn total_held(stops: [Stop]) -> Int { stops.sum(stop => stop.chain.size) }
+
+spec fn keep_chains(stops: [Stop], pool: Pool, were: [Stop], old_pool: Pool, show: Size) -> Bool {
+  are_held(stops, pool)
+    and pool.slots_in_use() - total_held(stops) == old_pool.slots_in_use() - total_held(were)
+    and every chain: Chain {
+      if old_pool.holds(chain) and chain.show != show { pool.holds(chain) }
+    }
+}
