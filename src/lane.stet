@@ -5,9 +5,11 @@
 // them. So nobody ever searches for a chunk.
 part proofs/lane
 
+import ./content
 import ./gaps { Gap }
 import ./pool { Chain, Pool }
 import ./schedule { Seconds }
+import ./viewer { Viewer }
 
 // A position where there are viewers, or where a chain ends. `position` is the next chunk that its
 // viewers need, and `chain` has the chunks just before that, back to the previous stop at most.
@@ -27,7 +29,7 @@ fn Stop.is_source(self) -> Bool { not @playing.is_empty() or @chain.size > 0 }
 
 fn Stop.chain_start(self) -> Int { @position - @chain.size }
 
-pub type Lane { pub readonly show: Size, length: Seconds, stops: List<Stop> }
+pub type Lane { pub readonly show: Size, pub readonly length: Seconds, stops: List<Stop> }
   // The stops are in order of position, no two have the same one, and their chains don't overlap.
   claim are_lined_up(@stops, @show) and rise_from(@stops, 0)
 
@@ -59,6 +61,20 @@ pub spec fn are_sound(lanes: [Lane], pool: Pool) -> Bool {
     and pool.slots_in_use() == lanes.sum(lane => lane.held())
 }
 
+// How many times the lane has this viewer playing at this position.
+pub spec fn Lane.times_playing(self, id: Size, position: Size) -> Int {
+  times_in(@stops, id, position)
+}
+
+// Whether everyone who is playing in the lane is in it just once, at their own show and position.
+pub spec fn Lane.agrees_with(self, viewers: [Viewer]) -> Bool {
+  agree(@stops, viewers, @show, @length)
+}
+
+pub spec fn Lane.has_same_viewers(self, was: Lane) -> Bool {
+  @show == was.show and @length == was.length and same_viewers(@stops, was.stops)
+}
+
 // A stop, by the index of its lane and its index there. Any change to the stops can move it.
 pub data Place { lane: Size, stop: Size }
 
@@ -70,6 +86,12 @@ pub fn Lane.add(edit self, edit pool: Pool, viewer: Size, position: Seconds, is_
   require position < @length
   proved require @is_sound(pool)
   claim @keeps_chains(pool, old self, old pool)
+  claim every id: Size {
+    every at: Size {
+      @times_playing(id, at)
+        == (old self).times_playing(id, at) + Int(id == viewer and at == position and not is_paused)
+    }
+  }
 
   index = @make_stop(edit pool, position)
   edit stop = @stops[index]
@@ -79,8 +101,15 @@ pub fn Lane.add(edit self, edit pool: Pool, viewer: Size, position: Seconds, is_
 // The chain behind the viewer stays, for those who follow.
 pub fn Lane.remove(edit self, viewer: Size, position: Seconds, is_paused: Bool) {
   claim @has_same_chains(old self)
+  claim every id: Size {
+    every at: Size {
+      @times_playing(id, at)
+        == (old self).times_playing(id, at) - Int(id == viewer and at == position and not is_paused)
+    }
+  }
 
   index = @stops.partition_point(stop => stop.position < position)
+  if @stops[index].position != position { panic("a viewer has a stop at their position") }
   edit viewers = if is_paused { @stops[index].paused } else { @stops[index].playing }
   viewers.swap_remove(viewers.find(viewer) else panic("a viewer is where they were added"))
 }
@@ -88,7 +117,7 @@ pub fn Lane.remove(edit self, viewer: Size, position: Seconds, is_paused: Bool) 
 // Returns the index of the stop at this position. If it has to add one, it splits any chain there.
 fn Lane.make_stop(edit self, edit pool: Pool, position: Seconds) -> Int {
   proved require @is_sound(pool)
-  claim @keeps_chains(pool, old self, old pool)
+  claim @keeps_chains(pool, old self, old pool) and @has_same_viewers(old self)
   claim 0 <= result < @stops.size and @stops[result].position == position
 
   index = @stops.partition_point(stop => stop.position < position)
@@ -120,21 +149,31 @@ pub fn Lane.playing_at(self, index: Size) -> [Size] { @stops[index].playing }
 
 // Makes the next `play` pass over this stop.
 pub fn Lane.stall(edit self, index: Size) {
-  claim @has_same_chains(old self)
+  claim @has_same_chains(old self) and @has_same_viewers(old self)
 
   @stops[index].is_stalled = true
 }
 
-// Gives each playing viewer their next chunk, and returns how many chunks it fetched. Viewers who
-// reach the end of the show drop out of the lane.
-pub fn Lane.play(edit self, edit pool: Pool, deliver: fn(Size, [u8])) -> Size {
-  proved require @is_sound(pool)
-  claim @keeps_chains(pool, old self, old pool)
+// How many chunks a lane fetched in a second, and how many of its viewers reached the end.
+pub data Second { fetched: Size = 0, finished: Size = 0 }
 
-  var fetched = 0, index = 0
+// Gives each playing viewer their next chunk. Those who reach the end drop out of the lane.
+pub fn Lane.play(
+  edit self,
+  edit pool: Pool,
+  edit viewers: [Viewer],
+  deliver: fn(Size, [u8]),
+) -> Second {
+  proved require @is_sound(pool) and @agrees_with(viewers)
+  claim @keeps_chains(pool, old self, old pool) and @agrees_with(viewers)
+  claim spares_other_shows(viewers, old viewers, @show)
+
+  var second = Second {}, index = 0
   while index < @stops.size {
     invariant 0 <= index and are_lined_up(@stops, @show) and rise_from(@stops, index)
     invariant keep_chains(@stops, pool, old @stops, old pool, @show)
+    invariant agree(@stops, viewers, @show, @length)
+    invariant spares_other_shows(viewers, old viewers, @show)
 
     if @stops[index].is_stalled {
       @stops[index].is_stalled = false
@@ -144,21 +183,60 @@ pub fn Lane.play(edit self, edit pool: Pool, deliver: fn(Size, [u8])) -> Size {
         index += 1
       }
 
-      if advance(edit @stops, edit pool, @show, index) { fetched += 1 }
+      proof stop_agrees(@stops, index, viewers, @show, @length)
+      if advance(edit @stops, edit pool, @show, index) { second.fetched += 1 }
       edit stop = @stops[index]
-      for viewer in stop.playing { deliver(viewer, pool.newest(stop.chain)) }
-      if stop.position == @length { stop.playing.clear() }
+      hand_out(pool.newest(stop.chain), stop.playing, edit viewers, deliver)
+      if stop.position == @length {
+        second.finished += stop.playing.size
+        stop.playing.clear()
+      }
     }
 
     index += 1
   }
 
   merge_stops(edit @stops, edit pool, proof_only(@show))
-  fetched
+  second
+}
+
+pub spec fn spares_other_shows(viewers: [Viewer], were: [Viewer], show: Size) -> Bool {
+  viewers.size == were.size and every id, was in were { was.show == show or viewers[id] == was }
+}
+
+fn hand_out(chunk: [u8], party: [Size], edit viewers: [Viewer], deliver: fn(Size, [u8])) {
+  proved require every id in party {
+    id < viewers.size
+      and party.count_of(id) == 1
+      and viewers[id].state == :playing
+      and content.is_chunk(chunk, viewers[id].show, viewers[id].position)
+  }
+
+  claim every id, was in old viewers {
+    if party.count_of(id) > 0 {
+      viewers[id].is_playing_at(was.show, was.position + 1)
+    } else {
+      viewers[id] == was
+    }
+  }
+
+  for done, id in party {
+    invariant every other, was in old viewers {
+      if party[..done].count_of(other) > 0 {
+        viewers[other].is_playing_at(was.show, was.position + 1)
+      } else {
+        viewers[other] == was
+      }
+    }
+
+    viewers[id].receive(chunk, bytes => deliver(id, bytes))
+  }
 }
 
 // The paused viewers keep this stop, and the others move on from a new one.
 fn leave_paused_behind(edit stops: List<Stop>, index: Size) {
+  claim same_viewers(stops, old stops)
+
   playing = stops[index].playing.take()
   stops.insert(index + 1, Stop { position: stops[index].position, playing })
 }
@@ -170,6 +248,13 @@ fn advance(edit stops: [Stop], edit pool: Pool, show: Size, index: Size) -> Bool
   claim are_lined_up(stops, show) and rise_from(stops, index + 1)
   claim keep_chains(stops, pool, old stops, old pool, show)
   claim stops[index].position == (old stops)[index].position + 1 and stops[index].chain.size > 0
+  claim stops[index].playing == (old stops)[index].playing
+  claim every id: Size {
+    every at: Size {
+      times_in(stops, id, at) - stops[index].times_playing(id, at)
+        == times_in(old stops, id, at) - (old stops)[index].times_playing(id, at)
+    }
+  }
 
   needs_stream = not is_fed(stops, index)
   if needs_stream {
@@ -186,13 +271,13 @@ fn advance(edit stops: [Stop], edit pool: Pool, show: Size, index: Size) -> Bool
 fn merge_stops(edit stops: List<Stop>, edit pool: Pool, show: ProofOnly<Size>) {
   proved require are_lined_up(stops, show) and are_held(stops, pool)
   claim are_lined_up(stops, show) and rise_from(stops, 0)
-  claim keep_chains(stops, pool, old stops, old pool, show)
+  claim keep_chains(stops, pool, old stops, old pool, show) and same_viewers(stops, old stops)
 
   var kept = 0
   for index in 0..stops.size {
     invariant 0 <= kept <= index and stops.size == old stops.size
-    invariant keep_chains(stops, pool, old stops, old pool, show)
-    invariant every i in kept..index { stops[i].chain.size == 0 }
+    invariant keep_chains(stops, pool, old stops, old pool, show) and same_viewers(stops, old stops)
+    invariant every i in kept..index { stops[i].chain.size == 0 and stops[i].playing.is_empty() }
     invariant every stop in stops { stop.chain.ends_at(show, stop.position) }
     invariant every j in 0..stops.size {
       every i in 0..j {
@@ -258,13 +343,13 @@ fn Stop.gap(self, follower: Seconds, covered: Seconds) -> Gap {
 
 // Withdraws the memory that the last plan gave out. The chunks stay until `release_unreserved`.
 pub fn Lane.clear_reservations(edit self) {
-  claim @has_same_chains(old self)
+  claim @has_same_chains(old self) and @has_same_viewers(old self)
 
   for edit stop in @stops { stop.reserved = 0 }
 }
 
 pub fn Lane.reserve(edit self, index: Size, gap: Gap) {
-  claim @has_same_chains(old self)
+  claim @has_same_chains(old self) and @has_same_viewers(old self)
 
   @stops[index].reserved = gap.cost
 }
@@ -274,7 +359,7 @@ pub fn Lane.reserve(edit self, index: Size, gap: Gap) {
 pub fn Lane.reserve_part(edit self, edit pool: Pool, index: Size, gap: Gap, room: Size) -> Bool {
   require room < gap.cost
   proved require @is_sound(pool)
-  claim @keeps_chains(pool, old self, old pool)
+  claim @keeps_chains(pool, old self, old pool) and @has_same_viewers(old self)
 
   end = @stops[index].position - gap.cost + room
   if end <= @stops[index].chain_start() { return false }
@@ -285,9 +370,10 @@ pub fn Lane.reserve_part(edit self, edit pool: Pool, index: Size, gap: Gap, room
 
 pub fn Lane.release_unreserved(edit self, edit pool: Pool) {
   proved require @is_sound(pool)
-  claim @keeps_chains(pool, old self, old pool)
+  claim @keeps_chains(pool, old self, old pool) and @has_same_viewers(old self)
 
   for edit stop in @stops {
+    invariant same_viewers(@stops, old @stops)
     invariant are_lined_up(@stops, @show) and rise_from(@stops, 0)
     invariant keep_chains(@stops, pool, old @stops, old pool, @show)
 

@@ -1,4 +1,3 @@
-import ./content
 import ./pool { chunks_in }
 
 // The bytes of every chunk in the lane's chains, in the lane's order.
@@ -18,25 +17,30 @@ pub fn reserved_chunks(lane: Lane) -> List<(Int, Int)> {
 type Bench {
   lane: Lane = Lane.new(7, 20),
   pool: Pool = Pool.new(100, content.header_bytes),
-  positions: Map<Size, Seconds> = Map(),
+  viewers: List<Viewer> = List.filled(2, Viewer.new()),
 }
 
 fn Bench.add(edit self, viewer: Size, position: Seconds, is_paused: Bool = false) {
   @lane.add(edit @pool, viewer, position, is_paused)
-  @positions[viewer] = position
+  @viewers[viewer].apply(:start(7, position))
+  if is_paused { @viewers[viewer].apply(:pause) }
 }
+
+fn Bench.positions(self) -> List<Size> { @viewers.map(viewer => viewer.position) }
 
 // Returns how many chunks were fetched.
 fn Bench.play(edit self, seconds: Size) -> Int {
-  var fetched = 0
+  var fetched = 0, positions = @positions()
   for _ in 0..seconds {
-    fetched += @lane.play(edit @pool, (viewer, chunk) => {
-      edit position = @positions.get(viewer) else panic("the viewer was added")
-      expect content.has_header(chunk, 7, position)
-      position += 1
+    second = @lane.play(edit @pool, edit @viewers, (viewer, chunk) => {
+      expect content.has_header(chunk, 7, positions[viewer])
+      positions[viewer] += 1
     })
+
+    fetched += second.fetched
   }
 
+  expect positions == @positions()
   fetched
 }
 
@@ -53,7 +57,7 @@ test "a follower fetches only until they reach the leader's chain" {
   expect bench.play(5) == 5
   expect bench.layout() == [(10, 10), (15, 5)]
   expect bench.play(99) == 5
-  expect bench.positions.values() == [20, 20]
+  expect bench.positions() == [20, 20]
 }
 
 test "a viewer who lands in a chain splits it, and it's joined again when they go" {
@@ -76,5 +80,5 @@ test "a viewer meets one who is paused, and passes them" {
   expect bench.layout() == [(3, 3)]
   _ = bench.play(2)
   expect bench.layout() == [(3, 3), (5, 2)]
-  expect bench.positions.values() == [3, 5]
+  expect bench.positions() == [3, 5]
 }

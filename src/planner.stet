@@ -15,10 +15,10 @@ pub fn Planner.new() -> Planner { Planner { playing: Round {}, paused: Round {} 
 // reserved from the start, though its chain takes a while to grow. Returns how much is reserved.
 pub fn Planner.plan(edit self, edit lanes: [Lane], edit pool: Pool, memory: Size) -> Size {
   proved require are_sound(lanes, pool)
-  claim are_sound(lanes, pool)
+  claim are_sound(lanes, pool) and have_same_viewers(lanes, old lanes)
 
   for index, edit lane in lanes {
-    invariant are_sound(lanes, pool)
+    invariant are_sound(lanes, pool) and have_same_viewers(lanes, old lanes)
 
     lane.clear_reservations()
     lane.each_playing_gap((stop, gap) => @playing.offer(gap, Place { lane: index, stop }))
@@ -36,7 +36,7 @@ pub fn Planner.plan(edit self, edit lanes: [Lane], edit pool: Pool, memory: Size
   }
 
   for edit lane in lanes {
-    invariant are_sound(lanes, pool)
+    invariant are_sound(lanes, pool) and have_same_viewers(lanes, old lanes)
 
     lane.release_unreserved(edit pool)
   }
@@ -52,11 +52,11 @@ fn Round.offer(edit self, gap: Gap, place: Place) {
 // Reserves room for the best of the gaps that were offered, and returns the room that's left.
 fn Round.award(edit self, edit lanes: [Lane], edit pool: Pool, room: Size) -> Size {
   proved require are_sound(lanes, pool)
-  claim are_sound(lanes, pool)
+  claim are_sound(lanes, pool) and have_same_viewers(lanes, old lanes)
 
   choice = @chooser.choose(@gaps, room)
   for index, gap in @gaps {
-    invariant are_sound(lanes, pool)
+    invariant are_sound(lanes, pool) and have_same_viewers(lanes, old lanes)
 
     place = @places[index]
     if choice.has(index, gap) { lanes[place.lane].reserve(place.stop, gap) }
@@ -73,4 +73,8 @@ fn Round.award(edit self, edit lanes: [Lane], edit pool: Pool, room: Size) -> Si
   @gaps.clear()
   @places.clear()
   spare
+}
+
+pub spec fn have_same_viewers(lanes: [Lane], were: [Lane]) -> Bool {
+  lanes.size == were.size and every index, lane in lanes { lane.has_same_viewers(were[index]) }
 }

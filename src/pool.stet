@@ -39,7 +39,13 @@ pub spec fn Chain.is_apart_from(self, other: Chain) -> Bool {
 }
 
 // Slots are made when they're first needed, so a huge capacity costs nothing until it's used.
-pub type Pool { slot_bytes: Size, capacity: Int, links: List<u32>, bytes: List<u8>, free: Chain }
+pub type Pool {
+  pub readonly slot_bytes: Size,
+  capacity: Int,
+  links: List<u32>,
+  bytes: List<u8>,
+  free: Chain,
+}
   claim is_linked(@links, @free.slots)
   claim @bytes.size == @links.size * @slot_bytes
   claim @links.size <= max(@capacity, 0)
@@ -89,6 +95,7 @@ pub fn Pool.slots_in_use(self) -> Int { @links.size - @free.size }
 pub fn Pool.newest(self, chain: Chain) -> [u8] {
   require chain.size > 0
   proved require @holds(chain)
+  claim result.size == @slot_bytes
   claim chain.end >= 1
     and chain.end - 1 <= 1 << 56
     and content.is_chunk(result, chain.show, chain.end - 1)

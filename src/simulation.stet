@@ -5,7 +5,8 @@ import ./lane { Group, Lane, Place, are_sound }
 import ./link { Request }
 import ./planner { Planner }
 import ./pool { Pool }
-import ./schedule { Event, Schedule, Seconds }
+import ./schedule { Event, Schedule }
+import ./viewer { Viewer }
 
 pub data Setup {
   memory: Size,  // In chunks.
@@ -45,16 +46,6 @@ pub fn Outcome.totals(self) -> ShowTotals {
 // With no sharing, every chunk that's delivered would have crossed the link.
 pub fn ShowTotals.saved(self) -> Size { @delivered - @fetched }
 
-type State = away | playing | paused
-
-// A viewer's position is counted here, apart from the lanes, so that each delivery can be checked.
-type Viewer {
-  state: State = :away,
-  show: Size = 0,
-  position: Seconds = 0,
-  waited: Size = 0,  // Seconds stalled since their last chunk, or since they started the show.
-}
-
 pub type Simulation {
   schedule: read Schedule,
   setup: Setup,
@@ -69,6 +60,8 @@ pub type Simulation {
   pub readonly outcome: Outcome,
 }
   claim are_sound(@lanes, @pool)
+  claim every lane in @lanes { lane.agrees_with(@viewers) }
+  claim every lane in @lanes { @schedule.shows.get(lane.show)?.length == lane.length }
 
 pub fn Simulation.new(schedule: Schedule, setup: Setup) -> Simulation {
   // Each stream receives into a slot of its own, which the plan then keeps or releases.
@@ -77,7 +70,7 @@ pub fn Simulation.new(schedule: Schedule, setup: Setup) -> Simulation {
   Simulation {
     schedule,
     setup,
-    viewers: List.filled(schedule.viewers.size, Viewer {}),
+    viewers: List.filled(schedule.viewers.size, Viewer.new()),
     pool: Pool.new(slots, setup.carried_bytes),
     outcome: Outcome.new(schedule),
   }
@@ -123,15 +116,7 @@ pub fn Simulation.groups_by_show(self) -> Map<Size, List<Group>> {
 
 fn Simulation.apply(edit self, event: Event) {
   @leave_lane(event.viewer)
-  edit viewer = @viewers[event.viewer]
-  match event.action {
-    :start(show, position) => viewer = Viewer { state: :playing, show, position }
-    :pause => viewer.state = :paused
-    :resume => viewer.state = :playing
-    :seek(position) => viewer.position = position
-    :leave => viewer.state = :away
-  }
-
+  @viewers[event.viewer].apply(event.action)
   @enter_lane(event.viewer)
 }
 
@@ -140,7 +125,15 @@ fn Simulation.is_in_lane(self, viewer: Viewer) -> Bool {
   viewer.state != :away and viewer.position < @schedule.shows[viewer.show].length
 }
 
+spec fn Simulation.is_out_of_lanes(self, id: Size) -> Bool {
+  every lane in @lanes {
+    every position: Size { lane.times_playing(id, position) == 0 }
+  }
+}
+
 fn Simulation.enter_lane(edit self, id: Size) {
+  proved require @is_out_of_lanes(id)
+
   viewer = @viewers[id]
   if not @is_in_lane(viewer) { return }
   index = @lanes.partition_point(lane => lane.show < viewer.show)
@@ -153,6 +146,8 @@ fn Simulation.enter_lane(edit self, id: Size) {
 }
 
 fn Simulation.leave_lane(edit self, id: Size) {
+  claim @is_out_of_lanes(id)
+
   viewer = @viewers[id]
   if not @is_in_lane(viewer) { return }
   index = @lanes.partition_point(lane => lane.show < viewer.show)
@@ -187,7 +182,7 @@ fn Simulation.stall(edit self, place: Place) {
   edit lane = @lanes[place.lane]
   lane.stall(place.stop)
   for id in lane.playing_at(place.stop) {
-    @viewers[id].waited += 1
+    @viewers[id].stall()
     edit totals = @outcome.viewers[id]
     totals.stalled += 1
     totals.longest_stall = max(totals.longest_stall, @viewers[id].waited)
@@ -199,25 +194,19 @@ fn Simulation.play(edit self, receive: fn(Size, [u8])) {
   var streams = 0
   for edit lane in @lanes {
     invariant are_sound(@lanes, @pool)
+    invariant every each in @lanes { each.agrees_with(@viewers) }
+    invariant every each in @lanes { @schedule.shows.get(each.show)?.length == each.length }
 
-    length = @schedule.shows[lane.show].length
     edit totals = @outcome.shows[lane.show]
-    fetched = lane.play(edit @pool, (id, chunk) => {
-      edit viewer = @viewers[id]
-      if not content.has_header(chunk, viewer.show, viewer.position) {
-        panic("a viewer was sent the wrong chunk")
-      }
-
+    second = lane.play(edit @pool, edit @viewers, (id, chunk) => {
       receive(id, chunk)
       totals.delivered += 1
       @outcome.viewers[id].played += 1
-      viewer.position += 1
-      viewer.waited = 0
-      if viewer.position == length { @playing_count -= 1 }
     })
 
-    totals.fetched += fetched
-    streams += fetched
+    totals.fetched += second.fetched
+    streams += second.fetched
+    @playing_count -= second.finished
   }
 
   if @setup.streams is some(limit) and streams > limit { panic("the link was overloaded") }

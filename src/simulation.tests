@@ -110,12 +110,13 @@ fn Simulation.leak(edit self, count: Size) {
 }
 
 test "a chunk from the wrong show or position stops the run" {
+  // Ann is at 30 and bob at 20. With memory his chunk comes from a chain, and else by satellite.
   setup = Setup { memory: each(0, 10) }
-  (id, wrong) = (each(0, 1), "a viewer was sent the wrong chunk")
-  expect panic_after(setup, (edit _simulation) => {}) is none
-  expect panic_after(setup, (edit simulation) => simulation.viewers[id].show = 1) == wrong
-  expect panic_after(setup, (edit simulation) => simulation.viewers[id].position += 1) == wrong
-  expect panic_after(setup, (edit simulation) => simulation.viewers[id].position -= 1) == wrong
+  (id, position) = each((0, 30), (1, 20))
+  move_to = each((1, position), (0, position - 1), (0, position + 1))
+  expect panic_after(setup, (edit run) => run.viewers[id].apply(:start(0, position))) is none
+  expect panic_after(setup, (edit run) => run.viewers[id].apply(:start(move_to.0, move_to.1)))
+    == "a viewer was sent the wrong chunk"
 }
 
 test "one chunk more than was reserved stops the run, even with memory to spare" {

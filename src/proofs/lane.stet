@@ -28,3 +28,46 @@ spec fn keep_chains(stops: [Stop], pool: Pool, were: [Stop], old_pool: Pool, sho
       if old_pool.holds(chain) and chain.show != show { pool.holds(chain) }
     }
 }
+
+spec fn Stop.times_playing(self, id: Size, position: Size) -> Int {
+  if @position == position { @playing.count_of(id) } else { 0 }
+}
+
+spec fn times_in(stops: [Stop], id: Size, position: Size) -> Int {
+  claim result >= 0
+
+  stops.sum(stop => stop.times_playing(id, position))
+}
+
+spec fn same_viewers(stops: [Stop], were: [Stop]) -> Bool {
+  every id: Size {
+    every position: Size {
+      times_in(stops, id, position) == times_in(were, id, position)
+    }
+  }
+}
+
+spec fn agree(stops: [Stop], viewers: [Viewer], show: Size, length: Size) -> Bool {
+  every id: Size {
+    every position: Size {
+      times_in(stops, id, position) <= Int(
+        id < viewers.size and viewers[id].is_playing_at(show, position) and position < length
+      )
+    }
+  }
+}
+
+proof fn stop_agrees(stops: [Stop], index: Int, viewers: [Viewer], show: Size, length: Size) {
+  require 0 <= index < stops.size, agree(stops, viewers, show, length)
+
+  spec stop = stops[index]
+  claim every id: Size {
+    stop.playing.count_of(id) <= times_in(stops, id, stop.position)
+  }
+
+  claim every id in stop.playing {
+    id < viewers.size
+      and stop.playing.count_of(id) == 1
+      and viewers[id].is_playing_at(show, stop.position)
+  }
+}
