@@ -3,7 +3,7 @@
 // Chunks flow backward through a lane. Each second, the viewers at a stop take the oldest chunk of
 // the chain ahead of them, or else fetch it from the satellite, and then add it to the chain behind
 // them. So nobody ever searches for a chunk.
-part proofs/lane
+part lane_gaps, proofs/lane
 
 import ./content
 import ./gaps { Gap }
@@ -308,37 +308,6 @@ fn merge_stops(edit stops: List<Stop>, edit pool: Pool, show: ProofOnly<Size>) {
 fn can_merge(behind: Stop, ahead: Stop) -> Bool {
   behind.position == ahead.position
     or (behind.is_vacant() and behind.position == ahead.chain_start())
-}
-
-// Visits the gap from each source back to the nearest playing viewer, with the source's index.
-pub fn Lane.each_playing_gap(self, visit: fn(Size, Gap)) {
-  var follower: Seconds? = none, covered: Seconds = 0
-  for index, stop in @stops {
-    if not stop.is_source() { continue }
-    if follower is some(from) { visit(index, stop.gap(from, covered)) }
-    if not stop.playing.is_empty() { follower = stop.position }
-    covered = stop.position
-  }
-}
-
-// Visits the gap from each source that has no memory yet back to the nearest viewer, if they're
-// paused.
-pub fn Lane.each_paused_gap(self, visit: fn(Size, Gap)) {
-  var follower: Seconds? = none, covered: Seconds = 0
-  for index, stop in @stops {
-    if follower is some(from) and stop.is_source() and stop.reserved == 0 {
-      visit(index, stop.gap(from, covered))
-    }
-
-    if not stop.paused.is_empty() { follower = stop.position }
-    if not stop.playing.is_empty() { follower = none }
-    covered = stop.position
-  }
-}
-
-// The gap to this stop from a viewer whose shorter gaps reach as far as `covered`.
-fn Stop.gap(self, follower: Seconds, covered: Seconds) -> Gap {
-  Gap { length: @position - follower, cost: @position - covered, is_new: @chain.size <= 1 }
 }
 
 // Withdraws the memory that the last plan gave out. The chunks stay until `release_unreserved`.

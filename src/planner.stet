@@ -1,11 +1,10 @@
 // Shares the memory among the gaps of all the shows.
-import ./gaps { Chooser, Gap }
-import ./lane { Lane, Place, are_sound }
+import ./gaps { Chooser }
+import ./lane { Follower, Lane, Offers, are_sound }
 import ./pool { Pool }
 
-// Chooses among one kind of gap. The two lists run side by side, and are only kept to save
-// allocating them each second.
-type Round { chooser: Chooser = Chooser.new(), gaps: List<Gap> = [], places: List<Place> = [] }
+// Chooses among one kind of gap. The offers are only kept to save allocating them each second.
+type Round { chooser: Chooser = Chooser.new(), offers: Offers = Offers {} }
 
 pub type Planner { playing: Round, paused: Round }
 
@@ -17,23 +16,16 @@ pub fn Planner.plan(edit self, edit lanes: [Lane], edit pool: Pool, memory: Size
   proved require are_sound(lanes, pool)
   claim are_sound(lanes, pool) and have_same_viewers(lanes, old lanes)
 
-  for index, edit lane in lanes {
+  for edit lane in lanes {
     invariant are_sound(lanes, pool) and have_same_viewers(lanes, old lanes)
 
     lane.clear_reservations()
-    lane.each_playing_gap((stop, gap) => @playing.offer(gap, Place { lane: index, stop }))
   }
 
-  var spare = @playing.award(edit lanes, edit pool, memory)
+  var spare = @playing.award(edit lanes, edit pool, :playing, memory)
 
   // A paused viewer needs no stream, so their gap saves none yet, and only gets what's left over.
-  if spare > 0 {
-    for index, lane in lanes {
-      lane.each_paused_gap((stop, gap) => @paused.offer(gap, Place { lane: index, stop }))
-    }
-
-    spare = @paused.award(edit lanes, edit pool, spare)
-  }
+  if spare > 0 { spare = @paused.award(edit lanes, edit pool, :paused, spare) }
 
   for edit lane in lanes {
     invariant are_sound(lanes, pool) and have_same_viewers(lanes, old lanes)
@@ -44,21 +36,23 @@ pub fn Planner.plan(edit self, edit lanes: [Lane], edit pool: Pool, memory: Size
   memory - spare
 }
 
-fn Round.offer(edit self, gap: Gap, place: Place) {
-  @gaps.push(gap)
-  @places.push(place)
-}
-
-// Reserves room for the best of the gaps that were offered, and returns the room that's left.
-fn Round.award(edit self, edit lanes: [Lane], edit pool: Pool, room: Size) -> Size {
+// Reserves room for the best of one kind of gap, and returns the room that's left.
+fn Round.award(
+  edit self,
+  edit lanes: [Lane],
+  edit pool: Pool,
+  follower: Follower,
+  room: Size,
+) -> Size {
   proved require are_sound(lanes, pool)
   claim are_sound(lanes, pool) and have_same_viewers(lanes, old lanes)
 
-  choice = @chooser.choose(@gaps, room)
-  for index, gap in @gaps {
+  @offers.gather(lanes, follower)
+  choice = @chooser.choose(@offers.gaps, room)
+  for index, gap in @offers.gaps {
     invariant are_sound(lanes, pool) and have_same_viewers(lanes, old lanes)
 
-    place = @places[index]
+    place = @offers.places[index]
     if choice.has(index, gap) { lanes[place.lane].reserve(place.stop, gap) }
   }
 
@@ -66,12 +60,12 @@ fn Round.award(edit self, edit lanes: [Lane], edit pool: Pool, room: Size) -> Si
   // while. This comes last, since it adds a stop and so moves the places after it.
   var spare = choice.spare
   if choice.refused is some(index) {
-    place = @places[index]
-    if lanes[place.lane].reserve_part(edit pool, place.stop, @gaps[index], spare) { spare = 0 }
+    place = @offers.places[index]
+    if lanes[place.lane].reserve_part(edit pool, place.stop, @offers.gaps[index], spare) {
+      spare = 0
+    }
   }
 
-  @gaps.clear()
-  @places.clear()
   spare
 }
 

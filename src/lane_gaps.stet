@@ -1,0 +1,158 @@
+// Finds the gaps between a lane's stops.
+part of lane
+
+// Whose gaps they are: those of viewers who are playing, or of those who are paused.
+pub type Follower = playing | paused
+
+// Gaps, and the stops that they end at. The two lists run side by side.
+pub data Offers { gaps: List<Gap> = [], places: List<Place> = [] }
+
+// The gap that ends at this stop, if there is one. It ends at a playing viewer or at the end of a
+// chain, and reaches back to the nearest playing viewer. For a paused viewer's, they have to be the
+// very nearest viewer, and the stop mustn't have memory already.
+pub spec fn Lane.gap_to(self, index: Int, follower: Follower) -> Gap? {
+  if not 0 <= index < @stops.size { return none }
+  (end, behind) = (@stops[index], @stops[..index])
+  if end.playing.size == 0 and end.chain.size == 0 { return none }
+  match follower {
+    :playing => {
+      from = try behind.find_last_where(stop => stop.playing.size > 0)
+      covered = try behind.find_last_where(stop => stop.playing.size > 0 or stop.chain.size > 0)
+      gap_between(behind[from], behind[covered], end)
+    }
+    :paused => {
+      from = try behind.find_last_where(stop => stop.playing.size + stop.paused.size > 0)
+      if behind[from].playing.size > 0 or end.reserved > 0 { return none }
+      gap_between(behind[from], behind[index - 1], end)
+    }
+  }
+}
+
+spec fn gap_between(from: Stop, covered: Stop, end: Stop) -> Gap {
+  require from.position <= covered.position <= end.position
+
+  Gap {
+    length: end.position - from.position,
+    cost: end.position - covered.position,
+    is_new: end.chain.size < 2,
+  }
+}
+
+// Whether these are all the lanes' gaps before the stop `stop` of the lane `lane`, and no others,
+// in order of show and then of position.
+pub spec fn Offers.are_gaps_before(
+  self,
+  lanes: [Lane],
+  follower: Follower,
+  lane: Int,
+  stop: Int,
+) -> Bool {
+  @gaps.size == @places.size
+    and (every k, place in @places {
+      place.lane < lanes.size
+        and place.is_before(lane, stop)
+        and lanes[place.lane].gap_to(place.stop, follower) == @gaps[k]
+    })
+    and (every k in 0..@places.size {
+      every j in 0..k { @places[j].is_before(@places[k].lane, @places[k].stop) }
+    })
+    and every l, each in lanes {
+      every s: Size {
+        if (l < lane or (l == lane and s < stop)) and each.gap_to(s, follower) is not none {
+          any place in @places { place.lane == l and place.stop == s }
+        }
+      }
+    }
+}
+
+pub spec fn Offers.are_all_gaps(self, lanes: [Lane], follower: Follower) -> Bool {
+  @are_gaps_before(lanes, follower, lanes.size, 0)
+}
+
+pub spec fn Place.is_before(self, lane: Int, stop: Int) -> Bool {
+  @lane < lane or (@lane == lane and @stop < stop)
+}
+
+// Replaces the offers with the lanes' gaps.
+pub fn Offers.gather(edit self, lanes: [Lane], follower: Follower) {
+  claim @are_all_gaps(lanes, follower)
+
+  @gaps.clear()
+  @places.clear()
+  for lane in 0..lanes.size {
+    invariant @are_gaps_before(lanes, follower, lane, 0)
+
+    match follower {
+      :playing => @add_playing_gaps(lanes, lane)
+      :paused => @add_paused_gaps(lanes, lane)
+    }
+  }
+}
+
+// Adds the gap from each source back to the nearest playing viewer.
+fn Offers.add_playing_gaps(edit self, lanes: [Lane], lane: Size) {
+  require lane < lanes.size
+  proved require @are_gaps_before(lanes, :playing, lane, 0)
+  claim @are_gaps_before(lanes, :playing, lane + 1, 0)
+
+  stops = lanes[lane].stops
+  var follower: Seconds? = none, covered: Seconds = 0
+  for index, stop in stops {
+    invariant @are_gaps_before(lanes, :playing, lane, index)
+    invariant match stops[..index].find_last_where(each => each.playing.size > 0) {
+      some(at) => follower == stops[at].position
+      none => follower is none
+    }
+
+    invariant if stops[..index].find_last_where(
+      each => each.playing.size > 0 or each.chain.size > 0
+    ) is some(at) {
+      covered == stops[at].position
+    }
+
+    if not stop.is_source() { continue }
+    if follower is some(from) { @add(stop.gap(from, covered), Place { lane, stop: index }) }
+    if not stop.playing.is_empty() { follower = stop.position }
+    covered = stop.position
+  }
+}
+
+// Adds the gap from each source that has no memory yet back to the nearest viewer, if they're
+// paused.
+fn Offers.add_paused_gaps(edit self, lanes: [Lane], lane: Size) {
+  require lane < lanes.size
+  proved require @are_gaps_before(lanes, :paused, lane, 0)
+  claim @are_gaps_before(lanes, :paused, lane + 1, 0)
+
+  stops = lanes[lane].stops
+  var follower: Seconds? = none, covered: Seconds = 0
+  for index, stop in stops {
+    invariant @are_gaps_before(lanes, :paused, lane, index)
+    invariant match stops[..index].find_last_where(
+      each => each.playing.size + each.paused.size > 0
+    ) {
+      some(at) if stops[at].playing.size == 0 => follower == stops[at].position
+      else => follower is none
+    }
+
+    invariant index == 0 or covered == stops[index - 1].position
+
+    if follower is some(from) and stop.is_source() and stop.reserved == 0 {
+      @add(stop.gap(from, covered), Place { lane, stop: index })
+    }
+
+    if not stop.paused.is_empty() { follower = stop.position }
+    if not stop.playing.is_empty() { follower = none }
+    covered = stop.position
+  }
+}
+
+fn Offers.add(edit self, gap: Gap, place: Place) {
+  @gaps.push(gap)
+  @places.push(place)
+}
+
+// The gap to this stop from a viewer whose shorter gaps reach as far as `covered`.
+fn Stop.gap(self, follower: Seconds, covered: Seconds) -> Gap {
+  Gap { length: @position - follower, cost: @position - covered, is_new: @chain.size <= 1 }
+}
