@@ -3,7 +3,7 @@
 // Chunks flow backward through a lane. Each second, the viewers at a stop take the oldest chunk of
 // the chain ahead of them, or else fetch it from the satellite, and then add it to the chain behind
 // them. So nobody ever searches for a chunk.
-part lane_gaps, proofs/lane
+part lane_gaps, lane_memory, proofs/lane
 
 import ./content
 import ./gaps { Gap }
@@ -119,6 +119,7 @@ fn Lane.make_stop(edit self, edit pool: Pool, position: Seconds) -> Int {
   proved require @is_sound(pool)
   claim @keeps_chains(pool, old self, old pool) and @has_same_viewers(old self)
   claim 0 <= result < @stops.size and @stops[result].position == position
+  claim @reserved() == (old self).reserved()
 
   index = @stops.partition_point(stop => stop.position < position)
   var stop = Stop { position }
@@ -308,46 +309,6 @@ fn merge_stops(edit stops: List<Stop>, edit pool: Pool, show: ProofOnly<Size>) {
 fn can_merge(behind: Stop, ahead: Stop) -> Bool {
   behind.position == ahead.position
     or (behind.is_vacant() and behind.position == ahead.chain_start())
-}
-
-// Withdraws the memory that the last plan gave out. The chunks stay until `release_unreserved`.
-pub fn Lane.clear_reservations(edit self) {
-  claim @has_same_chains(old self) and @has_same_viewers(old self)
-
-  for edit stop in @stops { stop.reserved = 0 }
-}
-
-pub fn Lane.reserve(edit self, index: Size, gap: Gap) {
-  claim @has_same_chains(old self) and @has_same_viewers(old self)
-
-  @stops[index].reserved = gap.cost
-}
-
-// Cuts the chain of a gap that doesn't fit, and keeps the part within `room` of where its cost
-// begins. Returns false, and reserves nothing, if none of the chain is that near.
-pub fn Lane.reserve_part(edit self, edit pool: Pool, index: Size, gap: Gap, room: Size) -> Bool {
-  require room < gap.cost
-  proved require @is_sound(pool)
-  claim @keeps_chains(pool, old self, old pool) and @has_same_viewers(old self)
-
-  end = @stops[index].position - gap.cost + room
-  if end <= @stops[index].chain_start() { return false }
-  cut = @make_stop(edit pool, end)
-  @stops[cut].reserved = room
-  true
-}
-
-pub fn Lane.release_unreserved(edit self, edit pool: Pool) {
-  proved require @is_sound(pool)
-  claim @keeps_chains(pool, old self, old pool) and @has_same_viewers(old self)
-
-  for edit stop in @stops {
-    invariant same_viewers(@stops, old @stops)
-    invariant are_lined_up(@stops, @show) and rise_from(@stops, 0)
-    invariant keep_chains(@stops, pool, old @stops, old pool, @show)
-
-    if stop.reserved == 0 { pool.release(edit stop.chain) }
-  }
 }
 
 pub data Member { viewer: Size, is_paused: Bool }

@@ -11,6 +11,8 @@ pub data Offers { gaps: List<Gap> = [], places: List<Place> = [] }
 // chain, and reaches back to the nearest playing viewer. For a paused viewer's, they have to be the
 // very nearest viewer, and the stop mustn't have memory already.
 pub spec fn Lane.gap_to(self, index: Int, follower: Follower) -> Gap? {
+  claim if result is some(gap) { @is_covered_by(index, gap) }
+
   if not 0 <= index < @stops.size { return none }
   (end, behind) = (@stops[index], @stops[..index])
   if end.playing.size == 0 and end.chain.size == 0 { return none }
@@ -53,9 +55,7 @@ pub spec fn Offers.are_gaps_before(
         and place.is_before(lane, stop)
         and lanes[place.lane].gap_to(place.stop, follower) == @gaps[k]
     })
-    and (every k in 0..@places.size {
-      every j in 0..k { @places[j].is_before(@places[k].lane, @places[k].stop) }
-    })
+    and @are_in_order()
     and every l, each in lanes {
       every s: Size {
         if (l < lane or (l == lane and s < stop)) and each.gap_to(s, follower) is not none {
@@ -67,6 +67,12 @@ pub spec fn Offers.are_gaps_before(
 
 pub spec fn Offers.are_all_gaps(self, lanes: [Lane], follower: Follower) -> Bool {
   @are_gaps_before(lanes, follower, lanes.size, 0)
+}
+
+pub spec fn Offers.are_in_order(self) -> Bool {
+  every k, place in @places {
+    every j in 0..k { @places[j].is_before(place.lane, place.stop) }
+  }
 }
 
 pub spec fn Place.is_before(self, lane: Int, stop: Int) -> Bool {

@@ -1,6 +1,6 @@
 // Shares the memory among the gaps of all the shows.
-import ./gaps { Chooser }
-import ./lane { Follower, Lane, Offers, are_sound }
+import ./gaps { Choice, Chooser, chosen_cost, is_ahead_in_line }
+import ./lane { Follower, Lane, Offers, Place, are_sound }
 import ./pool { Pool }
 
 // Chooses among one kind of gap. The offers are only kept to save allocating them each second.
@@ -16,8 +16,12 @@ pub fn Planner.plan(edit self, edit lanes: [Lane], edit pool: Pool, memory: Size
   proved require are_sound(lanes, pool)
   claim are_sound(lanes, pool) and have_same_viewers(lanes, old lanes)
 
-  for edit lane in lanes {
+  // Rule 2.
+  claim pool.slots_in_use() <= result <= memory and result == reserved_in(lanes)
+
+  for done, edit lane in lanes {
     invariant are_sound(lanes, pool) and have_same_viewers(lanes, old lanes)
+    invariant every index in 0..done { lanes[index].reserved() == 0 }
 
     lane.clear_reservations()
   }
@@ -27,8 +31,12 @@ pub fn Planner.plan(edit self, edit lanes: [Lane], edit pool: Pool, memory: Size
   // A paused viewer needs no stream, so their gap saves none yet, and only gets what's left over.
   if spare > 0 { spare = @paused.award(edit lanes, edit pool, :paused, spare) }
 
-  for edit lane in lanes {
+  for done, edit lane in lanes {
     invariant are_sound(lanes, pool) and have_same_viewers(lanes, old lanes)
+    invariant reserved_in(lanes) == memory - spare
+    invariant every index, each in lanes {
+      if index < done { each.held() <= each.reserved() } else { each.reserves_enough() }
+    }
 
     lane.release_unreserved(edit pool)
   }
@@ -45,29 +53,92 @@ fn Round.award(
   room: Size,
 ) -> Size {
   proved require are_sound(lanes, pool)
-  claim are_sound(lanes, pool) and have_same_viewers(lanes, old lanes)
-
-  @offers.gather(lanes, follower)
-  choice = @chooser.choose(@offers.gaps, room)
-  for index, gap in @offers.gaps {
-    invariant are_sound(lanes, pool) and have_same_viewers(lanes, old lanes)
-
-    place = @offers.places[index]
-    if choice.has(index, gap) { lanes[place.lane].reserve(place.stop, gap) }
+  proved require every lane in lanes {
+    if follower == :playing { lane.reserved() == 0 } else { lane.reserves_enough() }
   }
 
-  // A gap that only just loses keeps most of its chain, so its follower needs no stream for a
-  // while. This comes last, since it adds a stop and so moves the places after it.
-  var spare = choice.spare
-  if choice.refused is some(index) {
-    place = @offers.places[index]
-    if lanes[place.lane].reserve_part(edit pool, place.stop, @offers.gaps[index], spare) {
-      spare = 0
+  claim are_sound(lanes, pool) and have_same_viewers(lanes, old lanes)
+  claim every lane in lanes { lane.reserves_enough() }
+  claim reserved_in(lanes) + result == reserved_in(old lanes) + room
+
+  @offers.gather(lanes, follower)
+  choice = reserve_best(edit lanes, @offers, edit @chooser, room)
+  prove every k, place in @offers.places {
+    lanes[place.lane].is_covered_by(place.stop, @offers.gaps[k])
+  }
+
+  prove every index, lane in lanes {
+    every stop: Size {
+      lane.reserved_at(stop) == (old lanes)[index].reserved_at(stop) or lane.has_enough_at(stop)
     }
   }
 
-  spare
+  prove every lane in lanes { lane.reserves_enough() }
+
+  // A gap that only just loses keeps most of its chain, so its follower needs no stream for a
+  // while. This comes last, since it adds a stop and so moves the places after it.
+  refused = choice.refused else return choice.spare
+  (place, gap) = (@offers.places[refused], @offers.gaps[refused])
+  is_used = lanes[place.lane].reserve_part(edit pool, place.stop, gap, choice.spare)
+  if is_used { 0 } else { choice.spare }
 }
+
+fn reserve_best(edit lanes: [Lane], offers: Offers, edit chooser: Chooser, room: Size) -> Choice {
+  spec gaps = offers.gaps
+  spec places = offers.places
+  proved require gaps.size == places.size and offers.are_in_order()
+  proved require every place in places {
+    place.lane < lanes.size and lanes[place.lane].reserved_at(place.stop) == 0
+  }
+
+  claim lanes.size == old lanes.size
+    and every index, lane in lanes { lane.has_same_stops((old lanes)[index]) }
+
+  // Rule 3. The gaps get their whole cost in turn, until one doesn't fit, and the rest get nothing.
+  claim every k, place in places {
+    is_in_time = if result.refused is some(at) {
+      at < gaps.size and is_ahead_in_line(gaps, k, at)
+    } else {
+      true
+    }
+
+    lanes[place.lane].reserved_at(place.stop) == if is_in_time { gaps[k].cost } else { 0 }
+  }
+
+  claim if result.refused is some(at) { at < gaps.size and gaps[at].cost > result.spare }
+  claim reserved_in(lanes) + result.spare == reserved_in(old lanes) + room
+  claim spares_the_rest(lanes, old lanes, places)
+
+  choice = chooser.choose(offers.gaps, room)
+  for index, gap in offers.gaps {
+    invariant lanes.size == old lanes.size
+      and every l, lane in lanes { lane.has_same_stops((old lanes)[l]) }
+    invariant every k, place in places {
+      lanes[place.lane].reserved_at(place.stop)
+        == if k < index and choice.has(k, gaps[k]) { gaps[k].cost } else { 0 }
+    }
+
+    invariant reserved_in(lanes) == reserved_in(old lanes) + chosen_cost(choice, gaps[..index])
+    invariant spares_the_rest(lanes, old lanes, places)
+
+    place = offers.places[index]
+    if choice.has(index, gap) { lanes[place.lane].reserve(place.stop, gap) }
+  }
+
+  choice
+}
+
+// Whether the stops that aren't among `places` have as much memory as they had.
+spec fn spares_the_rest(lanes: [Lane], were: [Lane], places: [Place]) -> Bool {
+  lanes.size == were.size and every index, lane in lanes {
+    every stop: Size {
+      lane.reserved_at(stop) == were[index].reserved_at(stop)
+        or any place in places { place.lane == index and place.stop == stop }
+    }
+  }
+}
+
+pub spec fn reserved_in(lanes: [Lane]) -> Int { lanes.sum(lane => lane.reserved()) }
 
 pub spec fn have_same_viewers(lanes: [Lane], were: [Lane]) -> Bool {
   lanes.size == were.size and every index, lane in lanes { lane.has_same_viewers(were[index]) }

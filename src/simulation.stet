@@ -60,6 +60,7 @@ pub type Simulation {
   pub readonly outcome: Outcome,
 }
   claim are_sound(@lanes, @pool)
+  claim @outcome.peak_held <= @outcome.peak_reserved <= @setup.memory
   claim every lane in @lanes { lane.agrees_with(@viewers) }
   claim every lane in @lanes { @schedule.shows.get(lane.show)?.length == lane.length }
 
@@ -93,6 +94,7 @@ pub fn Simulation.is_over(self) -> Bool {
 // viewer who gets a chunk, and its bytes.
 pub fn Simulation.step(edit self, receive: fn(Size, [u8])) -> Int {
   require not @is_over()
+  claim @keeps_to_memory()
 
   if @playing_count == 0 { @now = @schedule.events[@next_event].time }
   while @schedule.events.get(@next_event) is some(event) and event.time == @now {
@@ -106,6 +108,9 @@ pub fn Simulation.step(edit self, receive: fn(Size, [u8])) -> Int {
   @now += 1
   @now - 1
 }
+
+// Rule 2, of the slots that are really in use.
+pub spec fn Simulation.keeps_to_memory(self) -> Bool { @pool.slots_in_use() <= @setup.memory }
 
 // Leaves out the shows that nobody is watching.
 pub fn Simulation.groups_by_show(self) -> Map<Size, List<Group>> {
