@@ -3,7 +3,7 @@
 // Chunks flow backward through a lane. Each second, the viewers at a stop take the oldest chunk of
 // the chain ahead of them, or else fetch it from the satellite, and then add it to the chain behind
 // them. So nobody ever searches for a chunk.
-part lane_gaps, lane_memory, proofs/lane
+part lane_gaps, lane_memory, proofs/lane, proofs/lane_memory
 
 import ./content
 import ./gaps { Gap }
@@ -120,6 +120,9 @@ fn Lane.make_stop(edit self, edit pool: Pool, position: Seconds) -> Int {
   claim @keeps_chains(pool, old self, old pool) and @has_same_viewers(old self)
   claim 0 <= result < @stops.size and @stops[result].position == position
   claim @reserved() == (old self).reserved()
+  claim every at: Int {
+    if (old self).is_anchor(at) { @is_anchor(at) }
+  }
 
   index = @stops.partition_point(stop => stop.position < position)
   var stop = Stop { position }
@@ -167,7 +170,7 @@ pub fn Lane.play(
 ) -> Second {
   proved require @is_sound(pool) and @agrees_with(viewers)
   claim @keeps_chains(pool, old self, old pool) and @agrees_with(viewers)
-  claim spares_other_shows(viewers, old viewers, @show)
+  claim spares_other_shows(viewers, old viewers, @show) and @has_no_unused_stop()
 
   var second = Second {}, index = 0
   while index < @stops.size {
@@ -271,12 +274,13 @@ fn advance(edit stops: [Stop], edit pool: Pool, show: Size, index: Size) -> Bool
 // Merges stops that have met, joins chains that no viewer stands between, and drops unused stops.
 fn merge_stops(edit stops: List<Stop>, edit pool: Pool, show: ProofOnly<Size>) {
   proved require are_lined_up(stops, show) and are_held(stops, pool)
-  claim are_lined_up(stops, show) and rise_from(stops, 0)
+  claim are_lined_up(stops, show) and rise_from(stops, 0) and are_all_used(stops)
   claim keep_chains(stops, pool, old stops, old pool, show) and same_viewers(stops, old stops)
 
   var kept = 0
   for index in 0..stops.size {
     invariant 0 <= kept <= index and stops.size == old stops.size
+    invariant every i in 0..kept { not stops[i].is_vacant() or stops[i].chain.size > 0 }
     invariant keep_chains(stops, pool, old stops, old pool, show) and same_viewers(stops, old stops)
     invariant every i in kept..index { stops[i].chain.size == 0 and stops[i].playing.is_empty() }
     invariant every stop in stops { stop.chain.ends_at(show, stop.position) }

@@ -11,7 +11,7 @@ pub data Offers { gaps: List<Gap> = [], places: List<Place> = [] }
 // chain, and reaches back to the nearest playing viewer. For a paused viewer's, they have to be the
 // very nearest viewer, and the stop mustn't have memory already.
 pub spec fn Lane.gap_to(self, index: Int, follower: Follower) -> Gap? {
-  claim if result is some(gap) { @is_covered_by(index, gap) }
+  claim if result is some(gap) { @is_covered_by(index, gap) and gap.cost > 0 }
 
   if not 0 <= index < @stops.size { return none }
   (end, behind) = (@stops[index], @stops[..index])

@@ -1,6 +1,6 @@
 // Shares the memory among the gaps of all the shows.
 import ./gaps { Choice, Chooser, chosen_cost, is_ahead_in_line }
-import ./lane { Follower, Lane, Offers, Place, are_sound }
+import ./lane { Follower, Lane, Offers, Place, are_sound, shorter_gaps_anchor_it, stays_anchored }
 import ./pool { Pool }
 
 // Chooses among one kind of gap. The offers are only kept to save allocating them each second.
@@ -13,15 +13,19 @@ pub fn Planner.new() -> Planner { Planner { playing: Round {}, paused: Round {} 
 // Reserves memory for the best gaps, and releases every chunk outside them. A gap's whole cost is
 // reserved from the start, though its chain takes a while to grow. Returns how much is reserved.
 pub fn Planner.plan(edit self, edit lanes: [Lane], edit pool: Pool, memory: Size) -> Size {
-  proved require are_sound(lanes, pool)
+  proved require are_sound(lanes, pool) and every lane in lanes { lane.has_no_unused_stop() }
   claim are_sound(lanes, pool) and have_same_viewers(lanes, old lanes)
 
   // Rule 2.
   claim pool.slots_in_use() <= result <= memory and result == reserved_in(lanes)
 
+  // Rule 4.
+  claim every lane in lanes { lane.keeps_nothing_in_vain() }
+
   for done, edit lane in lanes {
     invariant are_sound(lanes, pool) and have_same_viewers(lanes, old lanes)
-    invariant every index in 0..done { lanes[index].reserved() == 0 }
+    invariant every index in 0..done { lanes[index].reserved() == 0 and lanes[index].is_anchored() }
+    invariant every each in lanes { each.has_no_unused_stop() }
 
     lane.clear_reservations()
   }
@@ -35,7 +39,11 @@ pub fn Planner.plan(edit self, edit lanes: [Lane], edit pool: Pool, memory: Size
     invariant are_sound(lanes, pool) and have_same_viewers(lanes, old lanes)
     invariant reserved_in(lanes) == memory - spare
     invariant every index, each in lanes {
-      if index < done { each.held() <= each.reserved() } else { each.reserves_enough() }
+      if index < done {
+        each.held() <= each.reserved() and each.keeps_nothing_in_vain()
+      } else {
+        each.reserves_enough() and each.is_anchored()
+      }
     }
 
     lane.release_unreserved(edit pool)
@@ -58,6 +66,8 @@ fn Round.award(
   }
 
   claim are_sound(lanes, pool) and have_same_viewers(lanes, old lanes)
+  proved require every lane in lanes { lane.is_anchored() and lane.has_no_unused_stop() }
+  claim every lane in lanes { lane.is_anchored() and lane.has_no_unused_stop() }
   claim every lane in lanes { lane.reserves_enough() }
   claim reserved_in(lanes) + result == reserved_in(old lanes) + room
 
@@ -73,7 +83,31 @@ fn Round.award(
     }
   }
 
-  prove every lane in lanes { lane.reserves_enough() }
+  prove every lane in lanes { lane.reserves_enough() and lane.has_no_unused_stop() }
+  spec gaps = @offers.gaps
+  prove every k, place in @offers.places {
+    if (if choice.refused is some(at) { k == at or is_ahead_in_line(gaps, k, at) } else { true }) {
+      lanes[place.lane].has_reserved_below((old lanes)[place.lane], follower, gaps[k].length)
+    }
+  }
+
+  prove every k, place in @offers.places {
+    if lanes[place.lane].has_reserved_below((old lanes)[place.lane], follower, gaps[k].length) {
+      lanes[place.lane].can_anchor(place.stop, gaps[k])
+    }
+  } by {
+    shorter_gaps_anchor_it(
+      lanes[place.lane],
+      (old lanes)[place.lane],
+      follower,
+      place.stop,
+      gaps[k],
+    )
+  }
+
+  prove every index, lane in lanes { lane.is_anchored() } by {
+    stays_anchored(lane, (old lanes)[index], follower)
+  }
 
   // A gap that only just loses keeps most of its chain, so its follower needs no stream for a
   // while. This comes last, since it adds a stop and so moves the places after it.

@@ -94,7 +94,7 @@ pub fn Simulation.is_over(self) -> Bool {
 // viewer who gets a chunk, and its bytes.
 pub fn Simulation.step(edit self, receive: fn(Size, [u8])) -> Int {
   require not @is_over()
-  claim @keeps_to_memory()
+  claim @keeps_to_memory() and @keeps_nothing_in_vain()
 
   if @playing_count == 0 { @now = @schedule.events[@next_event].time }
   while @schedule.events.get(@next_event) is some(event) and event.time == @now {
@@ -111,6 +111,11 @@ pub fn Simulation.step(edit self, receive: fn(Size, [u8])) -> Int {
 
 // Rule 2, of the slots that are really in use.
 pub spec fn Simulation.keeps_to_memory(self) -> Bool { @pool.slots_in_use() <= @setup.memory }
+
+// Rule 4.
+pub spec fn Simulation.keeps_nothing_in_vain(self) -> Bool {
+  every lane in @lanes { lane.keeps_nothing_in_vain() }
+}
 
 // Leaves out the shows that nobody is watching.
 pub fn Simulation.groups_by_show(self) -> Map<Size, List<Group>> {
@@ -196,8 +201,11 @@ fn Simulation.stall(edit self, place: Place) {
 }
 
 fn Simulation.play(edit self, receive: fn(Size, [u8])) {
+  claim every lane in @lanes { lane.has_no_unused_stop() }
+
   var streams = 0
-  for edit lane in @lanes {
+  for done, edit lane in @lanes {
+    invariant every index in 0..done { @lanes[index].has_no_unused_stop() }
     invariant are_sound(@lanes, @pool)
     invariant every each in @lanes { each.agrees_with(@viewers) }
     invariant every each in @lanes { @schedule.shows.get(each.show)?.length == each.length }
@@ -220,6 +228,8 @@ fn Simulation.play(edit self, receive: fn(Size, [u8])) {
 }
 
 fn Simulation.share_memory(edit self) {
+  proved require every lane in @lanes { lane.has_no_unused_stop() }
+
   reserved = @planner.plan(edit @lanes, edit @pool, @setup.memory)
   held = @pool.slots_in_use()
   if held > reserved { panic("a chunk was kept outside the reserved gaps") }
