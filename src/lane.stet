@@ -142,18 +142,29 @@ fn is_fed(stops: [Stop], index: Size) -> Bool {
   index + 1 < stops.size and stops[index + 1].chain_start() == stops[index].position
 }
 
-// Visits the index of each stop whose viewers need a stream this second.
-pub fn Lane.each_unfed(self, visit: fn(Size)) {
-  for index, stop in @stops {
-    if not stop.playing.is_empty() and not is_fed(@stops, index) { visit(index) }
-  }
+pub fn Lane.stop_count(self) -> Size { @stops.size }
+
+// Whether this stop's viewers need a stream this second.
+pub fn Lane.needs_stream(self, index: Size) -> Bool {
+  index < @stops.size and not @stops[index].playing.is_empty() and not is_fed(@stops, index)
 }
 
 pub fn Lane.playing_at(self, index: Size) -> [Size] { @stops[index].playing }
 
+pub spec fn Lane.party(self, index: Int) -> [Size] {
+  if 0 <= index < @stops.size { @stops[index].playing } else { [] }
+}
+
+pub spec fn Lane.is_stalled(self, index: Int) -> Bool {
+  0 <= index < @stops.size and @stops[index].is_stalled
+}
+
 // Makes the next `play` pass over this stop.
 pub fn Lane.stall(edit self, index: Size) {
   claim @has_same_chains(old self) and @has_same_viewers(old self)
+  claim every at: Size {
+    @is_stalled(at) == (at == index or (old self).is_stalled(at))
+  }
 
   @stops[index].is_stalled = true
 }

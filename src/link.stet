@@ -1,10 +1,67 @@
 // Decides who stalls when more streams are wanted than the satellite link carries.
 import splitmix
-import ./lane { Place }
+import ./lane { Lane, Place }
+import ./viewer { Viewer }
 
 // The viewers at one stop, who need a chunk that isn't in memory. `waited` and `stalled` are the
 // worst among them: the seconds stalled since their last chunk, and in all.
 pub data Request { place: Place, viewer_count: Size, waited: Size = 0, stalled: Size = 0 }
+
+// Whether every stop that needs a stream has a request, and no other has.
+pub spec fn are_all_requests(requests: [Request], lanes: [Lane]) -> Bool {
+  (every request in requests { request.is_needed(lanes) }) and every index, lane in lanes {
+    every stop: Size {
+      if lane.needs_stream(stop) { is_requested(requests, index, stop) }
+    }
+  }
+}
+
+pub spec fn is_requested(requests: [Request], lane: Int, stop: Int) -> Bool {
+  any request in requests { request.place.lane == lane and request.place.stop == stop }
+}
+
+pub spec fn Request.is_needed(self, lanes: [Lane]) -> Bool {
+  @place.lane < lanes.size and lanes[@place.lane].needs_stream(@place.stop)
+}
+
+// Replaces the requests with this second's. Their waits are left at 0, since they seldom matter.
+pub fn gather(edit requests: List<Request>, lanes: [Lane]) {
+  claim are_all_requests(requests, lanes) and every request in requests { request.waited == 0 }
+
+  requests.clear()
+  for index, lane in lanes {
+    invariant every request in requests { request.is_needed(lanes) and request.waited == 0 }
+    invariant every done in 0..index {
+      every stop: Size {
+        if lanes[done].needs_stream(stop) { is_requested(requests, done, stop) }
+      }
+    }
+
+    for stop in 0..lane.stop_count() {
+      invariant every request in requests { request.is_needed(lanes) and request.waited == 0 }
+      invariant every done in 0..index + 1 {
+        every at: Size {
+          if (done < index or at < stop) and lanes[done].needs_stream(at) {
+            is_requested(requests, done, at)
+          }
+        }
+      }
+
+      if not lane.needs_stream(stop) { continue }
+      place = Place { lane: index, stop }
+      requests.push(Request { place, viewer_count: lane.playing_at(stop).size })
+    }
+  }
+}
+
+// The longest that anyone in the party has been waiting for their next chunk.
+pub spec fn longest_wait(party: [Size], viewers: [Viewer]) -> Int {
+  claim result >= 0
+  claim every id in party { id >= viewers.size or viewers[id].waited <= result }
+
+  id = party.last() else return 0
+  max(longest_wait(party[..party.size - 1], viewers), viewers.get(id)?.waited else 0)
+}
 
 // The longest wait goes first, so nobody waits for ever. After that a stream goes where it spares
 // the most viewers, and then to those who have had the worst of it so far.

@@ -2,7 +2,7 @@
 // everyone who is playing and hasn't stalled gets a chunk, and then the memory is shared out again.
 import ./content
 import ./lane { Group, Lane, Place, are_sound }
-import ./link { Request }
+import ./link { Request, longest_wait }
 import ./planner { Planner }
 import ./pool { Pool }
 import ./schedule { Event, Schedule }
@@ -167,28 +167,73 @@ fn Simulation.leave_lane(edit self, id: Size) {
 
 // Stalls the viewers who need a stream and can't have one.
 fn Simulation.share_link(edit self) {
-  streams = @setup.streams else return
-  @requests.clear()
-  for index, lane in @lanes {
-    lane.each_unfed(stop => @requests.push(Request {
-      place: Place { lane: index, stop },
-      viewer_count: lane.playing_at(stop).size,
-    }))
+  // Rule 5. Nobody is refused a stream while it goes to a party that has waited less.
+  claim every refused: Place {
+    if @is_stalled(refused) and not (old self).is_stalled(refused) {
+      (old self).needs_stream(refused) and every served: Place {
+        if (old self).needs_stream(served) and not @is_stalled(served) {
+          (old self).wait_at(served) >= (old self).wait_at(refused)
+        }
+      }
+    }
   }
 
+  streams = @setup.streams else return
+  link.gather(edit @requests, @lanes)
   if @requests.size <= streams { return }
-  for edit request in @requests {
-    for id in @lanes[request.place.lane].playing_at(request.place.stop) {
+  spec gathered = @requests
+  for done, edit request in @requests {
+    invariant every k, each in @requests {
+      each.place == gathered[k].place
+        and each.waited == if k < done { (old self).wait_at(each.place) } else { 0 }
+    }
+
+    party = @lanes[request.place.lane].playing_at(request.place.stop)
+    for counted, id in party {
+      invariant request.waited == longest_wait(party[..counted], @viewers)
+
       request.waited = max(request.waited, @viewers[id].waited)
       request.stalled = max(request.stalled, @outcome.viewers[id].stalled)
     }
   }
 
+  prove link.are_all_requests(@requests, @lanes)
   link.put_served_first(edit @requests, streams)
-  for index in streams..@requests.size { @stall(@requests[index].place) }
+  spec queue = @requests
+  prove link.are_all_requests(queue, @lanes)
+  prove every request in queue { request.waited == (old self).wait_at(request.place) }
+  for index in streams..@requests.size {
+    invariant @requests == queue
+    invariant every place: Place {
+      @is_stalled(place)
+        == ((old self).is_stalled(place) or any k in streams..index { queue[k].place == place })
+    }
+
+    @stall(@requests[index].place)
+  }
+}
+
+spec fn Simulation.needs_stream(self, place: Place) -> Bool {
+  place.lane < @lanes.size and @lanes[place.lane].needs_stream(place.stop)
+}
+
+spec fn Simulation.is_stalled(self, place: Place) -> Bool {
+  place.lane < @lanes.size and @lanes[place.lane].is_stalled(place.stop)
+}
+
+spec fn Simulation.wait_at(self, place: Place) -> Int {
+  if place.lane < @lanes.size {
+    longest_wait(@lanes[place.lane].party(place.stop), @viewers)
+  } else {
+    0
+  }
 }
 
 fn Simulation.stall(edit self, place: Place) {
+  claim every at: Place {
+    @is_stalled(at) == (at == place or (old self).is_stalled(at))
+  }
+
   edit lane = @lanes[place.lane]
   lane.stall(place.stop)
   for id in lane.playing_at(place.stop) {
