@@ -219,6 +219,7 @@ pub spec fn spares_other_shows(viewers: [Viewer], were: [Viewer], show: Size) ->
   viewers.size == were.size and every id, was in were { was.show == show or viewers[id] == was }
 }
 
+// Gives one chunk to everyone at a stop.
 fn hand_out(chunk: [u8], party: [Size], edit viewers: [Viewer], deliver: fn(Size, [u8])) {
   proved require every id in party {
     id < viewers.size
@@ -290,6 +291,7 @@ fn merge_stops(edit stops: List<Stop>, edit pool: Pool, show: ProofOnly<Size>) {
 
   var kept = 0
   for index in 0..stops.size {
+    // The stops before `kept` are finished, and those from there to `index` are left empty.
     invariant 0 <= kept <= index and stops.size == old stops.size
     invariant every i in 0..kept { not stops[i].is_vacant() or stops[i].chain.size > 0 }
     invariant keep_chains(stops, pool, old stops, old pool, show) and same_viewers(stops, old stops)

@@ -86,8 +86,6 @@ pub fn Offers.gather(edit self, lanes: [Lane], follower: Follower) {
   @gaps.clear()
   @places.clear()
   for lane in 0..lanes.size {
-    invariant @are_gaps_before(lanes, follower, lane, 0)
-
     match follower {
       :playing => @add_playing_gaps(lanes, lane)
       :paused => @add_paused_gaps(lanes, lane)

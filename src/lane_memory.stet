@@ -15,10 +15,6 @@ pub spec fn Lane.reserves_enough(self) -> Bool {
   }
 }
 
-pub spec fn Lane.has_enough_at(self, index: Int) -> Bool {
-  0 <= index < @stops.size and @stops[index].chain.size <= @stops[index].reserved
-}
-
 // Rule 4. Each chunk that's kept has a viewer who hasn't passed it, and who is in its group: all
 // the way from them to the chunk, there's memory reserved.
 pub spec fn Lane.keeps_nothing_in_vain(self) -> Bool {
@@ -81,8 +77,8 @@ pub spec fn Lane.is_covered_by(self, index: Int, gap: Gap) -> Bool {
 pub fn Lane.reserve_part(edit self, edit pool: Pool, index: Size, gap: Gap, room: Size) -> Bool {
   require room < gap.cost
   proved require @is_sound(pool) and @reserves_enough() and @is_covered_by(index, gap)
-  claim @keeps_chains(pool, old self, old pool) and @has_same_viewers(old self)
   proved require @is_anchored() and @can_anchor(index, gap) and @has_no_unused_stop()
+  claim @keeps_chains(pool, old self, old pool) and @has_same_viewers(old self)
   claim @reserves_enough() and @is_anchored() and @has_no_unused_stop()
   claim @reserved() == (old self).reserved() + if result { room } else { 0 }
 
@@ -90,16 +86,16 @@ pub fn Lane.reserve_part(edit self, edit pool: Pool, index: Size, gap: Gap, room
   if end <= @stops[index].chain_start() { return false }
   cut = @make_stop(edit pool, end)
   prove @is_anchored() and @is_anchor(end - room)
-  spec uncut = self
+  spec unreserved = self
   @stops[cut].reserved = room
-  prove every i, stop in uncut.stops {
+  prove every i, stop in unreserved.stops {
     @stops[i].position == stop.position
       and @stops[i].reserved >= stop.reserved
       and @stops[i].is_vacant() == stop.is_vacant()
   }
 
   prove every at: Int {
-    if uncut.is_anchor(at) { @is_anchor(at) }
+    if unreserved.is_anchor(at) { @is_anchor(at) }
   }
 
   true
@@ -114,7 +110,6 @@ pub fn Lane.release_unreserved(edit self, edit pool: Pool) {
   for done, edit stop in @stops {
     invariant are_lined_up(@stops, @show) and rise_from(@stops, 0)
     invariant keep_chains(@stops, pool, old @stops, old pool, @show)
-    invariant same_viewers(@stops, old @stops) and @is_anchored()
     invariant every index in 0..done { @stops[index].chain.size <= @stops[index].reserved }
 
     if stop.reserved == 0 { pool.release(edit stop.chain) }

@@ -31,14 +31,8 @@ pub fn gather(edit requests: List<Request>, lanes: [Lane]) {
   requests.clear()
   for index, lane in lanes {
     invariant every request in requests { request.is_needed(lanes) and request.waited == 0 }
-    invariant every done in 0..index {
-      every stop: Size {
-        if lanes[done].needs_stream(stop) { is_requested(requests, done, stop) }
-      }
-    }
 
     for stop in 0..lane.stop_count() {
-      invariant every request in requests { request.is_needed(lanes) and request.waited == 0 }
       invariant every done in 0..index + 1 {
         every at: Size {
           if (done < index or at < stop) and lanes[done].needs_stream(at) {
@@ -96,8 +90,7 @@ pub fn put_served_first(edit requests: [Request], streams: Int) {
 
   var low = 0, high = requests.size
   while low < streams < high {
-    invariant 0 <= low <= streams <= high <= requests.size
-    invariant is_permutation(requests, old requests)
+    // Only those from `low` to `high` may still be on the wrong side.
     invariant is_divided_at(requests, low) and is_divided_at(requests, high)
     decreases high - low
 

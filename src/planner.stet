@@ -49,6 +49,8 @@ pub fn Planner.plan(edit self, edit lanes: [Lane], edit pool: Pool, memory: Size
     lane.release_unreserved(edit pool)
   }
 
+  // Every slot that's in use is in some lane, and each lane keeps no more than it has reserved.
+  proof sum_le(lanes, lane => lane.held(), lane => lane.reserved())
   memory - spare
 }
 
@@ -65,23 +67,14 @@ fn Round.award(
     if follower == :playing { lane.reserved() == 0 } else { lane.reserves_enough() }
   }
 
-  claim are_sound(lanes, pool) and have_same_viewers(lanes, old lanes)
   proved require every lane in lanes { lane.is_anchored() and lane.has_no_unused_stop() }
+  claim are_sound(lanes, pool) and have_same_viewers(lanes, old lanes)
   claim every lane in lanes { lane.is_anchored() and lane.has_no_unused_stop() }
   claim every lane in lanes { lane.reserves_enough() }
   claim reserved_in(lanes) + result == reserved_in(old lanes) + room
 
   @offers.gather(lanes, follower)
   choice = reserve_best(edit lanes, @offers, edit @chooser, room)
-  prove every k, place in @offers.places {
-    lanes[place.lane].is_covered_by(place.stop, @offers.gaps[k])
-  }
-
-  prove every index, lane in lanes {
-    every stop: Size {
-      lane.reserved_at(stop) == (old lanes)[index].reserved_at(stop) or lane.has_enough_at(stop)
-    }
-  }
 
   prove every lane in lanes { lane.reserves_enough() and lane.has_no_unused_stop() }
   spec gaps = @offers.gaps
@@ -96,13 +89,9 @@ fn Round.award(
       lanes[place.lane].can_anchor(place.stop, gaps[k])
     }
   } by {
-    shorter_gaps_anchor_it(
-      lanes[place.lane],
-      (old lanes)[place.lane],
-      follower,
-      place.stop,
-      gaps[k],
-    )
+    // So a chosen gap always joins up with its viewer.
+    was = (old lanes)[place.lane]
+    shorter_gaps_anchor_it(lanes[place.lane], was, follower, place.stop, gaps[k])
   }
 
   prove every index, lane in lanes { lane.is_anchored() } by {
@@ -117,6 +106,7 @@ fn Round.award(
   if is_used { 0 } else { choice.spare }
 }
 
+// Chooses among the offers, and reserves the whole cost of each gap that's chosen.
 fn reserve_best(edit lanes: [Lane], offers: Offers, edit chooser: Chooser, room: Size) -> Choice {
   spec gaps = offers.gaps
   spec places = offers.places

@@ -186,7 +186,6 @@ pub fn Pool.split(self, edit chain: Chain, count: Int) -> Chain {
 
   var last = chain.first, next = chain.first
   for done in 0..count {
-    invariant done == 0 or last == chain.slots[done - 1]
     invariant done == chain.size or next == chain.slots[done]
 
     last = next

@@ -59,8 +59,10 @@ pub type Simulation {
   planner: Planner = Planner.new(),
   pub readonly outcome: Outcome,
 }
+  // The chains have the right chunks, and every slot that's in use is in one of them.
   claim are_sound(@lanes, @pool)
   claim @outcome.peak_held <= @outcome.peak_reserved <= @setup.memory
+  // Nobody plays in a lane at any show or position but their own.
   claim every lane in @lanes { lane.agrees_with(@viewers) }
   claim every lane in @lanes { @schedule.shows.get(lane.show)?.length == lane.length }
 
@@ -181,13 +183,7 @@ fn Simulation.share_link(edit self) {
   streams = @setup.streams else return
   link.gather(edit @requests, @lanes)
   if @requests.size <= streams { return }
-  spec gathered = @requests
-  for done, edit request in @requests {
-    invariant every k, each in @requests {
-      each.place == gathered[k].place
-        and each.waited == if k < done { (old self).wait_at(each.place) } else { 0 }
-    }
-
+  for edit request in @requests {
     party = @lanes[request.place.lane].playing_at(request.place.stop)
     for counted, id in party {
       invariant request.waited == longest_wait(party[..counted], @viewers)
@@ -197,13 +193,11 @@ fn Simulation.share_link(edit self) {
     }
   }
 
-  prove link.are_all_requests(@requests, @lanes)
   link.put_served_first(edit @requests, streams)
   spec queue = @requests
   prove link.are_all_requests(queue, @lanes)
   prove every request in queue { request.waited == (old self).wait_at(request.place) }
   for index in streams..@requests.size {
-    invariant @requests == queue
     invariant every place: Place {
       @is_stalled(place)
         == ((old self).is_stalled(place) or any k in streams..index { queue[k].place == place })

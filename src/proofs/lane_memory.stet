@@ -45,19 +45,6 @@ pub proof fn shorter_gaps_anchor_it(
   require lane.has_same_stops(was), was.has_no_unused_stop(), was.gap_to(index, follower) == gap
   require lane.has_reserved_below(was, follower, gap.length)
   claim lane.can_anchor(index, gap)
-
-  behind = was.stops[..index]
-  covered = if follower == :paused {
-    index - 1
-  } else {
-    behind.find_last_where(stop => stop.playing.size > 0 or stop.chain.size > 0) else 0
-  }
-
-  prove 0 <= covered < index and was.stops[covered].position == was.stops[index].position - gap.cost
-  prove not was.stops[covered].is_vacant()
-    or was.reserved_at(covered) > 0
-    or (was.gap_to(covered, follower) is some(shorter) and shorter.length < gap.length)
-  prove not lane.stops[covered].is_vacant() or lane.stops[covered].reserved > 0
 }
 
 pub proof fn stays_anchored(lane: Lane, was: Lane, follower: Follower) {
@@ -89,10 +76,7 @@ proof fn reservations_lead_to_viewers(lane: Lane, index: Int) {
   start = stop.position - stop.reserved
   if stop.reserved > 0 {
     if lane.stops.find_where(each => each.position == start) is some(anchor) {
-      if lane.stops[anchor].is_vacant() {
-        reservations_lead_to_viewers(lane, anchor)
-        prove lane.is_awaited(start - 1)
-      }
+      if lane.stops[anchor].is_vacant() { reservations_lead_to_viewers(lane, anchor) }
     }
   }
 }
