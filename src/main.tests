@@ -1,5 +1,7 @@
 // These tests run the real main on a simulated machine.
 import server/scenarios { CommandResult, run_command }
+import ./model { Chunk, Model }
+import ./samples { random_schedule_text }
 
 const pair = """
   show news 100
@@ -166,5 +168,115 @@ test "a wrong option is refused by name" with scenarios {
 
     result = run_command("pair {arguments}")
     expect result.exit_code == 2 and result.stdout == "" and result.stderr.lines()[0].contains(name)
+  })
+}
+
+// All that happens in a run of the plain model.
+data History {
+  deliveries: List<(Int, Chunk)> = [],
+  fetched: List<Chunk> = [],
+  stalls: List<Int> = [],  // The show of each second that anyone stalled.
+  peak_held: Int = 0,
+  peak_streams: Int = 0,
+}
+
+fn History.of(plan: Schedule, memory: Int, streams: Int) -> History {
+  var history = History {}, model = Model.new(plan, memory, streams), now = 0
+  while plan.events.any(event => event.time >= now) or not model.playing(plan).is_empty() {
+    model.run_second(plan, now)
+    history.deliveries.extend(model.deliveries)
+    history.fetched.extend(model.fetched)
+    history.stalls.extend(model.stalls.map(viewer => model.people[viewer].show))
+    history.peak_held = max(history.peak_held, model.held.size)
+    history.peak_streams = max(history.peak_streams, model.fetched.size)
+    now += 1
+  }
+
+  history
+}
+
+// The size of this many chunks of 1,000 bytes. These schedules never come to a gigabyte.
+fn size_of(chunks: Int) -> Text {
+  if chunks == 0 { return "0 B" }
+  if chunks < 1000 { return "{chunks}.0 kB" }
+  "{(chunks + 50) / 1000}.{(chunks + 50) / 100 % 10} MB"
+}
+
+fn exact_size_of(chunks: Int) -> Text {
+  "{size_of(chunks)} ({(chunks * 1000).with_commas()} bytes)"
+}
+
+fn share_of(part: Int, whole: Int) -> Text {
+  per_mille = if whole == 0 { 0 } else { (part * 2000 / whole + 1) / 2 }
+  "{per_mille / 10}.{per_mille % 10}%"
+}
+
+fn has_row(report: Str, row: Str) -> Bool {
+  report.lines().any(line => line.words().list() == row.words().list())
+}
+
+test "the report's figures are the plain model's, and add up" (
+  seed: u64,
+  drawn_memory: u8,
+  drawn_streams: u8,
+) with scenarios {
+  (memory, streams) = (Int(drawn_memory) % 32, 1 + Int(drawn_streams) % 6)
+  input = random_schedule_text(seed)
+  plan = schedule.parse(input)
+  history = History.of(plan, memory, streams)
+  saved = history.deliveries.size - history.fetched.size
+  var rows: List<Text> = [
+    "Received {exact_size_of(history.deliveries.size)}",
+    "By satellite {exact_size_of(history.fetched.size)}",
+    "Saved {exact_size_of(saved)}, or {share_of(saved, history.deliveries.size)}",
+    "Peak streams {history.peak_streams} of {streams}",
+    "Peak memory {size_of(history.peak_held)} of {size_of(memory)}",
+  ]
+
+  for index, show in plan.shows {
+    received = history.deliveries.count(((_, chunk)) => chunk.0 == index)
+    fetched = history.fetched.count(chunk => chunk.0 == index)
+    rows.push(
+      "{show.name} {size_of(received)} {size_of(fetched)} {size_of(received - fetched)} "
+        + "{share_of(received - fetched, received)} "
+        + schedule.time_text(history.stalls.count(each => each == index))
+    )
+  }
+
+  other = History.of(plan, memory + 9, streams)
+  other_saved = other.deliveries.size - other.fetched.size
+  rows.push(
+    "{size_of(memory + 9)} {size_of(other_saved)} {share_of(other_saved, other.deliveries.size)} "
+      + "{if other_saved < saved { "-" } else { "+" }}{size_of((other_saved - saved).abs())} "
+      + "{schedule.time_text(other.stalls.size)} {other.peak_streams}"
+  )
+
+  with_tool(() => {
+    options = "--chunk 1k --memory {memory}k --compare {memory + 9}k --streams {streams}"
+    report = run_command(options, input: input).stdout
+    for row in rows { expect has_row(report, row) }
+  })
+}
+
+test "a dump has the chunks that the plain model gives that viewer, and nobody else's" (
+  seed: u64,
+  drawn_memory: u8,
+  drawn_streams: u8,
+) with scenarios {
+  (memory, streams) = (Int(drawn_memory) % 32, 1 + Int(drawn_streams) % 6)
+  input = random_schedule_text(seed)
+  plan = schedule.parse(input)
+  viewer = Int(seed % u64(plan.viewers.size))
+  var expected = ""
+  for (receiver, (show, position)) in History.of(plan, memory, streams).deliveries {
+    if receiver != viewer { continue }
+
+    // A chunk of 16 bytes is all header, and these numbers are small enough to be one ASCII byte.
+    for number in [show, position] { expected.add("{Char(u8(number))}".pad_end(8, '\0')) }
+  }
+
+  with_tool(() => {
+    options = "--chunk 16 --memory {memory * 16} --streams {streams} --dump {plan.viewers[viewer]}"
+    expect run_command(options, input: input) == CommandResult { stdout: expected }
   })
 }

@@ -2,8 +2,10 @@
 import random
 import ./schedule { Schedule, parse }
 
+pub fn random_schedule(seed: u64) -> Schedule { parse(random_schedule_text(seed)) }
+
 // A crowded schedule of short shows, in which viewers keep running into each other.
-pub fn random_schedule(seed: u64) -> Schedule {
+pub fn random_schedule_text(seed: u64) -> Text {
   var rng = random.new(seed), text = ""
   lengths = List.filled_by(1 + rng.below(3), _ => 1 + rng.below(50))
   for show, length in lengths { text.add("show s{show} {length}\n") }
@@ -32,5 +34,5 @@ pub fn random_schedule(seed: u64) -> Schedule {
     }
   }
 
-  parse(text)
+  text
 }
