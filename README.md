@@ -62,8 +62,17 @@ The shows' bytes are made up (src/content.stet). A report moves only each chunk'
 
 ## What's proved, checked and tested
 
-**Proved,** of the choice among any list of gaps (src/gaps.stet): the chosen gaps fit in the memory, none is chosen in place of a shorter one, and the choice stops early only because a shortest remaining gap doesn't fit. It always ends, and never panics. Finding the gaps and acting on the choice are only tested.
+The numbers are those of the rules in NOTES.md. The proofs cover every schedule, but only runs that don't panic. That there's no panic or endless loop is proved just for choosing the gaps and for ordering the link's requests.
 
-**Checked on every run,** with a panic if it's ever false: each chunk that's delivered has the header of the viewer's own show and position, the chunks kept after each second fit in the memory reserved, and the link carries no more streams than it has.
+| Rule | Proved | Only tested |
+|-|-|-|
+| 1. My own bytes | Each byte that a viewer is handed is right for their show and position, and each chunk moves them on by one second (src/viewer.stet). Every chain has the chunks just before its stop, in order, and no slot is in two chains or lost (src/pool.stet, src/lane.stet). | That everyone who is playing and hasn't stalled does get a chunk, and a whole one. Reading the schedule, where an event puts a viewer, and writing `--dump`. The proof takes a show's bytes from src/content.stet. |
+| 2. The memory | After each second, the chunks held are no more than those reserved, and those are no more than the memory (src/planner.stet). | Turning `--memory` into chunks, and that the pool has just one more slot for each stream. |
+| 3. Cheapest gaps first | The list of gaps has every gap, with its true length (src/lane_gaps.stet). They're given their whole cost, shortest first and with the ties in NOTES.md, until one doesn't fit. The rest are given nothing, except that this one may get the room that's left (src/gaps.stet, src/planner.stet). | That this is done each second, for playing viewers and then for paused ones. When the gap that doesn't fit keeps part of its chain. |
+| 4. Prompt release | After each second, every chunk that's held has a viewer who hasn't passed it, with memory reserved all the way from them to the chunk (src/lane_memory.stet). | That no chunk is released too soon. That a lane's list of paused viewers is right, and that `--groups` prints the groups. |
+| 5. The link | Only those who need a stream are refused one, and never while it goes to a party that has waited less (src/simulation.stet). Requests with equal waits go by their party's size and then its stalls (src/link.stet). | That nobody stalls while a stream is free, or for as many seconds as there are viewers. Counting the waits, parties and stalls, and that the refused are the ones who go without. |
+| 6. The report | The peak memory that it's given is within the memory. | All of its figures. |
 
-**Tested:** on random schedules, every second is compared with a plain model that has no chains or pool. That covers each viewer's bytes, how many chunks are held and fetched, the groups and who stalls. The model is checked in turn for keeping a chunk that everyone has passed, for stalling anyone while a stream is free, and for a stall as long in seconds as there are viewers. Scripts check the built program's bytes against shows that are made in Python, and that a day of a large cruise adds up.
+**Checked on every run,** with a panic if it's ever false: the link carries no more streams than it has, and the pool never needs more slots than it was given. Each delivered chunk's header, and the chunks held after each second, are checked too, though they're proved. Tests trip each of these four checks.
+
+**How it's tested:** on random schedules, every second is compared with a plain model that has no chains or pool. That covers each viewer's bytes, exactly which chunks are held and reserved, how many are fetched, the groups and who stalls. Rule 4 is also checked directly on the program's memory, and the limits on stalls on the model. The report's bytes, shares and peaks, each show's stalls, and `--dump` are compared with the model through the whole command. Scripts check the built program's bytes against shows that are made in Python, its groups, and that a day of a large cruise adds up.
