@@ -89,6 +89,13 @@ test "memory stops the stalls once the follower reaches the chain" {
   expect stalls(pair, 10, 2) == [(0, 0), (0, 0)]
 }
 
+test "a viewer who switches shows while stalled keeps their place in the queue" {
+  switches = List.filled_by(60, time => "{time} cat start {["film", "news 90"][time % 2]}")
+  events = "0 ann start news; 0 bob start news; {switches.join(";")}; 60 cat leave"
+  outcome = simulate_all(schedule_of(events), Setup { memory: 0, streams: 1 })
+  expect outcome.viewers[2] == ViewerTotals { played: 30, stalled: 30, longest_stall: 1 }
+}
+
 // Plays half a minute of `pair`, does some damage, and returns how the next second panics.
 fn panic_after(setup: Setup, damage: concurrent fn(edit Simulation)) -> Text? {
   panic_of(() => {
