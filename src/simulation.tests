@@ -275,3 +275,36 @@ test "every second agrees with the plain model" (seed: u64, memory: u8, streams:
   setup = Setup { memory: memory % 64, streams: Streams.of(streams % 6), carried_bytes: 27 }
   expect_same_as_model(random_schedule(seed), setup)
 }
+
+// Rule 5, as the passengers see it. It counts from the chunks that arrive, and trusts neither the
+// program's waits nor the model's.
+test "stalls are short, come only on a full link, and are all reported" (
+  seed: u64,
+  memory: u8,
+  streams: u8,
+) {
+  schedule = random_schedule(seed)
+  setup = Setup { memory: memory % 16, streams: 1 + Int(streams) % 3 }
+  var simulation = Simulation.new(schedule, setup)
+  var seen = List.filled(schedule.viewers.size, ViewerTotals {})
+  var waits = List<Size>.filled(schedule.viewers.size, 0)
+  while not simulation.is_over() {
+    fetched_before = simulation.outcome.totals().fetched
+    var served = Set<Int>()
+    _ = simulation.step((id, _) => served.add(id))
+    for id, viewer in simulation.viewers {
+      if served.has(id) {
+        waits[id] = 0
+        seen[id].played += 1
+      } else if viewer.state == :playing and viewer.position < schedule.shows[viewer.show].length {
+        waits[id] += 1
+        seen[id].stalled += 1
+        seen[id].longest_stall = max(seen[id].longest_stall, waits[id])
+        expect waits[id] < schedule.viewers.size
+        expect simulation.outcome.totals().fetched - fetched_before == setup.streams
+      }
+    }
+  }
+
+  expect simulation.outcome.viewers == seen
+}

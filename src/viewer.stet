@@ -20,6 +20,9 @@ pub spec fn Viewer.is_playing_at(self, show: Int, position: Int) -> Bool {
 }
 
 pub fn Viewer.apply(edit self, action: Action) {
+  // Only a chunk ends a wait.
+  claim @waited == old @waited
+
   match action {
     :start(show, position) => self = Viewer { state: :playing, show, position }
     :pause => @state = :paused
