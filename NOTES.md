@@ -21,7 +21,7 @@
 - When a leader leaves, pauses, seeks or finishes, the chain behind them stays, and competes as a gap from the follower to its end.
 - Nothing is kept for a viewer who hasn't started yet, or who might seek back.
 - Of viewers who have waited equally long for a stream, the larger party goes first, and then the one with the most stalls so far.
-- Waiting for a show's first chunk counts as a stall. The longest stall is the most seconds stalled between two chunks.
+- Waiting for a show's first chunk counts as a stall. The longest stall is the most seconds stalled between two chunks. Only a chunk ends a wait, so a viewer who pauses, seeks, switches shows or leaves and comes back keeps their place in the queue.
 - Events keep their times whatever the stalls, so a viewer who stalls sees less before they leave. Stalls also bunch viewers together, which saves bytes. So with `--streams`, compare amounts of memory by their stalls as well.
 - More memory can occasionally save less, and the report then shows a negative change.
 - `start` switches shows for someone who is already watching. A second `pause` or `resume` does nothing, and a viewer who seeks while paused stays paused.

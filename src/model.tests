@@ -36,10 +36,11 @@ pub fn Model.run_second(edit self, schedule: Schedule, now: Int) {
     edit person = @people[event.viewer]
     match event.action {
       :start(show, position) => person = Person {
+        ..person,
         show,
         position,
         is_here: true,
-        stalled: person.stalled,
+        is_paused: false,
       }
       :pause => person.is_paused = true
       :resume => person.is_paused = false

@@ -9,8 +9,7 @@ pub type Viewer {
   pub readonly state: State = :away,
   pub readonly show: Size = 0,
   pub readonly position: Seconds = 0,
-  // Seconds stalled since their last chunk, or since they started the show.
-  pub readonly waited: Size = 0,
+  pub readonly waited: Size = 0,  // Seconds stalled since their last chunk.
 }
 
 pub fn Viewer.new() -> Viewer { Viewer {} }
@@ -24,7 +23,7 @@ pub fn Viewer.apply(edit self, action: Action) {
   claim @waited == old @waited
 
   match action {
-    :start(show, position) => self = Viewer { state: :playing, show, position }
+    :start(show, position) => self = Viewer { ..self, state: :playing, show, position }
     :pause => @state = :paused
     :resume => @state = :playing
     :seek(position) => @position = position
