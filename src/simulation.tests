@@ -46,6 +46,12 @@ test "a follower still gets the chain when the leader goes" {
   expect fetched("{pair}; 50 ann {each("leave", "pause", "seek 100")}", 10) == [110, 0]
 }
 
+test "a chain whose leader has gone takes only the memory that it fills" {
+  // Ann leaves two chunks, 30 seconds ahead of bob. The film's gap of 40 fits beside them.
+  news = "0 ann start news 30; 0 bob start news; 2 ann {each("leave", "pause", "seek 100")}"
+  expect fetched("{news}; 2 cat start film 40; 2 dan start film", 42) == [100, 100]
+}
+
 test "a gap that loses to a shorter one keeps the part of its chain that still fits" {
   // At 40, bob keeps chunks 31 to 38 of his ten. His gap fits again as ann plays chunk 50, so he
   // only has to fetch 39 to 49.
