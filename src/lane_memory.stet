@@ -15,6 +15,11 @@ pub spec fn Lane.reserves_enough(self) -> Bool {
   }
 }
 
+// Rule 3. Only a chain with a playing viewer at its head can grow, so no other has memory to spare.
+pub spec fn Lane.reserves_nothing_in_vain(self) -> Bool {
+  every stop in @stops { stop.playing.size > 0 or stop.reserved <= stop.chain.size }
+}
+
 // Rule 4. Each chunk that's kept has a viewer who hasn't passed it, and who is in its group: all
 // the way from them to the chunk, there's memory reserved.
 pub spec fn Lane.keeps_nothing_in_vain(self) -> Bool {

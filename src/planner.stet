@@ -19,8 +19,10 @@ pub fn Planner.plan(edit self, edit lanes: [Lane], edit pool: Pool, memory: Size
   // Rule 2.
   claim pool.slots_in_use() <= result <= memory and result == reserved_in(lanes)
 
-  // Rule 4.
-  claim every lane in lanes { lane.keeps_nothing_in_vain() }
+  // Rules 3 and 4.
+  claim every lane in lanes {
+    lane.reserves_nothing_in_vain() and lane.keeps_nothing_in_vain()
+  }
 
   for done, edit lane in lanes {
     invariant are_sound(lanes, pool) and have_same_viewers(lanes, old lanes)

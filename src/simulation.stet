@@ -114,9 +114,11 @@ pub fn Simulation.step(edit self, receive: fn(Size, [u8])) -> Int {
 // Rule 2, of the slots that are really in use.
 pub spec fn Simulation.keeps_to_memory(self) -> Bool { @pool.slots_in_use() <= @setup.memory }
 
-// Rule 4.
+// Rules 3 and 4.
 pub spec fn Simulation.keeps_nothing_in_vain(self) -> Bool {
-  every lane in @lanes { lane.keeps_nothing_in_vain() }
+  every lane in @lanes {
+    lane.reserves_nothing_in_vain() and lane.keeps_nothing_in_vain()
+  }
 }
 
 // Leaves out the shows that nobody is watching.
