@@ -16,9 +16,9 @@
 
 ## Other rules that a user would notice
 - Of two gaps of the same length, one that already has a chain (two chunks or more) goes first. After that it's the show that was declared first, and then the earlier position.
-- A chosen gap has its whole length reserved at once, though its chain takes that long to fill. So peak memory, which counts the chunks held, can be below what had to be reserved.
-- The first gap that doesn't fit keeps as much of its chain as does, at the follower's end.
-- When a leader leaves, pauses, seeks or finishes, the chain behind them stays, and competes as a gap from the follower to its end.
+- A chosen gap behind a playing leader has its whole length reserved at once, though its chain takes that long to fill. So peak memory, which counts the chunks held, can be below what had to be reserved.
+- The first gap that doesn't fit keeps the follower's end of its chain. Behind a playing leader, that's the chunks that are no further from the follower than the room would reach. With no leader, it's as many as fit.
+- When a leader leaves, pauses, seeks or finishes, the chain behind them stays, and competes as a gap from the follower to its end. It can't grow, so it takes memory only for the chunks that it has.
 - Nothing is kept for a viewer who hasn't started yet, or who might seek back.
 - Of viewers who have waited equally long for a stream, the larger party goes first, and then the one with the most stalls so far.
 - Waiting for a show's first chunk counts as a stall. The longest stall is the most seconds stalled between two chunks. Only a chunk ends a wait, so a viewer who pauses, seeks, switches shows or leaves and comes back keeps their place in the queue.

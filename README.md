@@ -68,8 +68,8 @@ The numbers are those of the rules in NOTES.md. The proofs cover every schedule,
 |-|-|-|
 | 1. My own bytes | Each byte that a viewer is handed is right for their show and position, and each chunk moves them on by one second (src/viewer.stet). Every chain has the chunks just before its stop, in order, and no slot is in two chains or lost (src/pool.stet, src/lane.stet). | That everyone who is playing and hasn't stalled does get a chunk, and a whole one. Reading the schedule, where an event puts a viewer, and writing `--dump`. The proof takes a show's bytes from src/content.stet. |
 | 2. The memory | After each second, the chunks held are no more than those reserved, and those are no more than the memory (src/planner.stet). | Turning `--memory` into chunks, and that the pool has just one more slot for each stream. |
-| 3. Cheapest gaps first | The list of gaps has every gap, with its true length (src/lane_gaps.stet). They're given their whole cost, shortest first and with the ties in NOTES.md, until one doesn't fit, and the rest are turned down (src/gaps.stet, src/planner.stet). | That this is done each second, for playing viewers and then for paused ones. That the gap that doesn't fit then keeps part of its chain, in the room that's left. |
-| 4. Prompt release | After each second, every chunk that's held has a viewer who hasn't passed it, with memory reserved all the way from them to the chunk (src/lane_memory.stet). | That no chunk is released too soon. That a lane's list of paused viewers is right, and that `--groups` prints the groups. |
+| 3. Cheapest gaps first | The list of gaps has every gap, with its true length (src/lane_gaps.stet). They're given their whole cost, shortest first and with the ties in NOTES.md, until one doesn't fit, and the rest are turned down (src/gaps.stet, src/planner.stet). After each second, a chain with no playing leader has no memory beyond its own chunks. | That this is done each second, for playing viewers and then for paused ones. That the gap that doesn't fit then keeps part of its chain, in the room that's left. |
+| 4. Prompt release | After each second, every chunk that's held has a viewer who hasn't passed it, with chosen gaps all the way from them to the chunk (src/lane_memory.stet). | That no chunk is released too soon. That a lane's list of paused viewers is right, and that `--groups` prints the groups. |
 | 5. The link | Only those who need a stream are refused one, and never while it goes to a party that has waited less (src/simulation.stet). Requests with equal waits go by their party's size and then its stalls (src/link.stet). | That nobody stalls while a stream is free, or for as many seconds as there are viewers. Counting the waits, parties and stalls, and that the refused are the ones who go without. |
 | 6. The report | The peak memory that it's given is within the memory. | All of its figures. |
 

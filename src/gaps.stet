@@ -1,9 +1,11 @@
 // Decides which gaps deserve the memory.
 part proofs/gaps
 
-// The stretch of a show between a viewer and a source of chunks ahead of them. Bridging it saves
-// one stream, for `length` chunks of memory. `cost` is the part of those that no shorter gap of the
-// same viewer covers. A gap is new if it holds at most one chunk so far.
+// The stretch of a show between a viewer and a source of chunks ahead of them. Bridging it to a
+// playing viewer saves one stream, for `length` chunks of memory. A chain with no leader takes only
+// its own chunks, and saves a stream for that many of the next `length` seconds, which is the same
+// rate. `cost` is the memory that it needs on top of the same viewer's shorter gaps. A gap is new
+// if it holds at most one chunk so far.
 pub data Gap { length: Size, cost: Size, is_new: Bool }
 
 // Lower ranks go first. A new gap loses a tie, so that it can't evict a chain that's just as good.

@@ -19,7 +19,9 @@ type Stop {
   playing: List<Size> = [],
   paused: List<Size> = [],
   is_stalled: Bool = false,  // Whether its playing viewers have been refused a stream this second.
-  reserved: Size = 0,        // How many positions just before this one have been given memory.
+  // The length and the cost of the gap that ends here, if it was chosen.
+  bridged: Size = 0,
+  reserved: Size = 0,
 }
 
 fn Stop.is_vacant(self) -> Bool { @playing.is_empty() and @paused.is_empty() }
@@ -120,9 +122,6 @@ fn Lane.make_stop(edit self, edit pool: Pool, position: Seconds) -> Int {
   claim @keeps_chains(pool, old self, old pool) and @has_same_viewers(old self)
   claim 0 <= result < @stops.size and @stops[result].position == position
   claim @reserved() == (old self).reserved()
-  claim every at: Int {
-    if (old self).is_anchor(at) { @is_anchor(at) }
-  }
 
   index = @stops.partition_point(stop => stop.position < position)
   var stop = Stop { position }
@@ -330,15 +329,15 @@ fn can_merge(behind: Stop, ahead: Stop) -> Bool {
 
 pub data Member { viewer: Size, is_paused: Bool }
 
-// Viewers who have memory reserved for everything between them, with the leader first.
+// Viewers who are joined by chosen gaps, with the leader first.
 pub type Group = List<Member>
 
 // Returns the groups that the last plan made, with the one that's furthest into the show first.
 pub fn Lane.groups(self) -> List<Group> {
-  var groups = List<Group>(), reserved_from: Int = @length + 1, is_split = true
+  var groups = List<Group>(), bridged_from: Int = @length + 1, is_split = true
   for stop in reverse @stops {
-    if stop.position < reserved_from { is_split = true }
-    reserved_from = min(reserved_from, stop.position - stop.reserved)
+    if stop.position < bridged_from { is_split = true }
+    bridged_from = min(bridged_from, stop.position - stop.bridged)
     if stop.is_vacant() { continue }
     if is_split { groups.push([]) }
     is_split = false

@@ -7,9 +7,21 @@ pub fn held_chunks(lane: Lane, pool: Pool) -> List<List<u8>> {
 
 // The show and position of every chunk that has memory reserved, in the lane's order.
 pub fn reserved_chunks(lane: Lane) -> List<(Int, Int)> {
+  var chunks = Set<(Int, Int)>()
+  for stop in lane.stops {
+    count = if stop.playing.is_empty() { stop.reserved } else { stop.bridged }
+    for position in stop.position - count..stop.position { chunks.add((lane.show, position)) }
+  }
+
+  expect chunks.size == lane.stops.sum(stop => stop.reserved)
+  chunks.keys().sorted()
+}
+
+// The show and position of every chunk that's in a chosen gap, once for each such gap.
+pub fn bridged_chunks(lane: Lane) -> List<(Int, Int)> {
   lane.stops.flat_map(stop => {
-    start = stop.position - stop.reserved
-    List.filled_by(stop.reserved, offset => (Int(lane.show), start + offset))
+    start = stop.position - stop.bridged
+    List.filled_by(stop.bridged, offset => (Int(lane.show), start + offset))
   })
 }
 

@@ -11,7 +11,7 @@ pub data Offers { gaps: List<Gap> = [], places: List<Place> = [] }
 // chain, and reaches back to the nearest playing viewer. For a paused viewer's, they have to be the
 // very nearest viewer, and the stop mustn't have memory already.
 pub spec fn Lane.gap_to(self, index: Int, follower: Follower) -> Gap? {
-  claim if result is some(gap) { @is_covered_by(index, gap) and gap.cost > 0 }
+  claim if result is some(gap) { @can_bridge(index, gap) }
 
   if not 0 <= index < @stops.size { return none }
   (end, behind) = (@stops[index], @stops[..index])
@@ -19,25 +19,34 @@ pub spec fn Lane.gap_to(self, index: Int, follower: Follower) -> Gap? {
   match follower {
     :playing => {
       from = try behind.find_last_where(stop => stop.playing.size > 0)
-      covered = try behind.find_last_where(stop => stop.playing.size > 0 or stop.chain.size > 0)
-      gap_between(behind[from], behind[covered], end)
+      @gap_between(from, index)
     }
     :paused => {
       from = try behind.find_last_where(stop => stop.playing.size + stop.paused.size > 0)
       if behind[from].playing.size > 0 or end.reserved > 0 { return none }
-      gap_between(behind[from], behind[index - 1], end)
+      @gap_between(from, index)
     }
   }
 }
 
-spec fn gap_between(from: Stop, covered: Stop, end: Stop) -> Gap {
-  require from.position <= covered.position <= end.position
+spec fn Lane.gap_between(self, from: Int, to: Int) -> Gap {
+  require 0 <= from < to < @stops.size
 
+  end = @stops[to]
+  length = end.position - @stops[from].position
   Gap {
-    length: end.position - from.position,
-    cost: end.position - covered.position,
+    length,
+    cost: if end.playing.size > 0 { length - @held_between(from, to - 1) } else { end.chain.size },
     is_new: end.chain.size < 2,
   }
+}
+
+// How many of the chunks from one stop to another are in memory.
+spec fn Lane.held_between(self, from: Int, to: Int) -> Int {
+  require 0 <= from <= to < @stops.size
+  claim 0 <= result <= @stops[to].position - @stops[from].position
+
+  if from == to { 0 } else { @held_between(from, to - 1) + @stops[to].chain.size }
 }
 
 // Whether these are all the lanes' gaps before the stop `stop` of the lane `lane`, and no others,
@@ -100,24 +109,18 @@ fn Offers.add_playing_gaps(edit self, lanes: [Lane], lane: Size) {
   claim @are_gaps_before(lanes, :playing, lane + 1, 0)
 
   stops = lanes[lane].stops
-  var follower: Seconds? = none, covered: Seconds = 0
+  var follower: Seconds? = none, held: Size = 0
   for index, stop in stops {
     invariant @are_gaps_before(lanes, :playing, lane, index)
     invariant match stops[..index].find_last_where(each => each.playing.size > 0) {
-      some(at) => follower == stops[at].position
+      some(at) => follower == stops[at].position and held == lanes[lane].held_between(at, index - 1)
       none => follower is none
     }
 
-    invariant if stops[..index].find_last_where(
-      each => each.playing.size > 0 or each.chain.size > 0
-    ) is some(at) {
-      covered == stops[at].position
-    }
-
     if not stop.is_source() { continue }
-    if follower is some(from) { @add(stop.gap(from, covered), Place { lane, stop: index }) }
-    if not stop.playing.is_empty() { follower = stop.position }
-    covered = stop.position
+    if follower is some(from) { @add(stop.gap(from, held), Place { lane, stop: index }) }
+    held += stop.chain.size
+    if not stop.playing.is_empty() { (follower, held) = (stop.position, 0) }
   }
 }
 
@@ -129,25 +132,24 @@ fn Offers.add_paused_gaps(edit self, lanes: [Lane], lane: Size) {
   claim @are_gaps_before(lanes, :paused, lane + 1, 0)
 
   stops = lanes[lane].stops
-  var follower: Seconds? = none, covered: Seconds = 0
+  var follower: Seconds? = none, held: Size = 0
   for index, stop in stops {
     invariant @are_gaps_before(lanes, :paused, lane, index)
     invariant match stops[..index].find_last_where(
       each => each.playing.size + each.paused.size > 0
     ) {
-      some(at) if stops[at].playing.size == 0 => follower == stops[at].position
+      some(at) if stops[at].playing.size == 0 =>
+        follower == stops[at].position and held == lanes[lane].held_between(at, index - 1)
       else => follower is none
     }
 
-    invariant index == 0 or covered == stops[index - 1].position
-
     if follower is some(from) and stop.is_source() and stop.reserved == 0 {
-      @add(stop.gap(from, covered), Place { lane, stop: index })
+      @add(stop.gap(from, held), Place { lane, stop: index })
     }
 
-    if not stop.paused.is_empty() { follower = stop.position }
+    held += stop.chain.size
+    if not stop.paused.is_empty() { (follower, held) = (stop.position, 0) }
     if not stop.playing.is_empty() { follower = none }
-    covered = stop.position
   }
 }
 
@@ -156,7 +158,9 @@ fn Offers.add(edit self, gap: Gap, place: Place) {
   @places.push(place)
 }
 
-// The gap to this stop from a viewer whose shorter gaps reach as far as `covered`.
-fn Stop.gap(self, follower: Seconds, covered: Seconds) -> Gap {
-  Gap { length: @position - follower, cost: @position - covered, is_new: @chain.size <= 1 }
+// The gap to this stop from a viewer whose shorter gaps have `held` chunks.
+fn Stop.gap(self, follower: Seconds, held: Size) -> Gap {
+  length = @position - follower
+  cost = if @playing.is_empty() { @chain.size } else { length - held }
+  Gap { length, cost, is_new: @chain.size <= 1 }
 }

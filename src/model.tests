@@ -20,12 +20,13 @@ pub data Model {
   people: List<Person>,
   held: Set<Chunk> = Set(),
   reserved: Set<Chunk> = Set(),
+  bridged: Set<Chunk> = Set(),          // Those in a chosen gap, whether or not they need memory.
   fetched: List<Chunk> = [],            // In the last second.
   deliveries: List<(Int, Chunk)> = [],  // In the last second, by viewer.
   stalls: List<Int> = [],               // Who stalled in the last second.
 }
 
-data Span { show: Int, from: Int, to: Int }
+data Span { show: Int, from: Int, to: Int, has_leader: Bool }
 
 pub fn Model.new(schedule: Schedule, memory: Int, streams: Int?) -> Model {
   Model { memory, streams, people: List.filled(schedule.viewers.size, Person {}) }
@@ -51,6 +52,7 @@ pub fn Model.run_second(edit self, schedule: Schedule, now: Int) {
 
   @play(schedule)
   @reserved = Set()
+  @bridged = Set()
   @reserve(@gaps(schedule, for_paused: false))
   @reserve(@gaps(schedule, for_paused: true))
   @held = @held.intersection(@reserved)
@@ -105,9 +107,15 @@ fn Model.gaps(self, schedule: Schedule, for_paused: Bool) -> List<Span> {
       if not (is_chain_end or playing.has((show, to))) { continue }
       from = nearest_behind(if for_paused { everyone } else { playing }, show, to) else continue
       if for_paused and playing.has((show, from)) { continue }
-      has_two_chunks =
-        @held.has_all(Set.of([(show, to - 1), (show, to - 2)])) and not everyone.has((show, to - 1))
-      ranked.push(((to - from, not has_two_chunks), Span { show, from, to }))
+      has_two_chunks = @held.has_all(Set.of([(show, to - 1), (show, to - 2)]))
+        and not everyone.has((show, to - 1))
+        and not @reserved.has((show, to - 2))
+      ranked.push(
+        (
+          (to - from, not has_two_chunks),
+          Span { show, from, to, has_leader: playing.has((show, to)) },
+        )
+      )
     }
   }
 
@@ -121,18 +129,22 @@ fn nearest_behind(places: [Chunk], show: Int, position: Int) -> Int? {
 fn Model.reserve(edit self, gaps: [Span]) {
   for gap in gaps {
     chunks = List.filled_by(gap.to - gap.from, offset => (gap.show, gap.from + offset))
-    wanted = chunks.filter(chunk => not @reserved.has(chunk))
+    wanted =
+      chunks.filter(chunk => not @reserved.has(chunk) and (gap.has_leader or @held.has(chunk)))
     room = @memory - @reserved.size
     if wanted.size > room {
-      if @held.has_any(Set.of(wanted[..room])) { @reserved.extend(wanted[..room]) }
+      kept = wanted[..room].filter(chunk => @held.has(chunk))
+      @reserved.extend(kept)
+      if kept.last() is some(last) { @bridged.extend(chunks.filter(chunk => chunk <= last)) }
       return
     }
 
     @reserved.extend(wanted)
+    @bridged.extend(chunks)
   }
 }
 
-// Two neighbors are in the same group if every chunk between them is reserved.
+// Two neighbors are in the same group if every chunk between them is in a chosen gap.
 pub fn Model.groups(self, schedule: Schedule, show: Int) -> List<List<(Int, Bool)>> {
   viewers = List
     .filled_by(@people.size, id => id)
@@ -148,7 +160,7 @@ pub fn Model.groups(self, schedule: Schedule, show: Int) -> List<List<(Int, Bool
           @people[viewers[index - 1]].position - position,
           offset => (show, position + offset),
         )
-        .all(chunk => @reserved.has(chunk))
+        .all(chunk => @bridged.has(chunk))
 
     if not is_joined { groups.push([]) }
     groups[groups.size - 1].push((id, @people[id].is_paused))

@@ -1,6 +1,6 @@
 // Shares the memory among the gaps of all the shows.
 import ./gaps { Choice, Chooser, chosen_cost, is_ahead_in_line }
-import ./lane { Follower, Lane, Offers, Place, are_sound, shorter_gaps_anchor_it, stays_anchored }
+import ./lane { Follower, Lane, Offers, Place, are_sound }
 import ./pool { Pool }
 
 // Chooses among one kind of gap. The offers are only kept to save allocating them each second.
@@ -13,7 +13,7 @@ pub fn Planner.new() -> Planner { Planner { playing: Round {}, paused: Round {} 
 // Reserves memory for the best gaps, and releases every chunk outside them. A gap's whole cost is
 // reserved from the start, though its chain takes a while to grow. Returns how much is reserved.
 pub fn Planner.plan(edit self, edit lanes: [Lane], edit pool: Pool, memory: Size) -> Size {
-  proved require are_sound(lanes, pool) and every lane in lanes { lane.has_no_unused_stop() }
+  proved require are_sound(lanes, pool)
   claim are_sound(lanes, pool) and have_same_viewers(lanes, old lanes)
 
   // Rule 2.
@@ -26,8 +26,9 @@ pub fn Planner.plan(edit self, edit lanes: [Lane], edit pool: Pool, memory: Size
 
   for done, edit lane in lanes {
     invariant are_sound(lanes, pool) and have_same_viewers(lanes, old lanes)
-    invariant every index in 0..done { lanes[index].reserved() == 0 and lanes[index].is_anchored() }
-    invariant every each in lanes { each.has_no_unused_stop() }
+    invariant every index in 0..done {
+      lanes[index].reserved() == 0 and lanes[index].is_well_reserved()
+    }
 
     lane.clear_reservations()
   }
@@ -42,9 +43,11 @@ pub fn Planner.plan(edit self, edit lanes: [Lane], edit pool: Pool, memory: Size
     invariant reserved_in(lanes) == memory - spare
     invariant every index, each in lanes {
       if index < done {
-        each.held() <= each.reserved() and each.keeps_nothing_in_vain()
+        each.held() <= each.reserved()
+          and each.reserves_nothing_in_vain()
+          and each.keeps_nothing_in_vain()
       } else {
-        each.reserves_enough() and each.is_anchored()
+        each.is_well_reserved()
       }
     }
 
@@ -66,46 +69,21 @@ fn Round.award(
 ) -> Size {
   proved require are_sound(lanes, pool)
   proved require every lane in lanes {
-    if follower == :playing { lane.reserved() == 0 } else { lane.reserves_enough() }
+    lane.is_well_reserved() and if follower == :playing { lane.reserved() == 0 }
   }
 
-  proved require every lane in lanes { lane.is_anchored() and lane.has_no_unused_stop() }
   claim are_sound(lanes, pool) and have_same_viewers(lanes, old lanes)
-  claim every lane in lanes { lane.is_anchored() and lane.has_no_unused_stop() }
-  claim every lane in lanes { lane.reserves_enough() }
+  claim every lane in lanes { lane.is_well_reserved() }
   claim reserved_in(lanes) + result == reserved_in(old lanes) + room
 
   @offers.gather(lanes, follower)
   choice = reserve_best(edit lanes, @offers, edit @chooser, room)
 
-  prove every lane in lanes { lane.reserves_enough() and lane.has_no_unused_stop() }
-  spec gaps = @offers.gaps
-  prove every k, place in @offers.places {
-    if (if choice.refused is some(at) { k == at or is_ahead_in_line(gaps, k, at) } else { true }) {
-      lanes[place.lane].has_reserved_below((old lanes)[place.lane], follower, gaps[k].length)
-    }
-  }
-
-  prove every k, place in @offers.places {
-    if lanes[place.lane].has_reserved_below((old lanes)[place.lane], follower, gaps[k].length) {
-      lanes[place.lane].can_anchor(place.stop, gaps[k])
-    }
-  } by {
-    // So a chosen gap always joins up with its viewer.
-    was = (old lanes)[place.lane]
-    shorter_gaps_anchor_it(lanes[place.lane], was, follower, place.stop, gaps[k])
-  }
-
-  prove every index, lane in lanes { lane.is_anchored() } by {
-    stays_anchored(lane, (old lanes)[index], follower)
-  }
-
   // A gap that only just loses keeps most of its chain, so its follower needs no stream for a
   // while. This comes last, since it adds a stop and so moves the places after it.
   refused = choice.refused else return choice.spare
   (place, gap) = (@offers.places[refused], @offers.gaps[refused])
-  is_used = lanes[place.lane].reserve_part(edit pool, place.stop, gap, choice.spare)
-  if is_used { 0 } else { choice.spare }
+  choice.spare - lanes[place.lane].reserve_part(edit pool, place.stop, gap, choice.spare)
 }
 
 // Chooses among the offers, and reserves the whole cost of each gap that's chosen.
@@ -113,10 +91,14 @@ fn reserve_best(edit lanes: [Lane], offers: Offers, edit chooser: Chooser, room:
   spec gaps = offers.gaps
   spec places = offers.places
   proved require gaps.size == places.size and offers.are_in_order()
-  proved require every place in places {
-    place.lane < lanes.size and lanes[place.lane].reserved_at(place.stop) == 0
+  proved require every lane in lanes { lane.is_well_reserved() }
+  proved require every k, place in places {
+    place.lane < lanes.size
+      and lanes[place.lane].reserved_at(place.stop) == 0
+      and lanes[place.lane].can_bridge(place.stop, gaps[k])
   }
 
+  claim every lane in lanes { lane.is_well_reserved() }
   claim lanes.size == old lanes.size
     and every index, lane in lanes { lane.has_same_stops((old lanes)[index]) }
 
@@ -145,6 +127,7 @@ fn reserve_best(edit lanes: [Lane], offers: Offers, edit chooser: Chooser, room:
     }
 
     invariant reserved_in(lanes) == reserved_in(old lanes) + chosen_cost(choice, gaps[..index])
+    invariant every lane in lanes { lane.is_well_reserved() }
     invariant spares_the_rest(lanes, old lanes, places)
 
     place = offers.places[index]

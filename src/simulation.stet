@@ -269,8 +269,6 @@ fn Simulation.play(edit self, receive: fn(Size, [u8])) {
 }
 
 fn Simulation.share_memory(edit self) {
-  proved require every lane in @lanes { lane.has_no_unused_stop() }
-
   reserved = @planner.plan(edit @lanes, edit @pool, @setup.memory)
   held = @pool.slots_in_use()
   if held > reserved { panic("a chunk was kept outside the reserved gaps") }

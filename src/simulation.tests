@@ -1,4 +1,4 @@
-import ./lane { held_chunks, reserved_chunks }
+import ./lane { bridged_chunks, held_chunks, reserved_chunks }
 import ./model { Chunk, Model }
 import ./panics { panic_of }
 import ./pool { Chain }
@@ -22,7 +22,7 @@ fn fetched(events: Str, memory: Size) -> List<Int> {
 const pair = "0 ann start news; 10 bob start news"
 
 test "a gap is bridged if all of it fits, and holds no more than its length" {
-  expect fetched(pair, 9) == [200, 0]
+  expect fetched(pair, 9) == [199, 0]  // Only the chunk that ann leaves as she finishes fits.
   expect outcome_of(pair, each(10, 1 << 56)) == Outcome {
     shows: [ShowTotals { delivered: 200, fetched: 110 }, ShowTotals {}],
     viewers: [ViewerTotals { played: 100 }, ViewerTotals { played: 100 }],
@@ -38,7 +38,7 @@ test "viewers at the same position share a stream with no memory" {
 
 test "the shorter gap gets the memory, whichever show it's in" {
   events = "0 a start news 20; 0 b start news; 0 c start film 10; 0 d start film"
-  expect fetched(events, 19) == [180, 100]
+  expect fetched(events, 19) == [179, 100]  // Of the news, only the last chunk is shared.
   expect fetched(events, 30) == [100, 100]
 }
 
@@ -63,8 +63,8 @@ test "a paused follower's chain grows into the spare memory, and is cut when tha
   events = "{pair}; 30 bob pause; 50 bob resume"
   expect fetched(events, 30) == [110, 0]
 
-  // He keeps chunks 20 to 44, and 30 seconds is too far behind to rejoin.
-  expect fetched(events, 25) == [100 + 10 + 55, 0]
+  // He keeps chunks 20 to 44, and 30 seconds is too far behind to rejoin. He also gets her last.
+  expect fetched(events, 25) == [100 + 10 + 54, 0]
 }
 
 test "a paused viewer's gap gives way to a playing viewer's, even a longer one" {
@@ -179,6 +179,8 @@ fn Simulation.held(self) -> List<Chunk> {
 
 fn Simulation.reserved(self) -> List<Chunk> { @lanes.flat_map(reserved_chunks) }
 
+fn Simulation.bridged(self) -> Set<Chunk> { Set.of(@lanes.flat_map(bridged_chunks)) }
+
 fn expect_same_as_model(schedule: Schedule, setup: Setup) {
   var simulation = Simulation.new(schedule, setup)
   var model = Model.new(schedule, setup.memory, setup.streams)
@@ -202,6 +204,7 @@ fn expect_same_as_model(schedule: Schedule, setup: Setup) {
     expect simulation.pool.slots_in_use() == model.held.size
     expect simulation.held() == model.held.keys().sorted()
     expect simulation.reserved() == model.reserved.keys().sorted()
+    expect simulation.bridged() == model.bridged
     expect simulation.outcome == expected
     expect_no_harm(model, setup)
     expect_nothing_kept_in_vain(simulation)
@@ -251,16 +254,17 @@ fn expect_no_harm(model: Model, setup: Setup) {
 }
 
 // Rule 4, of the program's own memory. A viewer who is merely somewhere behind a chunk isn't reason
-// enough to keep it. They have to be in its group, with memory reserved all the way up to it.
+// enough to keep it. They have to be in its group, with chosen gaps all the way up to it.
 fn expect_nothing_kept_in_vain(simulation: Simulation) {
-  reserved = Set.of(simulation.reserved())
+  (reserved, bridged) = (Set.of(simulation.reserved()), simulation.bridged())
   expect reserved.size <= simulation.setup.memory
   for (show, position) in simulation.held() {
+    expect reserved.has((show, position))
     expect simulation.viewers.any(viewer => {
       viewer.state != :away
         and viewer.show == show
         and viewer.position <= position
-        and every between in viewer.position..=position { reserved.has((show, between)) }
+        and every between in viewer.position..=position { bridged.has((show, between)) }
     })
   }
 }

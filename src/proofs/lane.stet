@@ -71,3 +71,9 @@ proof fn stop_agrees(stops: [Stop], index: Int, viewers: [Viewer], show: Size, l
       and viewers[id].is_playing_at(show, stop.position)
   }
 }
+
+pub spec fn Lane.has_no_unused_stop(self) -> Bool { are_all_used(@stops) }
+
+spec fn are_all_used(stops: [Stop]) -> Bool {
+  every stop in stops { not stop.is_vacant() or stop.chain.size > 0 }
+}
