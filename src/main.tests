@@ -61,11 +61,11 @@ test "stalls are reported in all and for each viewer" with scenarios {
 test "the user can choose the amounts of memory to compare" with scenarios {
   with_tool(() => {
     expect run_command("pair --memory 1M --compare 6M --compare 2M").stdout.contains("""
-      Memory     Saved  Share    Change  Stalled  Peak streams
-      1.0 MB  500.0 kB   0.5%  as given  0:00:00             2
-      2.0 MB  500.0 kB   0.5%      +0 B  0:00:00             2
-      5.0 MB   45.0 MB  45.0%  +44.5 MB  0:00:00             2
-      6.0 MB   45.0 MB  45.0%  +44.5 MB  0:00:00             2
+      Memory    Saved  Share    Change  Stalled  Peak streams
+      1.0 MB      0 B   0.0%  as given  0:00:00             2
+      2.0 MB      0 B   0.0%      +0 B  0:00:00             2
+      5.0 MB  45.0 MB  45.0%  +45.0 MB  0:00:00             2
+      6.0 MB  45.0 MB  45.0%  +45.0 MB  0:00:00             2
       """)
   })
 }
@@ -132,9 +132,7 @@ test "memory is counted in whole chunks" with scenarios {
   with_tool(() => {
     expect run_command("pair --chunk 1KiB --memory 10240").stdout
       .contains("(92,160 bytes), or 45.0%")
-
-    // The gap doesn't fit, so bob gets only the chunk that ann leaves as she finishes.
-    expect run_command("pair --chunk 1KiB --memory 10239").stdout.contains("(1,024 bytes), or 0.5%")
+    expect run_command("pair --chunk 1KiB --memory 10239").stdout.contains("(0 bytes), or 0.0%")
   })
 }
 

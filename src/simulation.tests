@@ -22,7 +22,7 @@ fn fetched(events: Str, memory: Size) -> List<Int> {
 const pair = "0 ann start news; 10 bob start news"
 
 test "a gap is bridged if all of it fits, and holds no more than its length" {
-  expect fetched(pair, 9) == [199, 0]  // Only the chunk that ann leaves as she finishes fits.
+  expect fetched(pair, 9) == [200, 0]
   expect outcome_of(pair, each(10, 1 << 56)) == Outcome {
     shows: [ShowTotals { delivered: 200, fetched: 110 }, ShowTotals {}],
     viewers: [ViewerTotals { played: 100 }, ViewerTotals { played: 100 }],
@@ -38,7 +38,7 @@ test "viewers at the same position share a stream with no memory" {
 
 test "the shorter gap gets the memory, whichever show it's in" {
   events = "0 a start news 20; 0 b start news; 0 c start film 10; 0 d start film"
-  expect fetched(events, 19) == [179, 100]  // Of the news, only the last chunk is shared.
+  expect fetched(events, 19) == [180, 100]
   expect fetched(events, 30) == [100, 100]
 }
 
@@ -63,8 +63,8 @@ test "a paused follower's chain grows into the spare memory, and is cut when tha
   events = "{pair}; 30 bob pause; 50 bob resume"
   expect fetched(events, 30) == [110, 0]
 
-  // He keeps chunks 20 to 44, and 30 seconds is too far behind to rejoin. He also gets her last.
-  expect fetched(events, 25) == [100 + 10 + 54, 0]
+  // He keeps chunks 20 to 44, and 30 seconds is too far behind to rejoin.
+  expect fetched(events, 25) == [100 + 10 + 55, 0]
 }
 
 test "a paused viewer's gap gives way to a playing viewer's, even a longer one" {
@@ -279,6 +279,19 @@ test "a chunk goes as its group's last viewer passes it, though another group is
   expect simulation.held() == [(0, 53), (0, 54), (0, 55)]
   _ = simulation.step((_, _) => {})
   expect simulation.held() == [(0, 54), (0, 55), (0, 56)]
+}
+
+test "viewers who are too far apart to be a group never have a chunk kept" (
+  memory: u8,
+  spacings: [u8; 3],
+) {
+  var events = "0 first start news", time = 0
+  for id, spacing in spacings {
+    time += Int(memory) % 40 + 1 + Int(spacing) % 40
+    events.add("; {time} v{id} start news")
+  }
+
+  expect outcome_of(events, memory % 40).peak_held == 0
 }
 
 test "every second agrees with the plain model" (seed: u64, memory: u8, streams: u8) {
