@@ -19,6 +19,7 @@
 - A chosen gap behind a playing leader has its whole length reserved at once, though its chain takes that long to fill. So peak memory, which counts the chunks held, can be below what had to be reserved.
 - The first gap that doesn't fit keeps the follower's end of its chain. Behind a playing leader, that's the chunks that are no further from the follower than the room would reach. With no leader, it's as many as fit.
 - When a leader leaves, pauses, seeks or finishes, the chain behind them stays, and competes as a gap from the follower to its end. It can't grow, so it takes memory only for the chunks that it has.
+- A viewer who fetches a show's last chunk leaves it behind only if someone in their group still needs it.
 - Nothing is kept for a viewer who hasn't started yet, or who might seek back.
 - Of viewers who have waited equally long for a stream, the larger party goes first, and then the one with the most stalls so far.
 - Waiting for a show's first chunk counts as a stall. The longest stall is the most seconds stalled between two chunks. Only a chunk ends a wait, so a viewer who pauses, seeks, switches shows or leaves and comes back keeps their place in the queue.

@@ -29,6 +29,9 @@ fn Stop.is_vacant(self) -> Bool { @playing.is_empty() and @paused.is_empty() }
 // Whether a viewer behind this stop could get chunks from it, now or as its viewers play.
 fn Stop.is_source(self) -> Bool { not @playing.is_empty() or @chain.size > 0 }
 
+// Whether anyone in the group will need the chunk that this stop's playing viewers get next.
+fn Stop.is_followed(self) -> Bool { @bridged > 0 or not @paused.is_empty() }
+
 fn Stop.chain_start(self) -> Int { @position - @chain.size }
 
 pub type Lane { pub readonly show: Size, pub readonly length: Seconds, stops: List<Stop> }
@@ -212,6 +215,25 @@ pub fn Lane.play(
 
   merge_stops(edit @stops, edit pool, proof_only(@show))
   second
+}
+
+// Whether the next `play` fetches the show's last chunk for the last viewers of a group.
+pub fn Lane.is_group_finishing(self) -> Bool {
+  stop = @stops.last_where(each => each.is_source()) else return false
+  stop.position == @length - 1
+    and not (stop.playing.is_empty() or stop.is_stalled or stop.is_followed())
+}
+
+// Releases the chunk that such a group has left, which would otherwise be a chain for another.
+pub fn Lane.release_ending(edit self, edit pool: Pool) {
+  require @stops.size > 0 and @stops[@stops.size - 1].is_vacant()
+  proved require @is_sound(pool)
+  claim @keeps_chains(pool, old self, old pool) and @has_same_viewers(old self)
+  claim if (old self).has_no_unused_stop() { @has_no_unused_stop() }
+
+  last = @stops.size - 1
+  pool.release(edit @stops[last].chain)
+  @stops.truncate(last)
 }
 
 pub spec fn spares_other_shows(viewers: [Viewer], were: [Viewer], show: Size) -> Bool {

@@ -51,6 +51,7 @@ pub fn Model.run_second(edit self, schedule: Schedule, now: Int) {
   }
 
   @play(schedule)
+  @release_endings(schedule)
   @reserved = Set()
   @bridged = Set()
   @reserve(@gaps(schedule, for_paused: false))
@@ -91,6 +92,16 @@ fn Model.play(edit self, schedule: Schedule) {
       person.waited += 1
       person.stalled += 1
     }
+  }
+}
+
+// A show's last chunk outlasts those who fetched it only if someone in their group still needs it.
+fn Model.release_endings(edit self, schedule: Schedule) {
+  for chunk in @fetched {
+    (show, position) = chunk
+    is_needed = @bridged.has((show, position - 1))
+      or @people.any(person => person.is_paused and person.needs(schedule) == chunk)
+    if position + 1 == schedule.shows[show].length and not is_needed { @held.swap_remove(chunk) }
   }
 }
 

@@ -252,12 +252,14 @@ fn Simulation.play(edit self, receive: fn(Size, [u8])) {
     invariant every each in @lanes { @schedule.shows.get(each.show)?.length == each.length }
 
     edit totals = @outcome.shows[lane.show]
+    is_group_finishing = lane.is_group_finishing()
     second = lane.play(edit @pool, edit @viewers, (id, chunk) => {
       receive(id, chunk)
       totals.delivered += 1
       @outcome.viewers[id].played += 1
     })
 
+    if is_group_finishing { lane.release_ending(edit @pool) }
     totals.fetched += second.fetched
     streams += second.fetched
     @playing_count -= second.finished
