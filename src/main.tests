@@ -152,6 +152,24 @@ test "a schedule that can't be read is refused" with scenarios {
   })
 }
 
+test "shows whose gaps could outgrow the trial with unlimited memory are refused" with scenarios {
+  events = """
+    show news 72057594037927936
+    show film 72057594037927936
+    0 ann start news 72057594037927930
+    0 bob start news
+    0 cat start film 72057594037927930
+    0 dan start film
+    9 bob leave
+    9 dan leave
+    """
+
+  with_tool(() => {
+    expect run_command("--memory 0", input: events)
+      == refused("line 2: the shows last more than two billion years in all")
+  })
+}
+
 test "a wrong option is refused by name" with scenarios {
   with_tool(() => {
     (arguments, name) = each(
