@@ -20,3 +20,22 @@ test "more than enough memory changes nothing" (seed: u64, extra: u8, streams: u
   expect simulate_all(schedule, Setup { ..setup, memory: enough + extra })
     == simulate_all(schedule, Setup { ..setup, memory: enough })
 }
+
+type Scale = Int where 50 <= it <= 56
+
+test "enough memory is the sum of the gaps, for the longest shows that are accepted" (
+  scales: [Scale; 3],
+) {
+  var text = ""
+  for id, scale in scales {
+    text.add("show s{id} {1 << scale}\n0 leader{id} start s{id} {(1 << scale) - 5}\n")
+    text.add("0 follower{id} start s{id}\n9 follower{id} leave\n")
+  }
+
+  plan = schedule.parse(text) catch _ {
+    expect scales.sum(scale => 1 << scale) > unlimited
+    return
+  }
+
+  expect compare(plan, Setup { memory: 0 }, []).enough == scales.sum(scale => (1 << scale) - 5)
+}
