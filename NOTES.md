@@ -29,3 +29,4 @@
 - A viewer who has reached the end can seek back, until they leave. Any event but `start` for someone who isn't watching is an error, as is a position past the end.
 - The run ends when there are no more events and nobody is playing, even if someone is still paused.
 - Memory is rounded down to whole chunks, and a chunk is at least 16 bytes. `k`, `M` and `G` are powers of 1,000.
+- The shows can last 2^56 seconds in all, which is over two billion years. A schedule with more is refused.

@@ -1,9 +1,9 @@
 // Measures the benefit of adding memory, by playing the same schedule with other amounts of it.
 import parallel
-import ./schedule { Schedule }
+import ./schedule { Schedule, max_total_length }
 import ./simulation { Outcome, Setup, simulate_all }
 
-const unlimited: Size = 1 << 56
+const unlimited: Size = max_total_length
 
 pub data Trial { memory: Size, outcome: Outcome }
 

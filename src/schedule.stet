@@ -4,6 +4,9 @@ const byte_order_mark: [u8] = [0xef, 0xbb, 0xbf]
 
 pub type Seconds = Size
 
+// The shows have at most this many chunks in all, so that much memory holds every gap.
+pub const max_total_length: Seconds = 1 << 56
+
 pub data Show { name: Text, length: Seconds }
 
 // A show or a viewer is named by its index in the schedule's lists.
@@ -30,6 +33,7 @@ pub table Problem | message: Str {
   bad_event       | "expected TIME VIEWER, then start SHOW [POSITION], pause, resume, seek POSITION or leave"
   bad_time        | "expected a time such as 90, 1:30 or 1:01:30"
   empty_show      | "a show must last at least a second"
+  too_long        | "the shows last more than two billion years in all"
   repeated_show   | "there is already a show with this name"
   unknown_show    | "no show with this name is declared above"
   not_watching    | "the viewer isn't watching a show at this time"
@@ -76,6 +80,7 @@ pub fn time_text(time: Int) -> Text {
 type Draft {
   line: Size = 0,
   shows: List<Show> = [],
+  total_length: Seconds = 0,
   show_indexes: Map<Text, Size> = Map(),
   viewers: Map<Text, Size> = Map(),
   events: List<Event> = [],
@@ -115,6 +120,8 @@ fn Draft.show_index(self, name: Str) -> Size {
 fn Draft.add_show(edit self, name: Str, length: Seconds) {
   if length == 0 { fail Problem.empty_show }
   if @show_indexes.has(name) { fail Problem.repeated_show }
+  if length > max_total_length - @total_length { fail Problem.too_long }
+  @total_length += length
   @show_indexes[name] = @shows.size
   @shows.push(Show { name, length })
 }
