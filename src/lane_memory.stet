@@ -65,6 +65,8 @@ pub fn Lane.reserve(edit self, index: Size, gap: Gap) {
     @reserved_at(at) == if at == index { gap.cost } else { (old self).reserved_at(at) }
   }
 
+  claim @stops[index].bridged == gap.length
+
   @stops[index].bridged = gap.length
   @stops[index].reserved = gap.cost
 }
@@ -93,6 +95,11 @@ pub fn Lane.release_unreserved(edit self, edit pool: Pool) {
   claim @reserves_nothing_in_vain() and @keeps_nothing_in_vain()
   claim @keeps_chains(pool, old self, old pool) and @has_same_viewers(old self)
   claim @held() <= @reserved() and @reserved() == (old self).reserved()
+
+  // A gap that has memory loses none of its chain.
+  claim every index, was in old @stops {
+    was.reserved == 0 or @stops[index].chain.size == was.chain.size
+  }
 
   for done, edit stop in @stops {
     invariant are_lined_up(@stops, @show) and rise_from(@stops, 0)

@@ -31,13 +31,17 @@ pub fn Viewer.apply(edit self, action: Action) {
   }
 }
 
-pub fn Viewer.stall(edit self) { @waited += 1 }
+pub fn Viewer.stall(edit self) {
+  claim @waited == old @waited + 1
+
+  @waited += 1
+}
 
 // Shows them a chunk, through `deliver`, and moves them past it.
 pub fn Viewer.receive(edit self, chunk: [u8], deliver: fn([u8])) {
   // Rule 1. Every caller has to prove that these are the very bytes that the viewer needs next.
   proved require @state == :playing and content.is_chunk(chunk, @show, @position)
-  claim @is_playing_at(old @show, old @position + 1)
+  claim @is_playing_at(old @show, old @position + 1) and @waited == 0
 
   if not content.has_header(chunk, @show, @position) { panic("a viewer was sent the wrong chunk") }
   deliver(chunk)
