@@ -5,6 +5,9 @@
 - **Does a paused viewer's gap deserve memory?** It saves no stream until they resume, so here it gets only what the playing viewers' gaps leave over.
 - **Who stalls when the link is full?** Here the streams go to those who have waited longest, so everyone slows a little and nobody is shut out. A ship might prefer to protect those who are already watching.
 - **Do the link's receive buffers count as the fixed memory?** Here they don't. Each stream has one more chunk to receive into, for that second only.
+- **Should a new gap have to last a while before it takes a full chain's memory?** Here the shorter gap wins at once, as the spec says. Two people who sample a show for one second can so cost another pair ten minutes of sharing. A delay would stop that, but would sometimes keep the longer gap.
+- **Should a gap that's too long still get the spare memory?** Here it keeps only what it already has near the follower, so memory for 9 seconds saves nothing on a gap of 10. Filling it anyway would save some bytes, but no whole stream.
+- **Does `--dump` have to work on a whole ship at the real chunk size?** Here it moves everyone's real bytes through the pool, to show that the pool delivers them, and on a day's cruise that's 20 TB or more. Making just one viewer's bytes from the headers would take seconds, but wouldn't show that.
 
 ## Rules that must always hold
 1. I get exactly the bytes of my show, from my own position, whatever anyone else does.

@@ -8,14 +8,14 @@ A simulator that lets passengers watching the same show minutes apart share one 
 That prints:
 
     Received      12.8 GB (12,795,000,000 bytes)
-    By satellite  8.0 GB (7,980,000,000 bytes)
-    Saved         4.8 GB (4,815,000,000 bytes), or 37.6%
+    By satellite  8.0 GB (7,979,500,000 bytes)
+    Saved         4.8 GB (4,815,500,000 bytes), or 37.6%
     Stalls        5 of 7 viewers, 0:12:30 in all, longest 0:00:01
     Peak streams  4 of 4
     Peak memory   180.0 MB of 200.0 MB
 
     Show  Received  By satellite     Saved  Share  Stalled
-    film   10.3 GB        5.9 GB    4.4 GB  43.1%  0:05:00
+    film   10.3 GB        5.8 GB    4.4 GB  43.1%  0:05:00
     news    2.5 GB        2.1 GB  390.0 MB  15.5%  0:07:30
 
     Memory     Saved  Share     Change  Stalled  Peak streams
@@ -37,7 +37,7 @@ That prints:
 | `--groups` | Print a show's groups each time they change, leader first, in place of the report. |
 | `--dump VIEWER` | Write the bytes that one viewer receives, in place of the report. |
 
-With no file, it reads standard input. It exits with 2 if an option or the schedule is wrong.
+With no file, it reads standard input. It exits with 2 if an option or the schedule is wrong. If its output is lost, as on a full disk, it exits with 101, or with 2 for `--dump`.
 
 ## The schedule
 
@@ -69,10 +69,10 @@ The numbers are those of the rules in NOTES.md. The proofs cover every schedule,
 | 1. My own bytes | Each byte that a viewer is handed is right for their show and position, and each chunk moves them on by one second (src/viewer.stet). Every chain has the chunks just before its stop, in order, and no slot is in two chains or lost (src/pool.stet, src/lane.stet). | That everyone who is playing and hasn't stalled does get a chunk, and a whole one. Reading the schedule, where an event puts a viewer, and writing `--dump`. The proof takes a show's bytes from src/content.stet. |
 | 2. The memory | After each second, the chunks held are no more than those reserved, and those are no more than the memory (src/planner.stet). | Turning `--memory` into chunks, and that the pool has just one more slot for each stream. |
 | 3. Cheapest gaps first | The list of gaps has every gap, with its true length (src/lane_gaps.stet). They're given their whole cost, shortest first and with the ties in NOTES.md, until one doesn't fit, and the rest are turned down (src/gaps.stet, src/planner.stet). After each second, a chain with no playing leader has no memory beyond its own chunks. | That this is done each second, for playing viewers and then for paused ones. That the gap that doesn't fit then keeps part of its chain, in the room that's left. |
-| 4. Prompt release | After each second, every chunk that's held has a viewer who hasn't passed it, with chosen gaps all the way from them to the chunk (src/lane_memory.stet). | That no chunk is released too soon. That a lane's list of paused viewers is right, and that `--groups` prints the groups. |
-| 5. The link | Only those who need a stream are refused one, and never while it goes to a party that has waited less (src/simulation.stet). Requests with equal waits go by their party's size and then its stalls (src/link.stet). | That nobody stalls while a stream is free, or for as many seconds as there are viewers. Counting the waits, parties and stalls, and that the refused are the ones who go without. |
+| 4. Prompt release | After each second, every chunk that's held has a viewer who hasn't passed it, with chosen gaps all the way from them to the chunk (src/lane_memory.stet). Releasing the gaps that weren't chosen takes nothing from one that was. | That no chunk is released too soon in any other way. That a show's last chunk isn't handed on to another group, since the proof sees only the groups after each second. That a lane's list of paused viewers is right, and that `--groups` prints the groups. |
+| 5. The link | Only those who need a stream are refused one, and never while it goes to a party that has waited less (src/simulation.stet). Requests with equal waits go by their party's size and then its stalls (src/link.stet). Applying an event to a viewer doesn't change their wait (src/viewer.stet). | That nobody stalls while a stream is free, or for as many seconds as there are viewers. Counting the waits, parties and stalls, and that the refused are the ones who go without. |
 | 6. The report | The peak memory that it's given is within the memory. | All of its figures. |
 
 **Checked on every run,** with a panic if it's ever false: the link carries no more streams than it has, and the pool never needs more slots than it was given. Each delivered chunk's header, and the chunks held after each second, are checked too, though they're proved. Tests trip each of these four checks.
 
-**How it's tested:** on random schedules, every second is compared with a plain model that has no chains or pool. That covers each viewer's bytes, exactly which chunks are held and reserved, how many are fetched, the groups and who stalls. Rule 4 is also checked directly on the program's memory, and the limits on stalls on the model. The report's bytes, shares and peaks, each show's stalls, and `--dump` are compared with the model through the whole command. Scripts check the built program's bytes against shows that are made in Python, its groups, and that a day of a large cruise adds up.
+**How it's tested:** on random schedules, every second is compared with a plain model that has no chains or pool. That covers each viewer's bytes, exactly which chunks are held and reserved, how many are fetched, the groups and who stalls. Rule 4 is also checked directly on the program's memory, and the limits on stalls by counting the chunks that it delivers. The report's bytes, shares and peaks, each show's stalls, and `--dump` are compared with the model through the whole command. Scripts check the built program's bytes against shows that are made in Python, its groups, and that a day of a large cruise adds up.
