@@ -190,6 +190,8 @@ pub fn Lane.play(
     invariant 0 <= index and are_lined_up(@stops, @show) and rise_from(@stops, index)
     invariant keep_chains(@stops, pool, old @stops, old pool, @show)
     invariant agree(@stops, viewers, @show, @length)
+
+    // So the other lanes still agree with their viewers.
     invariant spares_other_shows(viewers, old viewers, @show)
 
     if @stops[index].is_stalled {

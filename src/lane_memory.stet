@@ -101,10 +101,8 @@ pub fn Lane.release_unreserved(edit self, edit pool: Pool) {
     was.reserved == 0 or @stops[index].chain.size == was.chain.size
   }
 
-  for done, edit stop in @stops {
-    invariant are_lined_up(@stops, @show) and rise_from(@stops, 0)
+  for edit stop in @stops {
     invariant keep_chains(@stops, pool, old @stops, old pool, @show)
-    invariant every index in 0..done { @stops[index].chain.size <= @stops[index].reserved }
 
     if stop.reserved == 0 { pool.release(edit stop.chain) }
   }

@@ -128,6 +128,8 @@ fn reserve_best(edit lanes: [Lane], offers: Offers, edit chooser: Chooser, room:
 
     invariant reserved_in(lanes) == reserved_in(old lanes) + chosen_cost(choice, gaps[..index])
     invariant every lane in lanes { lane.is_well_reserved() }
+
+    // So the round for paused viewers takes nothing from the one before it.
     invariant spares_the_rest(lanes, old lanes, places)
 
     place = offers.places[index]
