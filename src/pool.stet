@@ -1,8 +1,9 @@
-// The fixed memory: a pool of equal slots, each of which holds one chunk. Slots are linked into
+// The fixed memory: a pool of slots, each of which holds one chunk. Slots are linked into
 // chains, so a chunk changes hands, and whole chains are joined or released, without moving a byte.
 part proofs/pool
 
 import ./content
+import ./slots { Sizes, Slots }
 
 // A run of slots, oldest chunk first. It can't be copied, so a slot is never in two chains.
 // `first` and `last` mean nothing while it's empty, and nor does the link out of `last`.
@@ -39,15 +40,9 @@ pub spec fn Chain.is_apart_from(self, other: Chain) -> Bool {
 }
 
 // Slots are made when they're first needed, so a huge capacity costs nothing until it's used.
-pub type Pool {
-  pub readonly slot_bytes: Size,
-  capacity: Int,
-  links: List<u32>,
-  bytes: List<u8>,
-  free: Chain,
-}
+pub type Pool { capacity: Int, links: List<u32>, bytes: Slots, free: Chain }
   claim is_linked(@links, @free.slots)
-  claim @bytes.size == @links.size * @slot_bytes
+  claim @bytes.count == @links.size
   claim @links.size <= max(@capacity, 0)
 
 // Whether following the chain's links gives every byte of the chunks that it stands for, in order,
@@ -56,9 +51,7 @@ pub spec fn Pool.holds(self, chain: Chain) -> Bool {
   opaque
   is_linked(@links, chain.slots)
     and are_disjoint(chain.slots, @free.slots)
-    and every i, slot in chain.slots {
-      slot_has(@bytes, @slot_bytes, slot, chain.show, chain.start() + i)
-    }
+    and every i, slot in chain.slots { @bytes.has(slot, chain.show, chain.start() + i) }
 }
 
 // Whether every chain that's apart from these two is as sound as it was.
@@ -83,10 +76,10 @@ pub proof fn holds_empty(pool: Pool, chain: Chain) {
   claim if chain.size == 0 { pool.holds(chain) }
 }
 
-pub fn Pool.new(capacity: Int, slot_bytes: Size) -> Pool {
+pub fn Pool.new(capacity: Int, take sizes: Sizes) -> Pool {
   claim result.slots_in_use() == 0
 
-  Pool { slot_bytes, capacity, links: [], bytes: [], free: Chain.new() }
+  Pool { capacity, links: [], bytes: Slots.new(sizes), free: Chain.new() }
 }
 
 pub fn Pool.slots_in_use(self) -> Int { @links.size - @free.size }
@@ -95,13 +88,12 @@ pub fn Pool.slots_in_use(self) -> Int { @links.size - @free.size }
 pub fn Pool.newest(self, chain: Chain) -> [u8] {
   require chain.size > 0
   proved require @holds(chain)
-  claim result.size == @slot_bytes
+  claim @bytes.sizes.of_show(chain.show) == result.size
   claim chain.end >= 1
     and chain.end - 1 <= 1 << 56
     and content.is_chunk(result, chain.show, chain.end - 1)
 
-  start = Int(chain.last) * @slot_bytes
-  @bytes[start..start + @slot_bytes]
+  @bytes.get(chain.last)
 }
 
 // Receives a chunk from the satellite, into a new slot at the end of the chain.
@@ -112,7 +104,7 @@ pub fn Pool.fetch(edit self, edit chain: Chain, show: Size, position: Size) {
   claim @slots_in_use() == (old self).slots_in_use() + 1
 
   if @free.size == 0 { @add_slot() }
-  fill_slot(edit @bytes, @slot_bytes, @free.first, show, position)
+  @bytes.fill(@free.first, show, position)
   move_first(edit @links, edit @free, edit chain)
   chain.show = proof_only(show)
   chain.end = proof_only(position + 1)
@@ -137,7 +129,7 @@ pub fn Pool.pass(edit self, edit from: Chain, edit to: Chain) {
 
   // The next chunk is wanted a simulated second from now, and has probably left the CPU's cache.
   @links.prefetch(from.first)
-  @bytes.prefetch(Int(from.first) * @slot_bytes)
+  @bytes.prefetch(from.first)
 }
 
 // Moves all of `older` to the start of `chain`.
@@ -170,6 +162,7 @@ pub fn Pool.release(edit self, edit chain: Chain) {
   claim @spares_others(old self, old chain, old chain)
   claim @slots_in_use() == (old self).slots_in_use() - old chain.size
 
+  if @bytes.sizes is :by_show(_) { empty_slots(edit @bytes, @links, chain) }
   splice(edit @links, edit chain, edit @free)
 }
 
@@ -220,18 +213,30 @@ fn Pool.add_slot(edit self) {
 
   slot = u32(@links.size)
   @links.push(slot)
-  @bytes.grow_by(@slot_bytes, 0)
+  @bytes.add()
   @free = Chain { first: slot, last: slot, size: 1, slots: proof_only([slot]) }
 }
 
-fn fill_slot(edit bytes: [u8], slot_bytes: Size, slot: u32, show: Size, position: Size) {
-  claim slot_has(bytes, slot_bytes, slot, show, position)
+// With mixed sizes, a free slot's bytes are given back, since the next chunk may need another size.
+fn empty_slots(edit bytes: Slots, links: [u32], chain: Chain) {
+  require bytes.sizes is :by_show(_)
+  proved require is_linked(links, chain.slots)
+  claim bytes.count == old bytes.count and bytes.sizes == old bytes.sizes
   claim every other: u32 {
-    other == slot or in_slot(bytes, slot_bytes, other) == in_slot(old bytes, slot_bytes, other)
+    chain.slots.has(other) or bytes.in_slot(other) == (old bytes).in_slot(other)
   }
 
-  start = Int(slot) * slot_bytes
-  content.fill(edit bytes[start..start + slot_bytes], show, position)
+  var slot = chain.first
+  for done in 0..chain.size {
+    invariant done == chain.size or slot == chain.slots[done]
+    invariant bytes.count == old bytes.count and bytes.sizes == old bytes.sizes
+    invariant every other: u32 {
+      chain.slots.has(other) or bytes.in_slot(other) == (old bytes).in_slot(other)
+    }
+
+    bytes.empty(slot)
+    slot = links[slot]
+  }
 }
 
 fn move_first(edit links: [u32], edit from: Chain, edit to: Chain) {

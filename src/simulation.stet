@@ -74,7 +74,7 @@ pub fn Simulation.new(schedule: Schedule, setup: Setup) -> Simulation {
     schedule,
     setup,
     viewers: List.filled(schedule.viewers.size, Viewer.new()),
-    pool: Pool.new(slots, setup.carried_bytes),
+    pool: Pool.new(slots, :same(setup.carried_bytes)),
     outcome: Outcome.new(schedule),
   }
 }
