@@ -1,16 +1,22 @@
-fn chosen_indexes(gaps: [Gap], room: Size, guess: Int = 0) -> List<Int> {
+fn chosen_indexes(gaps: [Bid], room: Size, guess: Int = 0) -> List<Int> {
   var chooser = Chooser { guess }
   choice = chooser.choose(gaps, room)
   List.filled_by(gaps.size, index => index).filter(index => choice.has(index, gaps[index]))
 }
 
-fn whole(length: Size, is_new: Bool = false) -> Gap { Gap { length, cost: length, is_new } }
+fn whole(length: Size, weight: Weight = 1, is_new: Bool = false) -> Bid {
+  Gap { length, cost: length, is_new }.bid(weight)
+}
 
 expect chosen_indexes([], 0) == []
 expect chosen_indexes([whole(50), whole(20), whole(30)], 49) == [1]
 expect chosen_indexes([whole(50), whole(20), whole(30)], 50) == [1, 2]
 expect chosen_indexes([whole(50), whole(20), whole(30)], 100) == [0, 1, 2]
 expect chosen_indexes([whole(9, is_new: true), whole(9), whole(9)], 9) == [1]
+
+// A long gap in a light show beats a short one in a heavy show.
+expect chosen_indexes([whole(4, weight: 5), whole(10)], 29) == [1]
+expect chosen_indexes([whole(4, weight: 5), whole(10)], 30) == [0, 1]
 
 test "the longest gaps that there can be don't overflow" {
   gaps = List.filled(200, whole(1 << 56, is_new: true))
@@ -20,15 +26,20 @@ test "the longest gaps that there can be don't overflow" {
 type Small = Int where 0 <= it <= 12
 
 test "it chooses what a sort would, whatever its guess" (
-  drawn: List<(Small, Small, Bool)>,
+  drawn: List<(Small, Small, Small, Bool)>,
   room: u8,
   guess: u8,
 ) {
-  gaps = drawn.map(((length, cost, is_new)) => Gap { length, cost, is_new })
-  order = List.filled_by(gaps.size, i => i).sorted_by(i => (gaps[i].length, gaps[i].is_new))
+  gaps = drawn.map(((length, cost, extra, is_new)) => Gap { length, cost, is_new }.bid(1 + extra))
+  order = List.filled_by(gaps.size, i => i).sorted_by(i => {
+    (length, _, extra, is_new) = drawn[i]
+    (length * (1 + extra), is_new)
+  })
+
   var expected = List<Int>(), used = 0
   for index in order {
-    used += gaps[index].cost
+    (_, cost, extra, _) = drawn[index]
+    used += cost * (1 + extra)
     if used <= room { expected.push(index) }
   }
 

@@ -6,9 +6,9 @@
 part lane_gaps, lane_memory, proofs/lane, proofs/lane_memory
 
 import ./content
-import ./gaps { Gap }
+import ./gaps { Bid, Gap }
 import ./pool { Chain, Pool }
-import ./schedule { Seconds }
+import ./schedule { Seconds, Weight }
 import ./viewer { Viewer }
 
 // A position where there are viewers, or where a chain ends. `position` is the next chunk that its
@@ -34,7 +34,12 @@ fn Stop.is_followed(self) -> Bool { @bridged > 0 or not @paused.is_empty() }
 
 fn Stop.chain_start(self) -> Int { @position - @chain.size }
 
-pub type Lane { pub readonly show: Size, pub readonly length: Seconds, stops: List<Stop> }
+pub type Lane {
+  pub readonly show: Size,
+  pub readonly length: Seconds,
+  pub readonly weight: Weight,
+  stops: List<Stop>,
+}
   // The stops are in order of position, no two have the same one, and their chains don't overlap.
   claim are_lined_up(@stops, @show) and rise_from(@stops, 0)
 
@@ -44,15 +49,17 @@ pub spec fn Lane.is_sound(self, pool: Pool) -> Bool { are_held(@stops, pool) }
 // How many chunks its chains have.
 pub spec fn Lane.held(self) -> Int { total_held(@stops) }
 
+spec fn Lane.has_same_show(self, was: Lane) -> Bool {
+  @show == was.show and @length == was.length and @weight == was.weight
+}
+
 // Whether a change has left this lane sound, harmed no other show's chains, and lost no slot.
 pub spec fn Lane.keeps_chains(self, pool: Pool, was: Lane, old_pool: Pool) -> Bool {
-  @show == was.show
-    and @length == was.length
-    and keep_chains(@stops, pool, was.stops, old_pool, @show)
+  @has_same_show(was) and keep_chains(@stops, pool, was.stops, old_pool, @show)
 }
 
 pub spec fn Lane.has_same_chains(self, was: Lane) -> Bool {
-  @show == was.show and @length == was.length and @held() == was.held() and every pool: Pool {
+  @has_same_show(was) and @held() == was.held() and every pool: Pool {
     if was.is_sound(pool) { @is_sound(pool) }
   }
 }
@@ -77,13 +84,15 @@ pub spec fn Lane.agrees_with(self, viewers: [Viewer]) -> Bool {
 }
 
 pub spec fn Lane.has_same_viewers(self, was: Lane) -> Bool {
-  @show == was.show and @length == was.length and same_viewers(@stops, was.stops)
+  @has_same_show(was) and same_viewers(@stops, was.stops)
 }
 
 // A stop, by the index of its lane and its index there. Any change to the stops can move it.
 pub data Place { lane: Size, stop: Size }
 
-pub fn Lane.new(show: Size, length: Seconds) -> Lane { Lane { show, length, stops: [] } }
+pub fn Lane.new(show: Size, length: Seconds, weight: Weight) -> Lane {
+  Lane { show, length, weight, stops: [] }
+}
 
 pub fn Lane.is_empty(self) -> Bool { @stops.is_empty() }
 

@@ -27,7 +27,7 @@ pub fn bridged_chunks(lane: Lane) -> List<(Int, Int)> {
 
 // A lane of show 7, with all the memory that it wants.
 type Bench {
-  lane: Lane = Lane.new(7, 20),
+  lane: Lane = Lane.new(7, 20, 1),
   pool: Pool = Pool.new(100, :same(content.header_bytes)),
   viewers: List<Viewer> = List.filled(2, Viewer.new()),
 }

@@ -5,7 +5,7 @@ part of lane
 pub type Follower = playing | paused
 
 // Gaps, and the stops that they end at. The two lists run side by side.
-pub data Offers { gaps: List<Gap> = [], places: List<Place> = [] }
+pub data Offers { bids: List<Bid> = [], places: List<Place> = [] }
 
 // The gap that ends at this stop, if there is one. It ends at a playing viewer or at the end of a
 // chain, and reaches back to the nearest playing viewer. For a paused viewer's, they have to be the
@@ -58,11 +58,12 @@ pub spec fn Offers.are_gaps_before(
   lane: Int,
   stop: Int,
 ) -> Bool {
-  @gaps.size == @places.size
+  @bids.size == @places.size
     and (every k, place in @places {
       place.lane < lanes.size
         and place.is_before(lane, stop)
-        and lanes[place.lane].gap_to(place.stop, follower) == @gaps[k]
+        and lanes[place.lane].gap_to(place.stop, follower) == @bids[k].gap
+        and @bids[k].is_priced(lanes[place.lane].weight)
     })
     and @are_in_order()
     and every l, each in lanes {
@@ -92,7 +93,7 @@ pub spec fn Place.is_before(self, lane: Int, stop: Int) -> Bool {
 pub fn Offers.gather(edit self, lanes: [Lane], follower: Follower) {
   claim @are_all_gaps(lanes, follower)
 
-  @gaps.clear()
+  @bids.clear()
   @places.clear()
   for lane in 0..lanes.size {
     match follower {
@@ -118,7 +119,10 @@ fn Offers.add_playing_gaps(edit self, lanes: [Lane], lane: Size) {
     }
 
     if not stop.is_source() { continue }
-    if follower is some(from) { @add(stop.gap(from, held), Place { lane, stop: index }) }
+    if follower is some(from) {
+      @add(stop.gap(from, held).bid(lanes[lane].weight), Place { lane, stop: index })
+    }
+
     held += stop.chain.size
     if not stop.playing.is_empty() { (follower, held) = (stop.position, 0) }
   }
@@ -144,7 +148,7 @@ fn Offers.add_paused_gaps(edit self, lanes: [Lane], lane: Size) {
     }
 
     if follower is some(from) and stop.is_source() and stop.reserved == 0 {
-      @add(stop.gap(from, held), Place { lane, stop: index })
+      @add(stop.gap(from, held).bid(lanes[lane].weight), Place { lane, stop: index })
     }
 
     held += stop.chain.size
@@ -153,8 +157,8 @@ fn Offers.add_paused_gaps(edit self, lanes: [Lane], lane: Size) {
   }
 }
 
-fn Offers.add(edit self, gap: Gap, place: Place) {
-  @gaps.push(gap)
+fn Offers.add(edit self, bid: Bid, place: Place) {
+  @bids.push(bid)
   @places.push(place)
 }
 

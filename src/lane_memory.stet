@@ -1,7 +1,7 @@
 // Reserves memory for a lane's gaps, and releases the chunks that have none.
 part of lane
 
-// How much memory it has, in all and for the gap that ends at one stop.
+// How many chunks it has memory for, in all and for the gap that ends at one stop.
 pub spec fn Lane.reserved(self) -> Int { @stops.sum(stop => stop.reserved) }
 
 pub spec fn Lane.reserved_at(self, index: Int) -> Int {
@@ -90,8 +90,10 @@ pub fn Lane.reserve_part(edit self, edit pool: Pool, index: Size, gap: Gap, room
   kept
 }
 
-pub fn Lane.release_unreserved(edit self, edit pool: Pool) {
+// Returns how many chunks the lane still holds.
+pub fn Lane.release_unreserved(edit self, edit pool: Pool) -> Size {
   proved require @is_sound(pool) and @is_well_reserved()
+  claim result == @held()
   claim @reserves_nothing_in_vain() and @keeps_nothing_in_vain()
   claim @keeps_chains(pool, old self, old pool) and @has_same_viewers(old self)
   claim @held() <= @reserved() and @reserved() == (old self).reserved()
@@ -101,9 +103,14 @@ pub fn Lane.release_unreserved(edit self, edit pool: Pool) {
     was.reserved == 0 or @stops[index].chain.size == was.chain.size
   }
 
-  for edit stop in @stops {
+  var held: Size = 0
+  for done, edit stop in @stops {
     invariant keep_chains(@stops, pool, old @stops, old pool, @show)
+    invariant held == total_held(@stops[..done])
 
     if stop.reserved == 0 { pool.release(edit stop.chain) }
+    held += stop.chain.size
   }
+
+  held
 }

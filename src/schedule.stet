@@ -7,6 +7,9 @@ pub type Seconds = Size
 // The shows have at most this many chunks in all, so that much memory holds every gap.
 pub const max_total_length: Seconds = 1 << 56
 
+// Memory is counted in units, and this is how many of them one of a show's chunks takes.
+pub type Weight = Int where 1 <= it <= 1 << 56
+
 pub data Show { name: Text, length: Seconds }
 
 // A show or a viewer is named by its index in the schedule's lists.

@@ -3,7 +3,7 @@
 import ./content
 import ./lane { Group, Lane, Place, are_sound }
 import ./link { Request, longest_wait }
-import ./planner { Planner }
+import ./planner { Planner, held_in }
 import ./pool { Pool }
 import ./schedule { Event, Schedule }
 import ./viewer { Viewer }
@@ -111,8 +111,10 @@ pub fn Simulation.step(edit self, receive: fn(Size, [u8])) -> Int {
   @now - 1
 }
 
-// Rule 2, of the slots that are really in use.
-pub spec fn Simulation.keeps_to_memory(self) -> Bool { @pool.slots_in_use() <= @setup.memory }
+// Rule 2. The lanes' chains have every slot that's in use, and each counts at its show's size.
+pub spec fn Simulation.keeps_to_memory(self) -> Bool {
+  are_sound(@lanes, @pool) and held_in(@lanes) <= @setup.memory
+}
 
 // Rules 3 and 4.
 pub spec fn Simulation.keeps_nothing_in_vain(self) -> Bool {
@@ -152,7 +154,7 @@ fn Simulation.enter_lane(edit self, id: Size) {
   if not @is_in_lane(viewer) { return }
   index = @lanes.partition_point(lane => lane.show < viewer.show)
   if @lanes.get(index)?.show != viewer.show {
-    @lanes.insert(index, Lane.new(viewer.show, @schedule.shows[viewer.show].length))
+    @lanes.insert(index, Lane.new(viewer.show, @schedule.shows[viewer.show].length, 1))
   }
 
   @lanes[index].add(edit @pool, id, viewer.position, viewer.state == :paused)
@@ -271,9 +273,11 @@ fn Simulation.play(edit self, receive: fn(Size, [u8])) {
 }
 
 fn Simulation.share_memory(edit self) {
-  reserved = @planner.plan(edit @lanes, edit @pool, @setup.memory)
-  held = @pool.slots_in_use()
-  if held > reserved { panic("a chunk was kept outside the reserved gaps") }
-  @outcome.peak_held = max(@outcome.peak_held, held)
-  @outcome.peak_reserved = max(@outcome.peak_reserved, reserved)
+  usage = @planner.plan(edit @lanes, edit @pool, @setup.memory)
+  if @pool.slots_in_use() > usage.chunks or usage.held > usage.reserved {
+    panic("a chunk was kept outside the reserved gaps")
+  }
+
+  @outcome.peak_held = max(@outcome.peak_held, usage.held)
+  @outcome.peak_reserved = max(@outcome.peak_reserved, usage.reserved)
 }
