@@ -1,24 +1,27 @@
 // Measures the benefit of adding memory, by playing the same schedule with other amounts of it.
 import parallel
-import ./schedule { Schedule, max_total_length }
+import ./schedule { Schedule, max_total }
 import ./simulation { Outcome, Setup, simulate_all }
 
-const unlimited: Size = max_total_length
+const unlimited: Size = max_total
 
-pub data Trial { memory: Size, outcome: Outcome }
+pub data Trial { memory: Int, outcome: Outcome }
 
 // `trials` are in order of memory, and include `given` and `enough`. That's the least memory that
 // every gap always fits in, so any more changes nothing.
 pub data Comparison { given: Trial, enough: Size, trials: List<Trial> }
 
 // No memory at all shows how much is saved just by viewers who happen to be in step.
-pub fn usual_amounts(memory: Size) -> List<Size> { [0, memory * 3 / 2, memory * 2, memory * 4] }
+pub fn usual_amounts(memory: Size) -> List<Int> { [0, memory * 3 / 2, memory * 2, memory * 4] }
 
-pub fn compare(schedule: Schedule, setup: Setup, other_amounts: [Size]) -> Comparison {
-  var amounts: List<Size> = [unlimited, setup.memory]
+pub fn compare(schedule: Schedule, setup: Setup, other_amounts: [Int]) -> Comparison {
+  var amounts: List<Int> = [setup.memory]
   for amount in other_amounts { amounts.push_unique(amount) }
+  amounts.insert(0, unlimited)
   var trials = parallel.map(amounts, memory => {
-    Trial { memory, outcome: simulate_all(schedule, Setup { ..setup, memory }) }
+    // A multiple of the given memory can be more than all the shows, and then the rest goes unused.
+    usable = min(memory, unlimited)
+    Trial { memory, outcome: simulate_all(schedule, Setup { ..setup, memory: usable }) }
   })
 
   // No gap was turned down in the unlimited trial, and none would be with what it reserved.

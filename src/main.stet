@@ -14,9 +14,10 @@ import ./simulation { Setup, Simulation, Streams }
 // Simulates passengers sharing satellite streams through a fixed amount of buffer memory.
 data Options {
   file: cli.FileOrDash?,  // the viewing schedule, or else standard input
-  memory: ByteCount,  // the buffer memory, such as 512M or 2GiB
-  streams: Streams?,  // how many streams the link carries at once, or else no limit
-  chunk: ByteCount = ByteCount { bytes: 500_000 },  // the size of one second of a show
+  memory: ByteCount,      // the buffer memory, such as 512M or 2GiB
+  streams: Streams?,      // how many streams the link carries at once, or else no limit
+  // the size of one second of a show that has no rate
+  chunk: ByteCount = ByteCount { bytes: schedule.usual_chunk_bytes },
   // an amount of memory to try, in place of 0, 1.5, 2 and 4 times --memory
   compare: List<ByteCount>,
   viewers: Bool,  // also list each viewer's stalls
@@ -49,26 +50,23 @@ ByteCount is FromText {
   }
 }
 
-// Memory that's too little for another whole chunk goes unused.
-fn Options.in_chunks(self, memory: ByteCount) -> Size { memory.bytes / @chunk.bytes }
-
 // Why a run stopped, in words for the user.
 data Refusal { message: Text }
 
-fn read_schedule(file: cli.FileOrDash?) -> Schedule {
+fn read_schedule(file: cli.FileOrDash?, chunk: ByteCount) -> Schedule {
   text = io.reader_or_stdin(file?.path()).read_all() catch e { fail Refusal { message: "{e}" } }
-  schedule.parse(text) catch mistake {
+  schedule.parse(text, chunk.bytes) catch mistake {
     fail Refusal { message: "line {mistake.line}: {mistake.problem.message}" }
   }
 }
 
 fn run(options: Options) {
-  plan = read_schedule(options.file)
-  setup = Setup { memory: options.in_chunks(options.memory), streams: options.streams }
+  plan = read_schedule(options.file, options.chunk)
+  setup = Setup { memory: plan.in_units(options.memory.bytes), streams: options.streams }
   if options.dump is some(name) {
     viewer = plan.viewers.find(name)
       else fail Refusal { message: "the schedule has no viewer {name}" }
-    dump(plan, Setup { ..setup, carried_bytes: options.chunk.bytes }, viewer) catch e {
+    dump(plan, Setup { ..setup, carried_bytes: largest_chunk(plan, viewer) }, viewer) catch e {
       fail Refusal { message: "the output is incomplete: {e}" }
     }
   } else if options.groups {
@@ -76,6 +74,18 @@ fn run(options: Options) {
   } else {
     Console.print(report_text(options, plan, setup).trim_end())
   }
+}
+
+// A dump stores no more of any chunk than this, so someone else's show can't be too large for it.
+fn largest_chunk(plan: Schedule, viewer: Size) -> Size {
+  var largest: Size = 0
+  for event in plan.events {
+    if event.viewer == viewer and event.action is :start(show, _) {
+      largest = max(largest, plan.shows[show].chunk_bytes)
+    }
+  }
+
+  largest
 }
 
 fn dump(plan: Schedule, setup: Setup, viewer: Size) {
@@ -93,12 +103,12 @@ fn report_text(options: Options, plan: Schedule, setup: Setup) -> Text {
   other_amounts = if options.compare.is_empty() {
     benefit.usual_amounts(setup.memory)
   } else {
-    options.compare.map(memory => options.in_chunks(memory))
+    options.compare.map(memory => Int(plan.in_units(memory.bytes)))
   }
 
   comparison = benefit.compare(plan, setup, other_amounts)
   outcome = comparison.given.outcome
-  report = Report { schedule: plan, chunk_bytes: options.chunk.bytes }
+  report = Report { schedule: plan }
   var sections: List<Text> = [
     report.summary(setup, outcome),
     report.by_show(outcome),

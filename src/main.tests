@@ -199,7 +199,7 @@ data History {
 }
 
 fn History.of(plan: Schedule, memory: Int, streams: Int) -> History {
-  var history = History {}, model = Model.new(plan, memory, streams), now = 0
+  var history = History {}, model = Model.new(plan, memory * plan.unit_bytes, streams), now = 0
   while plan.events.any(event => event.time >= now) or not model.playing(plan).is_empty() {
     model.run_second(plan, now)
     history.deliveries.extend(model.deliveries)
@@ -296,5 +296,44 @@ test "a dump has the chunks that the plain model gives that viewer, and nobody e
   with_tool(() => {
     options = "--chunk 16 --memory {memory * 16} --streams {streams} --dump {plan.viewers[viewer]}"
     expect run_command(options, input: input) == CommandResult { stdout: expected }
+  })
+}
+
+test "a dump has each show's chunks as --chunk of that size would give them" with scenarios {
+  // Nobody could store a chunk of the concert, and Ann doesn't need one.
+  mixed = """
+    show radio 9 1kbps
+    show film 9 8kbps
+    show news 9
+    show concert 9 1000Gbps
+    0 ann start radio
+    2 ann start film
+    5 ann start news 8
+    0 bob start film
+    0 cat start concert
+    """
+
+  var expected = List<u8>()
+  for (show, from, to, size) in [(0, 0, 2, 125), (1, 0, 3, 1000), (2, 8, 9, 21)] {
+    for position in from..to {
+      var chunk = List.filled(size, u8(0))
+      content.fill(edit chunk, show, position)
+      expected.append(chunk)
+    }
+  }
+
+  with_tool(() => {
+    result = run_command("--memory {each("0", "2k")} --chunk 21 --dump ann", input: mixed)
+
+    // The output is read as text here. test/bytes.py checks the bytes that aren't.
+    expect result == CommandResult { stdout: expected.utf8_lossy() }
+  })
+}
+
+test "the most memory can be multiplied, even when the unit is one byte" with scenarios {
+  with_tool(() => {
+    input = "show radio 9 1kbps\nshow news 9"
+    report = run_command("--memory {1 << 55} --chunk 16", input: input).stdout
+    for size in ["36.0", "54.0", "72.1", "144.1"] { expect report.contains("\n{size} PB ") }
   })
 }

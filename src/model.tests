@@ -15,7 +15,7 @@ pub data Person {
 }
 
 pub data Model {
-  memory: Int,
+  memory: Int,  // In bytes.
   streams: Int?,
   people: List<Person>,
   held: Set<Chunk> = Set(),
@@ -54,9 +54,13 @@ pub fn Model.run_second(edit self, schedule: Schedule, now: Int) {
   @release_endings(schedule)
   @reserved = Set()
   @bridged = Set()
-  @reserve(@gaps(schedule, for_paused: false))
-  @reserve(@gaps(schedule, for_paused: true))
+  @reserve(schedule, @gaps(schedule, for_paused: false))
+  @reserve(schedule, @gaps(schedule, for_paused: true))
   @held = @held.intersection(@reserved)
+}
+
+pub fn bytes_of(schedule: Schedule, chunks: [Chunk]) -> Int {
+  chunks.sum(chunk => Int(schedule.shows[chunk.0].chunk_bytes))
 }
 
 fn Person.needs(self, schedule: Schedule) -> Chunk? {
@@ -123,7 +127,7 @@ fn Model.gaps(self, schedule: Schedule, for_paused: Bool) -> List<Span> {
         and not @reserved.has((show, to - 2))
       ranked.push(
         (
-          (to - from, not has_two_chunks),
+          ((to - from) * details.chunk_bytes, not has_two_chunks),
           Span { show, from, to, has_leader: playing.has((show, to)) },
         )
       )
@@ -137,12 +141,12 @@ fn nearest_behind(places: [Chunk], show: Int, position: Int) -> Int? {
   places.filter(place => place.0 == show and place.1 < position).map(place => place.1).max()
 }
 
-fn Model.reserve(edit self, gaps: [Span]) {
+fn Model.reserve(edit self, schedule: Schedule, gaps: [Span]) {
   for gap in gaps {
     chunks = List.filled_by(gap.to - gap.from, offset => (gap.show, gap.from + offset))
     wanted =
       chunks.filter(chunk => not @reserved.has(chunk) and (gap.has_leader or @held.has(chunk)))
-    room = @memory - @reserved.size
+    room = (@memory - bytes_of(schedule, @reserved.keys())) / schedule.shows[gap.show].chunk_bytes
     if wanted.size > room {
       kept = wanted[..room].filter(chunk => @held.has(chunk))
       @reserved.extend(kept)

@@ -4,10 +4,32 @@ import ./benefit { Comparison }
 import ./schedule { Schedule, time_text }
 import ./simulation { Outcome, Setup, ShowTotals }
 
-pub data Report { schedule: read Schedule, chunk_bytes: Size }
+pub data Report { schedule: read Schedule }
+
+// The bytes that viewers received, and those that crossed the link.
+data Traffic { delivered: i128 = 0, fetched: i128 = 0 }
+
+// With no sharing, every byte that's delivered would have crossed the link.
+fn Traffic.saved(self) -> i128 { @delivered - @fetched }
+
+fn Report.show_traffic(self, show: Size, totals: ShowTotals) -> Traffic {
+  chunk_bytes = i128(@schedule.shows[show].chunk_bytes)
+  Traffic { delivered: chunk_bytes * totals.delivered, fetched: chunk_bytes * totals.fetched }
+}
+
+fn Report.traffic(self, outcome: Outcome) -> Traffic {
+  var all = Traffic {}
+  for show, totals in outcome.shows {
+    part = @show_traffic(show, totals)
+    all.delivered += part.delivered
+    all.fetched += part.fetched
+  }
+
+  all
+}
 
 pub fn Report.summary(self, setup: Setup, outcome: Outcome) -> Text {
-  totals = outcome.totals()
+  (totals, traffic) = (outcome.totals(), @traffic(outcome))
   stalled_viewers = outcome.viewers.count(viewer => viewer.stalled > 0)
   longest = outcome.viewers.map(viewer => viewer.longest_stall).max()
   stalls = if longest is some(seconds) and seconds > 0 {
@@ -25,9 +47,9 @@ pub fn Report.summary(self, setup: Setup, outcome: Outcome) -> Text {
 
   unicode.format_table(
     [
-      ["Received", @exact_size(totals.delivered)],
-      ["By satellite", @exact_size(totals.fetched)],
-      ["Saved", "{@exact_size(totals.saved())}, or {share_saved(totals)}"],
+      ["Received", exact_size(traffic.delivered)],
+      ["By satellite", exact_size(traffic.fetched)],
+      ["Saved", "{exact_size(traffic.saved())}, or {traffic.share_saved()}"],
       ["Stalls", stalls],
       ["Peak streams", "{outcome.peak_streams.with_commas()} {limit}"],
       ["Peak memory", "{@size(outcome.peak_held)} of {@size(setup.memory)}"],
@@ -39,12 +61,13 @@ pub fn Report.summary(self, setup: Setup, outcome: Outcome) -> Text {
 pub fn Report.by_show(self, outcome: Outcome) -> Text {
   var rows: List<List<Text>> = [["Show", "Received", "By satellite", "Saved", "Share", "Stalled"]]
   for index, totals in outcome.shows {
+    traffic = @show_traffic(index, totals)
     rows.push([
       @schedule.shows[index].name,
-      @size(totals.delivered),
-      @size(totals.fetched),
-      @size(totals.saved()),
-      share_saved(totals),
+      size_text(traffic.delivered),
+      size_text(traffic.fetched),
+      size_text(traffic.saved()),
+      traffic.share_saved(),
       time_text(totals.stalled),
     ])
   }
@@ -54,26 +77,27 @@ pub fn Report.by_show(self, outcome: Outcome) -> Text {
 
 pub fn Report.by_memory(self, comparison: Comparison) -> Text {
   var rows: List<List<Text>> = [["Memory", "Saved", "Share", "Change", "Stalled", "Peak streams"]]
-  saved_now = comparison.given.outcome.totals().saved()
+  saved_now = @traffic(comparison.given.outcome).saved()
   for trial in comparison.trials {
-    totals = trial.outcome.totals()
-    change = totals.saved() - saved_now
+    (totals, traffic) = (trial.outcome.totals(), @traffic(trial.outcome))
+    change = traffic.saved() - saved_now
     is_given = trial.memory == comparison.given.memory
     rows.push([
       @size(trial.memory),
-      @size(totals.saved()),
-      share_saved(totals),
+      size_text(traffic.saved()),
+      traffic.share_saved(),
       if is_given {
         "as given"
       } else {
-        "{if change < 0 { "-" } else { "+" }}{@size(change.abs())}"
+        "{if change < 0 { "-" } else { "+" }}{size_text(change.abs())}"
       },
       time_text(totals.stalled),
       trial.outcome.peak_streams.with_commas(),
     ])
   }
 
-  "{figures(rows)}Every gap fits in {@exact_size(comparison.enough)}, so more adds nothing.\n"
+  enough = exact_size(@in_bytes(comparison.enough))
+  "{figures(rows)}Every gap fits in {enough}, so more adds nothing.\n"
 }
 
 pub fn Report.by_viewer(self, outcome: Outcome) -> Text {
@@ -99,16 +123,16 @@ fn figures(rows: [List<Text>]) -> Text {
   unicode.format_table(rows, alignments)
 }
 
-fn share_saved(totals: ShowTotals) -> Text {
-  if totals.delivered == 0 { return "0.0%" }
-  "{tenths(i128(totals.saved()) * 100, totals.delivered)}%"
+fn Traffic.share_saved(self) -> Text {
+  if @delivered == 0 { return "0.0%" }
+  "{tenths(@saved() * 100, @delivered)}%"
 }
 
-fn Report.size(self, chunks: Size) -> Text { size_text(i128(chunks) * @chunk_bytes) }
+fn Report.in_bytes(self, units: Int) -> i128 { i128(units) * @schedule.unit_bytes }
 
-fn Report.exact_size(self, chunks: Size) -> Text {
-  "{@size(chunks)} ({(i128(chunks) * @chunk_bytes).text().with_commas()} bytes)"
-}
+fn Report.size(self, units: Int) -> Text { size_text(@in_bytes(units)) }
+
+fn exact_size(bytes: i128) -> Text { "{size_text(bytes)} ({bytes.text().with_commas()} bytes)" }
 
 // A count of chunks times their size may not fit in the Int that printf.format_size takes.
 fn size_text(bytes: i128) -> Text {

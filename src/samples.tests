@@ -4,11 +4,18 @@ import ./schedule { Schedule, parse }
 
 pub fn random_schedule(seed: u64) -> Schedule { parse(random_schedule_text(seed)) }
 
+// Its chunks have 125 to 1,000 bytes.
+pub fn mixed_schedule(seed: u64) -> Schedule { parse(random_schedule_text(seed, true), 300) }
+
 // A crowded schedule of short shows, in which viewers keep running into each other.
-pub fn random_schedule_text(seed: u64) -> Text {
+pub fn random_schedule_text(seed: u64, has_rates: Bool = false) -> Text {
   var rng = random.new(seed), text = ""
   lengths = List.filled_by(1 + rng.below(3), _ => 1 + rng.below(50))
-  for show, length in lengths { text.add("show s{show} {length}\n") }
+  for show, length in lengths {
+    rate = if has_rates { ["", "1kbps", "2kbps", "3kbps", "8kbps"][rng.below(5)] } else { "" }
+    text.add("show s{show} {length} {rate}\n")
+  }
+
   for viewer in 0..1 + rng.below(12) {
     var time = rng.below(30), length: Int? = none
     for _ in 0..1 + rng.below(7) {

@@ -1,16 +1,20 @@
 // The viewing schedule, and the reader for its text.
+import ./rate
 
 const byte_order_mark: [u8] = [0xef, 0xbb, 0xbf]
 
 pub type Seconds = Size
 
-// The shows have at most this many chunks in all, so that much memory holds every gap.
-pub const max_total_length: Seconds = 1 << 56
+// The shows have at most this many chunks in all, and if any has a rate, at most this many bytes.
+// Either way, that many units of memory hold every gap.
+pub const max_total: Size = 1 << 56
+
+pub const usual_chunk_bytes = 500_000
 
 // Memory is counted in units, and this is how many of them one of a show's chunks takes.
 pub type Weight = Int where 1 <= it <= 1 << 56
 
-pub data Show { name: Text, length: Seconds }
+pub data Show { name: Text, length: Seconds, chunk_bytes: Size }
 
 // A show or a viewer is named by its index in the schedule's lists.
 pub type Action =
@@ -28,15 +32,24 @@ pub type Schedule {
   pub readonly shows: List<Show>,
   pub readonly viewers: List<Text>,
   pub readonly events: List<Event>,
+  pub readonly has_rates: Bool,
+  pub readonly unit_bytes: Size,  // The largest size that divides every show's chunk.
 }
+
+// Bytes that are too few for another whole unit go unused.
+pub fn Schedule.in_units(self, bytes: Size) -> Size { bytes / @unit_bytes }
+
+pub fn Schedule.weight(self, show: Size) -> Weight { @in_units(@shows[show].chunk_bytes) }
 
 pub table Problem | message: Str {
   not_utf8        | "the line isn't UTF-8"
-  bad_show        | "expected show NAME LENGTH"
+  bad_show        | "expected show NAME LENGTH [RATE]"
   bad_event       | "expected TIME VIEWER, then start SHOW [POSITION], pause, resume, seek POSITION or leave"
   bad_time        | "expected a time such as 90, 1:30 or 1:01:30"
+  bad_rate        | "expected a whole number of kbps from 1kbps to 1000Gbps, such as 128kbps or 1.5Mbps"
   empty_show      | "a show must last at least a second"
   too_long        | "the shows last more than two billion years in all"
+  too_large       | "the shows come to more than 2^56 bytes in all"
   repeated_show   | "there is already a show with this name"
   unknown_show    | "no show with this name is declared above"
   not_watching    | "the viewer isn't watching a show at this time"
@@ -45,17 +58,35 @@ pub table Problem | message: Str {
 
 pub data Mistake { line: Size, problem: Problem }
 
-pub fn parse(text: [u8]) -> Schedule {
-  var draft = Draft {}
+// `chunk_bytes` is for the shows that have no rate.
+pub fn parse(text: [u8], chunk_bytes: Size = usual_chunk_bytes) -> Schedule {
+  require chunk_bytes > 0
+
+  var draft = Draft { chunk_bytes }
   for bytes in (text.strip_prefix(byte_order_mark) else text).split('\n') {
     draft.line += 1
     draft.add_line(bytes) catch problem { fail Mistake { line: draft.line, problem } }
   }
 
   draft.events.sort_by_int(event => event.time)
-  schedule = Schedule { shows: draft.shows, viewers: draft.viewers.keys(), events: draft.events }
+  unit_bytes = common_size(draft.shows) else chunk_bytes
+  schedule = Schedule {
+    shows: draft.shows,
+    viewers: draft.viewers.keys(),
+    events: draft.events,
+    has_rates: draft.has_rates,
+    unit_bytes,
+  }
+
   schedule.check_sessions()
   schedule
+}
+
+// The largest size that divides every show's chunk, if there are any shows.
+fn common_size(shows: [Show]) -> Size? {
+  var size = try shows.first()?.chunk_bytes
+  for show in shows { size = size.gcd(show.chunk_bytes) }
+  size
 }
 
 // Reads S, M:SS or H:MM:SS. The first number can be as large as it likes.
@@ -81,9 +112,12 @@ pub fn time_text(time: Int) -> Text {
 
 // A schedule that has been read as far as `line`. The maps give each name's index.
 type Draft {
+  chunk_bytes: Size,
   line: Size = 0,
   shows: List<Show> = [],
   total_length: Seconds = 0,
+  total_bytes: i128 = 0,
+  has_rates: Bool = false,
   show_indexes: Map<Text, Size> = Map(),
   viewers: Map<Text, Size> = Map(),
   events: List<Event> = [],
@@ -95,7 +129,8 @@ fn Draft.add_line(edit self, bytes: [u8]) {
   words = text.words().list()
   match words {
     [] => {}
-    ["show", name, length] => @add_show(name, time_in(length))
+    ["show", name, length] => @add_show(name, time_in(length), none)
+    ["show", name, length, word] => @add_show(name, time_in(length), rate_in(word))
     ["show", ..] => fail Problem.bad_show
     [time, name, _, ..] => @add_event(time_in(time), name, @action_in(words[2..]))
     else => fail Problem.bad_event
@@ -103,6 +138,8 @@ fn Draft.add_line(edit self, bytes: [u8]) {
 }
 
 fn time_in(word: Str) -> Seconds { parse_time(word) else fail Problem.bad_time }
+
+fn rate_in(word: Str) -> rate.Rate { rate.parse(word) else fail Problem.bad_rate }
 
 fn Draft.action_in(self, words: [Str]) -> Action {
   match words {
@@ -120,13 +157,17 @@ fn Draft.show_index(self, name: Str) -> Size {
   @show_indexes.get(name) else fail Problem.unknown_show
 }
 
-fn Draft.add_show(edit self, name: Str, length: Seconds) {
+fn Draft.add_show(edit self, name: Str, length: Seconds, own_rate: rate.Rate?) {
   if length == 0 { fail Problem.empty_show }
   if @show_indexes.has(name) { fail Problem.repeated_show }
-  if length > max_total_length - @total_length { fail Problem.too_long }
+  if length > max_total - @total_length { fail Problem.too_long }
   @total_length += length
+  chunk_bytes = own_rate?.bytes_per_second() else @chunk_bytes
+  @total_bytes += i128(length) * chunk_bytes
+  if own_rate is not none { @has_rates = true }
+  if @has_rates and @total_bytes > max_total { fail Problem.too_large }
   @show_indexes[name] = @shows.size
-  @shows.push(Show { name, length })
+  @shows.push(Show { name, length, chunk_bytes })
 }
 
 fn Draft.add_event(edit self, time: Seconds, name: Str, action: Action) {

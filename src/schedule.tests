@@ -11,7 +11,7 @@ const sample = """
 
 test "events are sorted by time, and ties keep the order of their lines" {
   schedule = parse(sample)
-  expect schedule.shows == [Show { name: "news", length: 1800 }]
+  expect schedule.shows == [Show { name: "news", length: 1800, chunk_bytes: 500_000 }]
   expect schedule.viewers == ["ann", "bob"]
   expect schedule.events == [
     Event { time: 0, viewer: 1, action: :start(0, 300), line: 5 },
@@ -38,6 +38,9 @@ test "each mistake is reported with its line" {
     ("show film 0", :empty_show),
     ("show news 5", :repeated_show),
     ("show film soon", :bad_time),
+    ("show film 5 1.5kbps", :bad_rate),
+    ("show film 5 8 Mbps", :bad_show),
+    ("show film 576461 1000Gbps", :too_large),
     ("5 ann", :bad_event),
     ("5 ann dance", :bad_event),
     ("5 ann pause now", :bad_event),
@@ -55,6 +58,25 @@ test "each mistake is reported with its line" {
   }
 
   expect parse([0xff]) fails Mistake { line: 1, problem: :not_utf8 }
+}
+
+test "a show's chunks are a second of its rate, and the unit divides them all" {
+  mixed = parse("show film 60 8Mbps\nshow news 40\nshow radio 50 128kbps")
+  expect mixed.shows.map(show => show.chunk_bytes) == [1_000_000, 500_000, 16_000]
+  expect mixed.has_rates and mixed.unit_bytes == 4000 and mixed.weight(2) == 4
+
+  // The size for shows with no rate only matters if there's such a show, or no show at all.
+  expect parse("show film 60 8Mbps", 1001).unit_bytes == 1_000_000
+  expect parse("show film 60 8Mbps\nshow news 40", 1001).unit_bytes == 1
+  plain = parse(each("", "show news 40"), 1001)
+  expect not plain.has_rates and plain.unit_bytes == 1001
+}
+
+test "with any rate, all the shows can come to 2^56 bytes and no more" {
+  text = each("show a 1 1kbps\nshow b 1", "show b 1\nshow a 1 1kbps")
+  expect parse(text, (1 << 56) - 125).shows.size == 2
+  expect parse(text, (1 << 56) - 124) fails Mistake { line: 2, problem: :too_large }
+  expect parse("show a 9\nshow b 9", 1 << 56).shows.size == 2
 }
 
 test "what isn't a time is refused" {

@@ -6,12 +6,13 @@ import ./link { Request, longest_wait }
 import ./planner { Planner, held_in }
 import ./pool { Pool }
 import ./schedule { Event, Schedule }
+import ./slots { Sizes }
 import ./viewer { Viewer }
 
 pub data Setup {
-  memory: Size,  // In chunks.
+  memory: Size,  // In the schedule's units.
   streams: Streams? = none,  // How many the link carries at once, if there's a limit.
-  carried_bytes: Size = content.header_bytes,  // How much of each chunk is really stored.
+  carried_bytes: Size = content.header_bytes,  // The most that's really stored of each chunk.
 }
 
 pub type Streams = Int where it >= 1
@@ -20,6 +21,7 @@ pub type Streams = Int where it >= 1
 pub data ShowTotals { delivered: Size = 0, fetched: Size = 0, stalled: Size = 0 }
 pub data ViewerTotals { played: Size = 0, stalled: Size = 0, longest_stall: Size = 0 }
 
+// The peaks of memory are in units.
 pub data Outcome {
   shows: List<ShowTotals>,
   viewers: List<ViewerTotals>,
@@ -43,9 +45,6 @@ pub fn Outcome.totals(self) -> ShowTotals {
   }
 }
 
-// With no sharing, every chunk that's delivered would have crossed the link.
-pub fn ShowTotals.saved(self) -> Size { @delivered - @fetched }
-
 pub type Simulation {
   schedule: read Schedule,
   setup: Setup,
@@ -64,17 +63,28 @@ pub type Simulation {
   claim @outcome.peak_held <= @outcome.peak_reserved <= @setup.memory
   // Nobody plays in a lane at any show or position but their own.
   claim every lane in @lanes { lane.agrees_with(@viewers) }
-  claim every lane in @lanes { @schedule.shows.get(lane.show)?.length == lane.length }
+  claim every lane in @lanes { is_declared(lane, @schedule) }
+
+// Whether the lane has its show's length, and weighs each chunk at its show's size.
+spec fn is_declared(lane: Lane, schedule: Schedule) -> Bool {
+  schedule.shows.get(lane.show) is some(show)
+    and lane.length == show.length
+    and lane.weight * schedule.unit_bytes == show.chunk_bytes
+}
 
 pub fn Simulation.new(schedule: Schedule, setup: Setup) -> Simulation {
+  lightest = List.filled_by(schedule.shows.size, show => schedule.weight(show)).min() else 1
+  sizes = Sizes.of(schedule.shows.map(show => min(show.chunk_bytes, setup.carried_bytes)))
+
   // Each stream receives into a slot of its own, which the plan then keeps or releases.
   // There are never more streams in use than viewers.
-  slots = setup.memory + min(setup.streams else schedule.viewers.size, schedule.viewers.size)
+  slots =
+    setup.memory / lightest + min(setup.streams else schedule.viewers.size, schedule.viewers.size)
   Simulation {
     schedule,
     setup,
     viewers: List.filled(schedule.viewers.size, Viewer.new()),
-    pool: Pool.new(slots, :same(setup.carried_bytes)),
+    pool: Pool.new(slots, sizes),
     outcome: Outcome.new(schedule),
   }
 }
@@ -154,7 +164,8 @@ fn Simulation.enter_lane(edit self, id: Size) {
   if not @is_in_lane(viewer) { return }
   index = @lanes.partition_point(lane => lane.show < viewer.show)
   if @lanes.get(index)?.show != viewer.show {
-    @lanes.insert(index, Lane.new(viewer.show, @schedule.shows[viewer.show].length, 1))
+    length = @schedule.shows[viewer.show].length
+    @lanes.insert(index, Lane.new(viewer.show, length, @schedule.weight(viewer.show)))
   }
 
   @lanes[index].add(edit @pool, id, viewer.position, viewer.state == :paused)
@@ -251,7 +262,7 @@ fn Simulation.play(edit self, receive: fn(Size, [u8])) {
     invariant every index in 0..done { @lanes[index].has_no_unused_stop() }
     invariant are_sound(@lanes, @pool)
     invariant every each in @lanes { each.agrees_with(@viewers) }
-    invariant every each in @lanes { @schedule.shows.get(each.show)?.length == each.length }
+    invariant every each in @lanes { is_declared(each, @schedule) }
 
     edit totals = @outcome.shows[lane.show]
     is_group_finishing = lane.is_group_finishing()

@@ -1,8 +1,8 @@
 import ./lane { bridged_chunks, held_chunks, reserved_chunks }
-import ./model { Chunk, Model }
+import ./model { Chunk, Model, bytes_of }
 import ./panics { panic_of }
-import ./pool { Chain }
-import ./samples { random_schedule }
+import ./pool { Chain, stored_bytes }
+import ./samples { mixed_schedule, random_schedule }
 import ./schedule { parse }
 
 // Two shows of 100 seconds, with events that are separated by semicolons.
@@ -165,16 +165,16 @@ test "the pool has the memory and a slot for each stream, and not one more" {
 }
 
 // Returns the chunk that the header names, once it has checked the rest of the bytes.
-fn identify(bytes: [u8], setup: Setup) -> Chunk {
+fn identify(bytes: [u8], schedule: Schedule, setup: Setup) -> Chunk {
   (show, position) = (Int(bytes.load_le64(0)), Int(bytes.load_le64(8)))
-  var whole = List.filled(setup.carried_bytes, u8(0))
+  var whole = List.filled(min(schedule.shows[show].chunk_bytes, setup.carried_bytes), u8(0))
   content.fill(edit whole, show, position)
   expect bytes == whole
   (show, position)
 }
 
 fn Simulation.held(self) -> List<Chunk> {
-  @lanes.flat_map(lane => held_chunks(lane, @pool)).map(bytes => identify(bytes, @setup))
+  @lanes.flat_map(lane => held_chunks(lane, @pool)).map(bytes => identify(bytes, @schedule, @setup))
 }
 
 fn Simulation.reserved(self) -> List<Chunk> { @lanes.flat_map(reserved_chunks) }
@@ -183,11 +183,13 @@ fn Simulation.bridged(self) -> Set<Chunk> { Set.of(@lanes.flat_map(bridged_chunk
 
 fn expect_same_as_model(schedule: Schedule, setup: Setup) {
   var simulation = Simulation.new(schedule, setup)
-  var model = Model.new(schedule, setup.memory, setup.streams)
+  var model = Model.new(schedule, setup.memory * schedule.unit_bytes, setup.streams)
   var expected = Outcome.new(schedule), now = 0
   while not simulation.is_over() {
     var deliveries = List<(Int, Chunk)>()
-    time = simulation.step((viewer, bytes) => deliveries.push((viewer, identify(bytes, setup))))
+    time = simulation.step(
+      (viewer, bytes) => deliveries.push((viewer, identify(bytes, schedule, setup)))
+    )
 
     // The model also plays the seconds that the simulation skips, and nothing may happen in them.
     while now < time {
@@ -199,14 +201,14 @@ fn expect_same_as_model(schedule: Schedule, setup: Setup) {
 
     model.run_second(schedule, now)
     now += 1
-    expected.count_second(model)
+    expected.count_second(schedule, model)
     expect deliveries.sorted() == model.deliveries
     expect simulation.pool.slots_in_use() == model.held.size
     expect simulation.held() == model.held.keys().sorted()
     expect simulation.reserved() == model.reserved.keys().sorted()
     expect simulation.bridged() == model.bridged
     expect simulation.outcome == expected
-    expect_no_harm(model, setup)
+    expect_no_harm(schedule, model)
     expect_nothing_kept_in_vain(simulation)
     groups = simulation.groups_by_show()
     for show in 0..schedule.shows.size {
@@ -222,7 +224,7 @@ fn expect_same_as_model(schedule: Schedule, setup: Setup) {
   expect model.people.any(person => person.is_here and person.is_paused) or model.held.is_empty()
 }
 
-fn Outcome.count_second(edit self, model: Model) {
+fn Outcome.count_second(edit self, schedule: Schedule, model: Model) {
   for (viewer, (show, _)) in model.deliveries {
     @shows[show].delivered += 1
     @viewers[viewer].played += 1
@@ -236,15 +238,16 @@ fn Outcome.count_second(edit self, model: Model) {
   }
 
   for (show, _) in model.fetched { @shows[show].fetched += 1 }
-  @peak_held = max(@peak_held, model.held.size)
-  @peak_reserved = max(@peak_reserved, model.reserved.size)
+  @peak_held = max(@peak_held, bytes_of(schedule, model.held.keys()) / schedule.unit_bytes)
+  @peak_reserved =
+    max(@peak_reserved, bytes_of(schedule, model.reserved.keys()) / schedule.unit_bytes)
   @peak_streams = max(@peak_streams, model.fetched.size)
 }
 
 // These don't depend on how gaps or streams are chosen.
-fn expect_no_harm(model: Model, setup: Setup) {
-  expect model.held.size <= setup.memory
-  expect model.stalls.is_empty() or model.fetched.size == setup.streams
+fn expect_no_harm(schedule: Schedule, model: Model) {
+  expect bytes_of(schedule, model.held.keys()) <= model.memory
+  expect model.stalls.is_empty() or model.fetched.size == model.streams
   expect model.people.all(person => person.waited < model.people.size)
   for (show, position) in model.held {
     expect model.people.any(person => {
@@ -257,7 +260,8 @@ fn expect_no_harm(model: Model, setup: Setup) {
 // enough to keep it. They have to be in its group, with chosen gaps all the way up to it.
 fn expect_nothing_kept_in_vain(simulation: Simulation) {
   (reserved, bridged) = (Set.of(simulation.reserved()), simulation.bridged())
-  expect reserved.size <= simulation.setup.memory
+  expect bytes_of(simulation.schedule, reserved.keys())
+    <= simulation.setup.memory * simulation.schedule.unit_bytes
   for (show, position) in simulation.held() {
     expect reserved.has((show, position))
     expect simulation.viewers.any(viewer => {
@@ -297,6 +301,34 @@ test "viewers who are too far apart to be a group never have a chunk kept" (
 test "every second agrees with the plain model" (seed: u64, memory: u8, streams: u8) {
   setup = Setup { memory: memory % 64, streams: Streams.of(streams % 6), carried_bytes: 27 }
   expect_same_as_model(random_schedule(seed), setup)
+}
+
+test "every second agrees with the plain model, for a mix of rates" (
+  seed: u64,
+  memory: u16,
+  streams: u8,
+) {
+  schedule = mixed_schedule(seed)
+  setup = Setup {
+    memory: schedule.in_units(memory % 20_000),
+    streams: Streams.of(streams % 6),
+    carried_bytes: 260,
+  }
+
+  expect_same_as_model(schedule, setup)
+}
+
+// Rule 2, of the bytes that are really allocated.
+test "whole chunks of mixed sizes take no more than the memory" (seed: u64, memory: u16) {
+  schedule = mixed_schedule(seed)
+  if schedule.shows.all(show => show.chunk_bytes == schedule.unit_bytes) { return }
+  bytes = Int(memory) % 20_000
+  setup = Setup { memory: schedule.in_units(bytes), carried_bytes: 1000 }
+  var simulation = Simulation.new(schedule, setup)
+  while not simulation.is_over() {
+    _ = simulation.step((_, _) => {})
+    expect stored_bytes(simulation.pool) <= bytes
+  }
 }
 
 // Rule 5, as the passengers see it. It counts from the chunks that arrive, and trusts neither the

@@ -5,11 +5,12 @@ import struct
 import subprocess
 
 CHUNK = 1001
+SIZES = {"": CHUNK, "1kbps": 125, "0.064Mbps": 8000}
 MASK = 2**64 - 1
 
 SCHEDULE = """
-show news 200
-show film 150
+show news 200 {}
+show film 150 {}
 0 ann start news
 10 bob start news
 25 cat start news
@@ -39,25 +40,28 @@ def mix(n):
     return n ^ n >> 31
 
 
-def chunk(show, second):
+def chunk(show, second, size):
     seed = mix(mix(show) ^ second)
-    words = [show, second] + [mix(seed ^ at) for at in range(16, CHUNK, 8)]
-    return struct.pack(f"<{len(words)}Q", *words)[:CHUNK]
+    words = [show, second] + [mix(seed ^ at) for at in range(16, size, 8)]
+    return struct.pack(f"<{len(words)}Q", *words)[:size]
 
 
-def check(viewer, chunks_of_memory, *options):
+def check(viewer, rates, chunks_of_memory, *options):
     command = [os.environ["PROGRAM"], "--chunk", str(CHUNK), "--dump", viewer, *options]
     command += ["--memory", str(chunks_of_memory * CHUNK)]
-    received = subprocess.check_output(command, input=SCHEDULE.encode())
+    received = subprocess.check_output(command, input=SCHEDULE.format(*rates).encode())
     expected = b"".join(
-        chunk(show, second) for show, start, end in EXPECTED[viewer] for second in range(start, end)
+        chunk(show, second, SIZES[rates[show]])
+        for show, start, end in EXPECTED[viewer]
+        for second in range(start, end)
     )
-    assert received == expected, command
+    assert received == expected, (command, rates)
 
 
-for memory in [0, 12, 40, 1000]:
-    for viewer in EXPECTED:
-        check(viewer, memory)
+for rates in [("", ""), ("1kbps", ""), ("0.064Mbps", "1kbps")]:
+    for memory in [0, 12, 40, 1000]:
+        for viewer in EXPECTED:
+            check(viewer, rates, memory)
 
-    # Stalls change where a seek happens, but bob never seeks, so he has to see the same.
-    check("bob", memory, "--streams", "1")
+        # Stalls change where a seek happens, but bob never seeks, so he has to see the same.
+        check("bob", rates, memory, "--streams", "1")
