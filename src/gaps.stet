@@ -14,15 +14,21 @@ pub data Gap { length: Size, cost: Size, is_new: Bool }
 // the memory that its cost takes.
 pub data Bid { gap: Gap, measure: Size, units: Size }
 
-pub fn Gap.bid(self, weight: Weight) -> Bid {
-  claim result.gap == self and result.is_priced(weight)
+// Gaps are ranked by their whole length times their show's chunk size, or by their length alone.
+pub type Ranking = smallest_first | shortest_first
 
-  Bid { gap: self, measure: @length * weight, units: @cost * weight }
+pub fn Gap.bid(self, weight: Weight, ranking: Ranking) -> Bid {
+  claim result.gap == self and result.is_priced(weight, ranking)
+
+  measure = if ranking == :shortest_first { @length } else { @length * weight }
+  Bid { gap: self, measure, units: @cost * weight }
 }
 
-// A gap is ranked by its whole length times its show's chunk size.
-pub spec fn Bid.is_priced(self, weight: Weight) -> Bool {
-  @measure == @gap.length * weight and @units == @gap.cost * weight
+pub spec fn Bid.is_priced(self, weight: Weight, ranking: Ranking) -> Bool {
+  @units == @gap.cost * weight and match ranking {
+    :smallest_first => @measure == @gap.length * weight
+    :shortest_first => @measure == @gap.length
+  }
 }
 
 // Lower ranks go first. A new gap loses a tie, so that it can't evict a chain that's just as good.

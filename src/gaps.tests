@@ -5,7 +5,7 @@ fn chosen_indexes(gaps: [Bid], room: Size, guess: Int = 0) -> List<Int> {
 }
 
 fn whole(length: Size, weight: Weight = 1, is_new: Bool = false) -> Bid {
-  Gap { length, cost: length, is_new }.bid(weight)
+  Gap { length, cost: length, is_new }.bid(weight, :smallest_first)
 }
 
 expect chosen_indexes([], 0) == []
@@ -27,13 +27,16 @@ type Small = Int where 0 <= it <= 12
 
 test "it chooses what a sort would, whatever its guess" (
   drawn: List<(Small, Small, Small, Bool)>,
+  ranking: Ranking,
   room: u8,
   guess: u8,
 ) {
-  gaps = drawn.map(((length, cost, extra, is_new)) => Gap { length, cost, is_new }.bid(1 + extra))
+  gaps = drawn.map(
+    ((length, cost, extra, is_new)) => Gap { length, cost, is_new }.bid(1 + extra, ranking)
+  )
   order = List.filled_by(gaps.size, i => i).sorted_by(i => {
     (length, _, extra, is_new) = drawn[i]
-    (length * (1 + extra), is_new)
+    (if ranking == :shortest_first { length } else { length * (1 + extra) }, is_new)
   })
 
   var expected = List<Int>(), used = 0

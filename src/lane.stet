@@ -6,7 +6,7 @@
 part lane_gaps, lane_memory, proofs/lane, proofs/lane_memory
 
 import ./content
-import ./gaps { Bid, Gap }
+import ./gaps { Bid, Gap, Ranking }
 import ./pool { Chain, Pool }
 import ./schedule { Seconds, Weight }
 import ./viewer { Viewer }

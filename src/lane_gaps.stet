@@ -5,7 +5,7 @@ part of lane
 pub type Follower = playing | paused
 
 // Gaps, and the stops that they end at. The two lists run side by side.
-pub data Offers { bids: List<Bid> = [], places: List<Place> = [] }
+pub data Offers { ranking: Ranking, bids: List<Bid> = [], places: List<Place> = [] }
 
 // The gap that ends at this stop, if there is one. It ends at a playing viewer or at the end of a
 // chain, and reaches back to the nearest playing viewer. For a paused viewer's, they have to be the
@@ -63,7 +63,7 @@ pub spec fn Offers.are_gaps_before(
       place.lane < lanes.size
         and place.is_before(lane, stop)
         and lanes[place.lane].gap_to(place.stop, follower) == @bids[k].gap
-        and @bids[k].is_priced(lanes[place.lane].weight)
+        and @bids[k].is_priced(lanes[place.lane].weight, @ranking)
     })
     and @are_in_order()
     and every l, each in lanes {
@@ -110,6 +110,7 @@ fn Offers.add_playing_gaps(edit self, lanes: [Lane], lane: Size) {
   claim @are_gaps_before(lanes, :playing, lane + 1, 0)
 
   stops = lanes[lane].stops
+  weight = lanes[lane].weight
   var follower: Seconds? = none, held: Size = 0
   for index, stop in stops {
     invariant @are_gaps_before(lanes, :playing, lane, index)
@@ -120,7 +121,7 @@ fn Offers.add_playing_gaps(edit self, lanes: [Lane], lane: Size) {
 
     if not stop.is_source() { continue }
     if follower is some(from) {
-      @add(stop.gap(from, held).bid(lanes[lane].weight), Place { lane, stop: index })
+      @add(stop.gap(from, held).bid(weight, @ranking), Place { lane, stop: index })
     }
 
     held += stop.chain.size
@@ -136,6 +137,7 @@ fn Offers.add_paused_gaps(edit self, lanes: [Lane], lane: Size) {
   claim @are_gaps_before(lanes, :paused, lane + 1, 0)
 
   stops = lanes[lane].stops
+  weight = lanes[lane].weight
   var follower: Seconds? = none, held: Size = 0
   for index, stop in stops {
     invariant @are_gaps_before(lanes, :paused, lane, index)
@@ -148,7 +150,7 @@ fn Offers.add_paused_gaps(edit self, lanes: [Lane], lane: Size) {
     }
 
     if follower is some(from) and stop.is_source() and stop.reserved == 0 {
-      @add(stop.gap(from, held).bid(lanes[lane].weight), Place { lane, stop: index })
+      @add(stop.gap(from, held).bid(weight, @ranking), Place { lane, stop: index })
     }
 
     held += stop.chain.size

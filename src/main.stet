@@ -18,6 +18,7 @@ data Options {
   streams: Streams?,      // how many streams the link carries at once, or else no limit
   // the size of one second of a show that has no rate
   chunk: ByteCount = ByteCount { bytes: schedule.usual_chunk_bytes },
+  shortest_first: Bool,  // rank gaps by their length alone, not by their bytes
   // an amount of memory to try, in place of 0, 1.5, 2 and 4 times --memory
   compare: List<ByteCount>,
   viewers: Bool,  // also list each viewer's stalls
@@ -62,7 +63,12 @@ fn read_schedule(file: cli.FileOrDash?, chunk: ByteCount) -> Schedule {
 
 fn run(options: Options) {
   plan = read_schedule(options.file, options.chunk)
-  setup = Setup { memory: plan.in_units(options.memory.bytes), streams: options.streams }
+  setup = Setup {
+    memory: plan.in_units(options.memory.bytes),
+    streams: options.streams,
+    ranking: if options.shortest_first { :shortest_first } else { :smallest_first },
+  }
+
   if options.dump is some(name) {
     viewer = plan.viewers.find(name)
       else fail Refusal { message: "the schedule has no viewer {name}" }

@@ -337,3 +337,26 @@ test "the most memory can be multiplied, even when the unit is one byte" with sc
     for size in ["36.0", "54.0", "72.1", "144.1"] { expect report.contains("\n{size} PB ") }
   })
 }
+
+// The film's gap is 4 seconds and 4 MB, and the news's is 10 seconds and 2 MB.
+const two_gaps = """
+  show film 30 8Mbps
+  show news 30 1.6Mbps
+  0 ann start film
+  0 bob start film 4
+  0 cat start news
+  0 dan start news 10
+  """
+
+test "the smallest gap goes first, or the shortest, and choosing stops at a misfit" with scenarios {
+  (options, film, news) = each(
+    ("--memory 4M", "[bob] [ann]", "[dan cat]"),
+    ("--memory 4M --shortest-first", "[bob ann]", "[dan] [cat]"),
+    ("--memory 3M --shortest-first", "[bob] [ann]", "[dan] [cat]"),
+  )
+
+  with_tool(() => {
+    expect run_command("{options} --groups", input: two_gaps).stdout
+      .starts_with("0:00:00  film  {film}\n0:00:00  news  {news}\n")
+  })
+}

@@ -17,6 +17,7 @@ pub data Person {
 pub data Model {
   memory: Int,  // In bytes.
   streams: Int?,
+  is_shortest_first: Bool = false,
   people: List<Person>,
   held: Set<Chunk> = Set(),
   reserved: Set<Chunk> = Set(),
@@ -127,7 +128,10 @@ fn Model.gaps(self, schedule: Schedule, for_paused: Bool) -> List<Span> {
         and not @reserved.has((show, to - 2))
       ranked.push(
         (
-          ((to - from) * details.chunk_bytes, not has_two_chunks),
+          (
+            if @is_shortest_first { to - from } else { (to - from) * details.chunk_bytes },
+            not has_two_chunks,
+          ),
           Span { show, from, to, has_leader: playing.has((show, to)) },
         )
       )

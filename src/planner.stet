@@ -1,14 +1,19 @@
 // Shares the memory among the gaps of all the shows.
-import ./gaps { Choice, Chooser, chosen_cost, is_ahead_in_line }
+import ./gaps { Choice, Chooser, Ranking, chosen_cost, is_ahead_in_line }
 import ./lane { Follower, Lane, Offers, Place, are_sound }
 import ./pool { Pool }
 
 // Chooses among one kind of gap. The offers are only kept to save allocating them each second.
-type Round { chooser: Chooser = Chooser.new(), offers: Offers = Offers {} }
+type Round { chooser: Chooser = Chooser.new(), offers: Offers }
 
 pub type Planner { playing: Round, paused: Round }
 
-pub fn Planner.new() -> Planner { Planner { playing: Round {}, paused: Round {} } }
+pub fn Planner.new(ranking: Ranking) -> Planner {
+  Planner {
+    playing: Round { offers: Offers { ranking } },
+    paused: Round { offers: Offers { ranking } },
+  }
+}
 
 // The units of memory that are reserved and that are filled, and how many chunks fill them.
 pub data Usage { reserved: Size, held: Size = 0, chunks: Size = 0 }
@@ -108,7 +113,7 @@ fn reserve_best(edit lanes: [Lane], offers: Offers, edit chooser: Chooser, room:
     place.lane < lanes.size
       and lanes[place.lane].reserved_at(place.stop) == 0
       and lanes[place.lane].can_bridge(place.stop, bids[k].gap)
-      and bids[k].is_priced(lanes[place.lane].weight)
+      and bids[k].is_priced(lanes[place.lane].weight, offers.ranking)
   }
 
   claim every lane in lanes { lane.is_well_reserved() }

@@ -1,6 +1,7 @@
 // Plays a schedule, one second at a time. In each second the events happen, the link is shared out,
 // everyone who is playing and hasn't stalled gets a chunk, and then the memory is shared out again.
 import ./content
+import ./gaps { Ranking }
 import ./lane { Group, Lane, Place, are_sound }
 import ./link { Request, longest_wait }
 import ./planner { Planner, held_in }
@@ -10,8 +11,9 @@ import ./slots { Sizes }
 import ./viewer { Viewer }
 
 pub data Setup {
-  memory: Size,  // In the schedule's units.
+  memory: Size,              // In the schedule's units.
   streams: Streams? = none,  // How many the link carries at once, if there's a limit.
+  ranking: Ranking = :smallest_first,
   carried_bytes: Size = content.header_bytes,  // The most that's really stored of each chunk.
 }
 
@@ -55,7 +57,7 @@ pub type Simulation {
   lanes: List<Lane> = [],  // Only the shows that are being watched, in the schedule's order.
   pool: Pool,
   requests: List<Request> = [],
-  planner: Planner = Planner.new(),
+  planner: Planner,
   pub readonly outcome: Outcome,
 }
   // The chains have the right chunks, and every slot that's in use is in one of them.
@@ -85,6 +87,7 @@ pub fn Simulation.new(schedule: Schedule, setup: Setup) -> Simulation {
     setup,
     viewers: List.filled(schedule.viewers.size, Viewer.new()),
     pool: Pool.new(slots, sizes),
+    planner: Planner.new(setup.ranking),
     outcome: Outcome.new(schedule),
   }
 }

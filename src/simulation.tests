@@ -184,6 +184,7 @@ fn Simulation.bridged(self) -> Set<Chunk> { Set.of(@lanes.flat_map(bridged_chunk
 fn expect_same_as_model(schedule: Schedule, setup: Setup) {
   var simulation = Simulation.new(schedule, setup)
   var model = Model.new(schedule, setup.memory * schedule.unit_bytes, setup.streams)
+  model.is_shortest_first = setup.ranking == :shortest_first
   var expected = Outcome.new(schedule), now = 0
   while not simulation.is_over() {
     var deliveries = List<(Int, Chunk)>()
@@ -307,11 +308,13 @@ test "every second agrees with the plain model, for a mix of rates" (
   seed: u64,
   memory: u16,
   streams: u8,
+  ranking: Ranking,
 ) {
   schedule = mixed_schedule(seed)
   setup = Setup {
     memory: schedule.in_units(memory % 20_000),
     streams: Streams.of(streams % 6),
+    ranking,
     carried_bytes: 260,
   }
 
