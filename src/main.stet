@@ -114,7 +114,7 @@ fn report_text(options: Options, plan: Schedule, setup: Setup) -> Text {
 
   comparison = benefit.compare(plan, setup, other_amounts)
   outcome = comparison.given.outcome
-  report = Report { schedule: plan }
+  report = Report { schedule: plan, has_peak_link: plan.has_rates }
   var sections: List<Text> = [
     report.summary(setup, outcome),
     report.by_show(outcome),

@@ -360,3 +360,145 @@ test "the smallest gap goes first, or the shortest, and choosing stops at a misf
       .starts_with("0:00:00  film  {film}\n0:00:00  news  {news}\n")
   })
 }
+
+test "a long gap in a light show beats a short one in a film" with scenarios {
+  with_tool(() => {
+    expect run_command("--memory 4M --compare 0", input: two_gaps) == CommandResult {
+      stdout: """
+        Received      66.0 MB (66,000,000 bytes)
+        By satellite  62.0 MB (62,000,000 bytes)
+        Saved         4.0 MB (4,000,000 bytes), or 6.1%
+        Stalls        none
+        Peak streams  4 with no limit
+        Peak link     19.2 Mbps with no limit
+        Peak memory   2.0 MB of 4.0 MB
+
+        Show  Received  By satellite   Saved  Share  Stalled
+        film   56.0 MB       56.0 MB     0 B   0.0%  0:00:00
+        news   10.0 MB        6.0 MB  4.0 MB  40.0%  0:00:00
+
+        Memory    Saved  Share    Change  Stalled  Peak streams  Peak link
+        0 B         0 B   0.0%   -4.0 MB  0:00:00             4  19.2 Mbps
+        4.0 MB   4.0 MB   6.1%  as given  0:00:00             4  19.2 Mbps
+        6.0 MB  30.0 MB  45.5%  +26.0 MB  0:00:00             4  19.2 Mbps
+        Every gap fits in 6.0 MB (6,000,000 bytes), so more adds nothing.
+
+        """,
+    }
+  })
+}
+
+test "--shortest-first saves more when only one of those gaps fits" with scenarios {
+  with_tool(() => {
+    expect run_command("--memory 4M --compare 0 --shortest-first", input: two_gaps)
+      == CommandResult {
+        stdout: """
+          Received      66.0 MB (66,000,000 bytes)
+          By satellite  40.0 MB (40,000,000 bytes)
+          Saved         26.0 MB (26,000,000 bytes), or 39.4%
+          Stalls        none
+          Peak streams  4 with no limit
+          Peak link     19.2 Mbps with no limit
+          Peak memory   4.0 MB of 4.0 MB
+
+          Show  Received  By satellite    Saved  Share  Stalled
+          film   56.0 MB       30.0 MB  26.0 MB  46.4%  0:00:00
+          news   10.0 MB       10.0 MB      0 B   0.0%  0:00:00
+
+          Memory    Saved  Share    Change  Stalled  Peak streams  Peak link
+          0 B         0 B   0.0%  -26.0 MB  0:00:00             4  19.2 Mbps
+          4.0 MB  26.0 MB  39.4%  as given  0:00:00             4  19.2 Mbps
+          6.0 MB  30.0 MB  45.5%   +4.0 MB  0:00:00             4  19.2 Mbps
+          Every gap fits in 6.0 MB (6,000,000 bytes), so more adds nothing.
+
+          """,
+      }
+  })
+}
+
+test "a mixed catalogue is reported in bytes and Mbps" with scenarios {
+  events = """
+    show film 60 8Mbps
+    show news 40
+    show radio 50 128kbps
+    0 ann start film
+    5 bob start film
+    0 cat start news
+    3 dan start news
+    0 eve start radio
+    20 fay start radio
+    """
+
+  with_tool(() => {
+    expect run_command("--memory 5051999", input: events) == CommandResult {
+      stdout: """
+        Received      161.6 MB (161,600,000 bytes)
+        By satellite  142.6 MB (142,620,000 bytes)
+        Saved         19.0 MB (18,980,000 bytes), or 11.7%
+        Stalls        none
+        Peak streams  5 with no limit
+        Peak link     24.2 Mbps with no limit
+        Peak memory   1.8 MB of 5.0 MB
+
+        Show   Received  By satellite     Saved  Share  Stalled
+        film   120.0 MB      120.0 MB       0 B   0.0%  0:00:00
+        news    40.0 MB       21.5 MB   18.5 MB  46.3%  0:00:00
+        radio    1.6 MB        1.1 MB  480.0 kB  30.0%  0:00:00
+
+        Memory     Saved  Share    Change  Stalled  Peak streams  Peak link
+        0 B          0 B   0.0%  -19.0 MB  0:00:00             6  24.3 Mbps
+        5.0 MB   19.0 MB  11.7%  as given  0:00:00             5  24.2 Mbps
+        6.8 MB   74.0 MB  45.8%  +55.0 MB  0:00:00             5  24.2 Mbps
+        7.6 MB   74.0 MB  45.8%  +55.0 MB  0:00:00             5  24.2 Mbps
+        10.1 MB  74.0 MB  45.8%  +55.0 MB  0:00:00             5  24.2 Mbps
+        20.2 MB  74.0 MB  45.8%  +55.0 MB  0:00:00             5  24.2 Mbps
+        Every gap fits in 6.8 MB (6,820,000 bytes), so more adds nothing.
+
+        """,
+    }
+  })
+}
+
+test "a film's gap that loses to radio keeps whole chunks of its chain" with scenarios {
+  events = """
+    show film 20 8Mbps
+    show radio 10 800kbps
+    0 ann start film
+    4 bob start film
+    10 cat start radio
+    12 dan start radio
+    """
+
+  with_tool(() => {
+    expect run_command("--memory 4M --compare 4200k", input: events) == CommandResult {
+      stdout: """
+        Received      42.0 MB (42,000,000 bytes)
+        By satellite  33.2 MB (33,200,000 bytes)
+        Saved         8.8 MB (8,800,000 bytes), or 21.0%
+        Stalls        none
+        Peak streams  3 with no limit
+        Peak link     16.8 Mbps with no limit
+        Peak memory   4.0 MB of 4.0 MB
+
+        Show   Received  By satellite     Saved  Share  Stalled
+        film    40.0 MB       32.0 MB    8.0 MB  20.0%  0:00:00
+        radio    2.0 MB        1.2 MB  800.0 kB  40.0%  0:00:00
+
+        Memory    Saved  Share    Change  Stalled  Peak streams  Peak link
+        4.0 MB   8.8 MB  21.0%  as given  0:00:00             3  16.8 Mbps
+        4.2 MB  16.8 MB  40.0%   +8.0 MB  0:00:00             3  16.0 Mbps
+        Every gap fits in 4.2 MB (4,200,000 bytes), so more adds nothing.
+
+        """,
+    }
+  })
+}
+
+test "a rate that isn't whole kbps is refused with its line" with scenarios {
+  events = "show film 10 1.5Mbps\nshow radio 10 1.5kbps\n0 ann start film\n"
+  with_tool(() => {
+    expect run_command("--memory 1G", input: events) == refused(
+      "line 2: expected a whole number of kbps from 1kbps to 1000Gbps, such as 128kbps or 1.5Mbps"
+    )
+  })
+}

@@ -1,10 +1,11 @@
 // Turns the outcome of a simulation into text.
 import unicode
 import ./benefit { Comparison }
+import ./rate { mbps_text }
 import ./schedule { Schedule, time_text }
 import ./simulation { Outcome, Setup, ShowTotals }
 
-pub data Report { schedule: read Schedule }
+pub data Report { schedule: read Schedule, has_peak_link: Bool }
 
 // The bytes that viewers received, and those that crossed the link.
 data Traffic { delivered: i128 = 0, fetched: i128 = 0 }
@@ -45,17 +46,20 @@ pub fn Report.summary(self, setup: Setup, outcome: Outcome) -> Text {
     "with no limit"
   }
 
-  unicode.format_table(
-    [
-      ["Received", exact_size(traffic.delivered)],
-      ["By satellite", exact_size(traffic.fetched)],
-      ["Saved", "{exact_size(traffic.saved())}, or {traffic.share_saved()}"],
-      ["Stalls", stalls],
-      ["Peak streams", "{outcome.peak_streams.with_commas()} {limit}"],
-      ["Peak memory", "{@size(outcome.peak_held)} of {@size(setup.memory)}"],
-    ],
-    [],
-  )
+  var rows: List<List<Text>> = [
+    ["Received", exact_size(traffic.delivered)],
+    ["By satellite", exact_size(traffic.fetched)],
+    ["Saved", "{exact_size(traffic.saved())}, or {traffic.share_saved()}"],
+    ["Stalls", stalls],
+    ["Peak streams", "{outcome.peak_streams.with_commas()} {limit}"],
+  ]
+
+  if @has_peak_link {
+    rows.push(["Peak link", "{@peak_link(outcome)} with no limit"])
+  }
+
+  rows.push(["Peak memory", "{@size(outcome.peak_held)} of {@size(setup.memory)}"])
+  unicode.format_table(rows, [])
 }
 
 pub fn Report.by_show(self, outcome: Outcome) -> Text {
@@ -77,12 +81,13 @@ pub fn Report.by_show(self, outcome: Outcome) -> Text {
 
 pub fn Report.by_memory(self, comparison: Comparison) -> Text {
   var rows: List<List<Text>> = [["Memory", "Saved", "Share", "Change", "Stalled", "Peak streams"]]
+  if @has_peak_link { rows[0].push("Peak link") }
   saved_now = @traffic(comparison.given.outcome).saved()
   for trial in comparison.trials {
     (totals, traffic) = (trial.outcome.totals(), @traffic(trial.outcome))
     change = traffic.saved() - saved_now
     is_given = trial.memory == comparison.given.memory
-    rows.push([
+    var row: List<Text> = [
       @size(trial.memory),
       size_text(traffic.saved()),
       traffic.share_saved(),
@@ -93,7 +98,10 @@ pub fn Report.by_memory(self, comparison: Comparison) -> Text {
       },
       time_text(totals.stalled),
       trial.outcome.peak_streams.with_commas(),
-    ])
+    ]
+
+    if @has_peak_link { row.push(@peak_link(trial.outcome)) }
+    rows.push(row)
   }
 
   enough = exact_size(@in_bytes(comparison.enough))
@@ -131,6 +139,8 @@ fn Traffic.share_saved(self) -> Text {
 fn Report.in_bytes(self, units: Int) -> i128 { i128(units) * @schedule.unit_bytes }
 
 fn Report.size(self, units: Int) -> Text { size_text(@in_bytes(units)) }
+
+fn Report.peak_link(self, outcome: Outcome) -> Text { mbps_text(@in_bytes(outcome.peak_load)) }
 
 fn exact_size(bytes: i128) -> Text { "{size_text(bytes)} ({bytes.text().with_commas()} bytes)" }
 

@@ -23,13 +23,14 @@ pub type Streams = Int where it >= 1
 pub data ShowTotals { delivered: Size = 0, fetched: Size = 0, stalled: Size = 0 }
 pub data ViewerTotals { played: Size = 0, stalled: Size = 0, longest_stall: Size = 0 }
 
-// The peaks of memory are in units.
+// The peaks of memory, and the load on the link in its busiest second, are in units.
 pub data Outcome {
   shows: List<ShowTotals>,
   viewers: List<ViewerTotals>,
   peak_held: Size = 0,
   peak_reserved: Size = 0,
   peak_streams: Size = 0,
+  peak_load: Size = 0,
 }
 
 fn Outcome.new(schedule: Schedule) -> Outcome {
@@ -260,7 +261,7 @@ fn Simulation.stall(edit self, place: Place) {
 fn Simulation.play(edit self, receive: fn(Size, [u8])) {
   claim every lane in @lanes { lane.has_no_unused_stop() }
 
-  var streams = 0
+  var streams = 0, load = 0
   for done, edit lane in @lanes {
     invariant every index in 0..done { @lanes[index].has_no_unused_stop() }
     invariant are_sound(@lanes, @pool)
@@ -278,12 +279,14 @@ fn Simulation.play(edit self, receive: fn(Size, [u8])) {
     if is_group_finishing { lane.release_ending(edit @pool) }
     totals.fetched += second.fetched
     streams += second.fetched
+    load += second.fetched * lane.weight
     @playing_count -= second.finished
   }
 
   if @setup.streams is some(limit) and streams > limit { panic("the link was overloaded") }
   @lanes.retain(lane => not lane.is_empty())
   @outcome.peak_streams = max(@outcome.peak_streams, streams)
+  @outcome.peak_load = max(@outcome.peak_load, load)
 }
 
 fn Simulation.share_memory(edit self) {

@@ -29,6 +29,7 @@ test "a gap is bridged if all of it fits, and holds no more than its length" {
     peak_held: 10,
     peak_reserved: 10,
     peak_streams: 2,
+    peak_load: 2,
   }
 }
 
@@ -243,6 +244,7 @@ fn Outcome.count_second(edit self, schedule: Schedule, model: Model) {
   @peak_reserved =
     max(@peak_reserved, bytes_of(schedule, model.reserved.keys()) / schedule.unit_bytes)
   @peak_streams = max(@peak_streams, model.fetched.size)
+  @peak_load = max(@peak_load, bytes_of(schedule, model.fetched) / schedule.unit_bytes)
 }
 
 // These don't depend on how gaps or streams are chosen.
