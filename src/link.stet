@@ -1,11 +1,19 @@
-// Decides who stalls when more streams are wanted than the satellite link carries.
+// Decides who stalls when more streams or bytes are wanted than the satellite link carries.
 import splitmix
 import ./lane { Lane, Place }
+import ./schedule { Weight }
 import ./viewer { Viewer }
 
-// The viewers at one stop, who need a chunk that isn't in memory. `waited` and `stalled` are the
-// worst among them: the seconds stalled since their last chunk, and in all.
-pub data Request { place: Place, viewer_count: Size, waited: Size = 0, stalled: Size = 0 }
+// The viewers at one stop, who need a chunk that isn't in memory. `weight` is its size in units.
+// `waited` and `stalled` are the worst among them: the seconds stalled since their last chunk, and
+// in all.
+pub data Request {
+  place: Place,
+  weight: Weight,
+  viewer_count: Size,
+  waited: Size = 0,
+  stalled: Size = 0,
+}
 
 // Whether every stop that needs a stream has a request, and no other has.
 pub spec fn are_all_requests(requests: [Request], lanes: [Lane]) -> Bool {
@@ -21,7 +29,9 @@ pub spec fn is_requested(requests: [Request], lane: Int, stop: Int) -> Bool {
 }
 
 pub spec fn Request.is_needed(self, lanes: [Lane]) -> Bool {
-  @place.lane < lanes.size and lanes[@place.lane].needs_stream(@place.stop)
+  @place.lane < lanes.size
+    and lanes[@place.lane].needs_stream(@place.stop)
+    and lanes[@place.lane].weight == @weight
 }
 
 // Replaces the requests with this second's. Their waits are left at 0, since they seldom matter.
@@ -43,7 +53,11 @@ pub fn gather(edit requests: List<Request>, lanes: [Lane]) {
 
       if not lane.needs_stream(stop) { continue }
       place = Place { lane: index, stop }
-      requests.push(Request { place, viewer_count: lane.playing_at(stop).size })
+      requests.push(Request {
+        place,
+        weight: lane.weight,
+        viewer_count: lane.playing_at(stop).size,
+      })
     }
   }
 }
@@ -67,8 +81,8 @@ fn goes_before(a: Request, b: Request) -> Bool {
   a.place.stop < b.place.stop
 }
 
-// Nobody is served in place of someone who has waited longer. Between equal waits it's the larger
-// party, and then the one with the most stalls.
+// The longest wait deserves the most. Between equal waits it's the larger party, and then the one
+// with the most stalls.
 pub spec fn is_as_deserving(served: Request, refused: Request) -> Bool {
   served.waited >= refused.waited
     and if served.waited == refused.waited {
@@ -77,6 +91,55 @@ pub spec fn is_as_deserving(served: Request, refused: Request) -> Bool {
     }
 }
 
+// The units that these requests' chunks come to.
+pub fn load_of(requests: [Request]) -> Int { requests.sum(request => Int(request.weight)) }
+
+// Takes the requests in order, and serves each that finds a stream free and room for its chunk.
+// Moves those to the front, and returns how many they are.
+pub fn put_fitting_first(edit requests: [Request], streams: Int, room: Size) -> Size {
+  require streams >= 0
+  claim never panics
+  claim terminates
+  claim is_permutation(requests, old requests)
+
+  // Rule 5. Those who are served fit.
+  claim result <= min(streams, requests.size)
+  claim requests[..result].sum(request => request.weight) <= room
+  claim every refused in result..requests.size {
+    is_crowded_out(requests[refused], requests[..result], streams, room)
+  }
+
+  // Only a smaller chunk passes one who is waiting.
+  claim every served in 0..result {
+    every refused in result..requests.size {
+      is_as_deserving(requests[served], requests[refused])
+        or requests[served].weight < requests[refused].weight
+    }
+  }
+
+  requests.sort_with(goes_before)
+  var served = 0, left = room
+  for index in 0..requests.size {
+    if served < streams and requests[index].weight <= left {
+      left -= requests[index].weight
+      requests.swap(served, index)
+      served += 1
+    }
+  }
+
+  served
+}
+
+// Whether those who are served and aren't behind this request leave it no stream or too little
+// room.
+pub spec fn is_crowded_out(request: Request, served: [Request], streams: Int, room: Int) -> Bool {
+  served.count(other => is_as_deserving(other, request)) >= streams
+    or served.sum(other => if is_as_deserving(other, request) { other.weight } else { 0 })
+        + request.weight
+      > room
+}
+
+// For a link with room for every chunk, but too few streams.
 // Reorders the requests so that the first `streams` of them are the ones to serve. It's a
 // quickselect, since a sort is slower and `sorted.select_nth` claims nothing about the order.
 pub fn put_served_first(edit requests: [Request], streams: Int) {

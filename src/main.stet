@@ -7,6 +7,7 @@ import system
 import ./benefit
 import ./content
 import ./group_log
+import ./rate { Rate }
 import ./report { Report }
 import ./schedule { Schedule }
 import ./simulation { Setup, Simulation, Streams }
@@ -16,6 +17,7 @@ data Options {
   file: cli.FileOrDash?,  // the viewing schedule, or else standard input
   memory: ByteCount,      // the buffer memory, such as 512M or 2GiB
   streams: Streams?,      // how many streams the link carries at once, or else no limit
+  link: Rate?,            // the link's rate, such as 50Mbps, or else no limit
   // the size of one second of a show that has no rate
   chunk: ByteCount = ByteCount { bytes: schedule.usual_chunk_bytes },
   shortest_first: Bool,  // rank gaps by their length alone, not by their bytes
@@ -32,6 +34,7 @@ data Options {
 Options is cli.Cli {
   file as "SCHEDULE",
   memory as "--memory SIZE",
+  link as "--link RATE",
   chunk as "--chunk SIZE",
   compare as "--compare SIZE",
   dump as "--dump VIEWER"
@@ -66,7 +69,12 @@ fn run(options: Options) {
   setup = Setup {
     memory: plan.in_units(options.memory.bytes),
     streams: options.streams,
+    link: options.link,
     ranking: if options.shortest_first { :shortest_first } else { :smallest_first },
+  }
+
+  if setup.unplayable_show(plan) is some(show) {
+    fail Refusal { message: "the show {plan.shows[show].name} has a higher rate than --link" }
   }
 
   if options.dump is some(name) {
@@ -114,7 +122,7 @@ fn report_text(options: Options, plan: Schedule, setup: Setup) -> Text {
 
   comparison = benefit.compare(plan, setup, other_amounts)
   outcome = comparison.given.outcome
-  report = Report { schedule: plan, has_peak_link: plan.has_rates }
+  report = Report { schedule: plan, has_peak_link: plan.has_rates or setup.link is not none }
   var sections: List<Text> = [
     report.summary(setup, outcome),
     report.by_show(outcome),

@@ -177,6 +177,8 @@ test "a wrong option is refused by name" with scenarios {
       ("--memory lots", "--memory"),
       ("--memory 100P", "--memory"),
       ("--memory 1M --streams 0", "--streams"),
+      ("--memory 1M --link 10", "--link"),
+      ("--memory 1M --link 4000.5kbps", "--link"),
       ("--memory 1M --chunk 15", "--chunk"),
       ("--memory 1M --groups --dump ann", "--groups"),
       ("--memory 1M --groups --viewers", "--groups"),
@@ -500,5 +502,115 @@ test "a rate that isn't whole kbps is refused with its line" with scenarios {
     expect run_command("--memory 1G", input: events) == refused(
       "line 2: expected a whole number of kbps from 1kbps to 1000Gbps, such as 128kbps or 1.5Mbps"
     )
+  })
+}
+
+test "radio passes a show that's waiting for room on the link" with scenarios {
+  events = """
+    show film 4 8Mbps
+    show match 4 6Mbps
+    show radio 6 2Mbps
+    0 ann start film
+    0 bob start match
+    0 cat start radio
+    """
+
+  with_tool(() => {
+    expect run_command("--memory 0 --link 10Mbps --viewers", input: events) == CommandResult {
+      stdout: """
+        Received      8.5 MB (8,500,000 bytes)
+        By satellite  8.5 MB (8,500,000 bytes)
+        Saved         0 B (0 bytes), or 0.0%
+        Stalls        2 of 3 viewers, 0:00:07 in all, longest 0:00:01
+        Peak streams  2 with no limit
+        Peak link     10.0 Mbps of 10.0 Mbps
+        Peak memory   0 B of 0 B
+
+        Show   Received  By satellite  Saved  Share  Stalled
+        film     4.0 MB        4.0 MB    0 B   0.0%  0:00:03
+        match    3.0 MB        3.0 MB    0 B   0.0%  0:00:04
+        radio    1.5 MB        1.5 MB    0 B   0.0%  0:00:00
+
+        Memory  Saved  Share    Change  Stalled  Peak streams  Peak link
+        0 B       0 B   0.0%  as given  0:00:07             2  10.0 Mbps
+        Every gap fits in 0 B (0 bytes), so more adds nothing.
+
+        Viewer  Watched  Stalled  Longest stall
+        ann     0:00:04  0:00:03        0:00:01
+        bob     0:00:04  0:00:04        0:00:01
+        cat     0:00:06  0:00:00        0:00:00
+
+        """,
+    }
+  })
+}
+
+test "both limits hold at once, and a show that nobody starts may exceed the link" with scenarios {
+  events = """
+    show film 3 8Mbps
+    show news 3 1Mbps
+    show radio 3 1Mbps
+    show concert 3 25Mbps
+    0 ann start film
+    0 bob start news
+    0 cat start radio
+    """
+
+  with_tool(() => {
+    expect run_command("--memory 0 --link 0.01Gbps --streams 2 --viewers", input: events)
+      == CommandResult {
+        stdout: """
+          Received      3.8 MB (3,750,000 bytes)
+          By satellite  3.8 MB (3,750,000 bytes)
+          Saved         0 B (0 bytes), or 0.0%
+          Stalls        3 of 3 viewers, 0:00:04 in all, longest 0:00:01
+          Peak streams  2 of 2
+          Peak link     9.0 Mbps of 10.0 Mbps
+          Peak memory   0 B of 0 B
+
+          Show     Received  By satellite  Saved  Share  Stalled
+          film       3.0 MB        3.0 MB    0 B   0.0%  0:00:01
+          news     375.0 kB      375.0 kB    0 B   0.0%  0:00:01
+          radio    375.0 kB      375.0 kB    0 B   0.0%  0:00:02
+          concert       0 B           0 B    0 B   0.0%  0:00:00
+
+          Memory  Saved  Share    Change  Stalled  Peak streams  Peak link
+          0 B       0 B   0.0%  as given  0:00:04             2   9.0 Mbps
+          Every gap fits in 0 B (0 bytes), so more adds nothing.
+
+          Viewer  Watched  Stalled  Longest stall
+          ann     0:00:03  0:00:01        0:00:01
+          bob     0:00:03  0:00:01        0:00:01
+          cat     0:00:03  0:00:02        0:00:01
+
+          """,
+      }
+  })
+}
+
+test "starting a show that exceeds the link is refused before any output" with scenarios {
+  events = "show news 10 2Mbps\nshow concert 10 25Mbps\n0 ann start news\n5 bob start concert\n"
+  with_tool(() => {
+    expect run_command(
+      "--memory 1G --link 10Mbps {each("", "--groups", "--dump ann")}",
+      input: events,
+    ) == refused("the show concert has a higher rate than --link")
+  })
+}
+
+test "the link also limits shows that have no rate" with scenarios {
+  with_tool(() => {
+    expect run_command("pair --memory 5M --link 3999kbps")
+      == refused("the show news has a higher rate than --link")
+    expect run_command("pair --memory 5M --link 7901kbps").stdout
+      .contains("Peak streams  1 with no limit\nPeak link     4.0 Mbps of 8.0 Mbps\n")
+    expect run_command("pair --memory 5M --groups --link 4Mbps")
+      == run_command("pair --memory 5M --groups --streams 1")
+
+    // As with one stream, Ann has had 15 seconds when she leaves.
+    events = "{pair}\n20 ann leave"
+    dumped = run_command("--memory 0 --chunk 125 --dump ann --link 1kbps", input: events)
+    expect dumped == run_command("--memory 0 --chunk 125 --dump ann --streams 1", input: events)
+    expect dumped != run_command("--memory 0 --chunk 125 --dump ann", input: events)
   })
 }

@@ -17,6 +17,7 @@ pub data Person {
 pub data Model {
   memory: Int,  // In bytes.
   streams: Int?,
+  link: Int? = none,  // In bytes a second.
   is_shortest_first: Bool = false,
   people: List<Person>,
   held: Set<Chunk> = Set(),
@@ -81,7 +82,13 @@ fn Model.play(edit self, schedule: Schedule) {
     (-waited, -party.size, -stalled, chunk)
   })
 
-  @fetched = copy queue.first_items(@streams else queue.size)
+  @fetched = []
+  for chunk in queue {
+    if @streams is some(streams) and @fetched.size == streams { continue }
+    if @link is some(bytes) and bytes_of(schedule, @fetched + [chunk]) > bytes { continue }
+    @fetched.push(chunk)
+  }
+
   @held.extend(@fetched)
   @deliveries = []
   @stalls = []

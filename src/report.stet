@@ -55,7 +55,8 @@ pub fn Report.summary(self, setup: Setup, outcome: Outcome) -> Text {
   ]
 
   if @has_peak_link {
-    rows.push(["Peak link", "{@peak_link(outcome)} with no limit"])
+    link_limit = setup.link.map(rate => "of {mbps_text(rate.bytes_per_second())}")
+    rows.push(["Peak link", "{@peak_link(outcome)} {link_limit else "with no limit"}"])
   }
 
   rows.push(["Peak memory", "{@size(outcome.peak_held)} of {@size(setup.memory)}"])

@@ -6,6 +6,7 @@ import ./lane { Group, Lane, Place, are_sound }
 import ./link { Request, longest_wait }
 import ./planner { Planner, held_in }
 import ./pool { Pool }
+import ./rate { Rate }
 import ./schedule { Event, Schedule }
 import ./slots { Sizes }
 import ./viewer { Viewer }
@@ -13,6 +14,7 @@ import ./viewer { Viewer }
 pub data Setup {
   memory: Size,              // In the schedule's units.
   streams: Streams? = none,  // How many the link carries at once, if there's a limit.
+  link: Rate? = none,        // What it carries in a second, if there's a limit.
   ranking: Ranking = :smallest_first,
   carried_bytes: Size = content.header_bytes,  // The most that's really stored of each chunk.
 }
@@ -75,7 +77,22 @@ spec fn is_declared(lane: Lane, schedule: Schedule) -> Bool {
     and lane.weight * schedule.unit_bytes == show.chunk_bytes
 }
 
+// The first show that anyone starts whose chunks are too large ever to cross the link.
+pub fn Setup.unplayable_show(self, schedule: Schedule) -> Size? {
+  rate = try @link
+  for event in schedule.events {
+    if event.action is :start(show, _)
+        and schedule.shows[show].chunk_bytes > rate.bytes_per_second() {
+      return show
+    }
+  }
+
+  none
+}
+
 pub fn Simulation.new(schedule: Schedule, setup: Setup) -> Simulation {
+  require setup.unplayable_show(schedule) is none
+
   lightest = List.filled_by(schedule.shows.size, show => schedule.weight(show)).min() else 1
   sizes = Sizes.of(schedule.shows.map(show => min(show.chunk_bytes, setup.carried_bytes)))
 
@@ -186,22 +203,30 @@ fn Simulation.leave_lane(edit self, id: Size) {
   if viewer.state == :playing { @playing_count -= 1 }
 }
 
-// Stalls the viewers who need a stream and can't have one.
+// The units that the link carries in a second, if there's a limit.
+fn Simulation.link_room(self) -> Size? { @schedule.in_units((try @setup.link).bytes_per_second()) }
+
+// Stalls the viewers who need the link, and find no stream or too little room.
 fn Simulation.share_link(edit self) {
-  // Rule 5. Nobody is refused a stream while it goes to a party that has waited less.
+  // Rule 5. Nobody is refused a stream while it goes to a party that has waited less, unless the
+  // link's rate is limited and that party's chunk is smaller.
   claim every refused: Place {
     if @is_stalled(refused) and not (old self).is_stalled(refused) {
       (old self).needs_stream(refused) and every served: Place {
         if (old self).needs_stream(served) and not @is_stalled(served) {
           (old self).wait_at(served) >= (old self).wait_at(refused)
+            or (@setup.link is not none
+              and (old self).weight_at(served) < (old self).weight_at(refused))
         }
       }
     }
   }
 
-  streams = @setup.streams else return
+  if @setup.streams is none and @setup.link is none { return }
   link.gather(edit @requests, @lanes)
-  if @requests.size <= streams { return }
+  load = link.load_of(@requests)
+  (streams, room) = (@setup.streams else @requests.size, @link_room() else load)
+  if @requests.size <= streams and load <= room { return }
   for edit request in @requests {
     party = @lanes[request.place.lane].playing_at(request.place.stop)
     for counted, id in party {
@@ -212,14 +237,21 @@ fn Simulation.share_link(edit self) {
     }
   }
 
-  link.put_served_first(edit @requests, streams)
+  served_count = if load > room {
+    link.put_fitting_first(edit @requests, streams, room)
+  } else {
+    link.put_served_first(edit @requests, streams)
+    streams
+  }
+
   spec queue = @requests
   prove link.are_all_requests(queue, @lanes)
   prove every request in queue { request.waited == (old self).wait_at(request.place) }
-  for index in streams..@requests.size {
+  for index in served_count..@requests.size {
     invariant every place: Place {
       @is_stalled(place)
-        == ((old self).is_stalled(place) or any k in streams..index { queue[k].place == place })
+        == ((old self).is_stalled(place)
+          or any k in served_count..index { queue[k].place == place })
     }
 
     @stall(@requests[index].place)
@@ -240,6 +272,10 @@ spec fn Simulation.wait_at(self, place: Place) -> Int {
   } else {
     0
   }
+}
+
+spec fn Simulation.weight_at(self, place: Place) -> Int {
+  if place.lane < @lanes.size { @lanes[place.lane].weight } else { 0 }
 }
 
 fn Simulation.stall(edit self, place: Place) {
@@ -284,6 +320,7 @@ fn Simulation.play(edit self, receive: fn(Size, [u8])) {
   }
 
   if @setup.streams is some(limit) and streams > limit { panic("the link was overloaded") }
+  if @link_room() is some(room) and load > room { panic("the link carried too many bytes") }
   @lanes.retain(lane => not lane.is_empty())
   @outcome.peak_streams = max(@outcome.peak_streams, streams)
   @outcome.peak_load = max(@outcome.peak_load, load)

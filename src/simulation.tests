@@ -147,6 +147,26 @@ test "more streams than the link has stop the run" {
   }) == "the link was overloaded"
 }
 
+fn rate_of(text: Str) -> Rate { rate.parse(text) else panic("it's a rate") }
+
+test "more bytes than the link carries stop the run" {
+  outcomes = ["8000kbps", "7999kbps"].map(text => panic_of(() => {
+    schedule = schedule_of("0 ann start news; 0 bob start film")
+    var simulation = Simulation.new(schedule, Setup { memory: 9, link: rate_of(text) })
+    for event in schedule.events { simulation.apply(event) }
+    simulation.play((_, _) => {})  // The link hasn't been shared out.
+  }))
+
+  expect outcomes == [none, "the link carried too many bytes"]
+}
+
+test "a film that needs the whole link takes turns with a crowd of radio listeners" {
+  listeners = List.filled_by(20, id => "0 v{id} start radio {2 * id}").join("\n")
+  schedule = parse("show radio 999 1kbps\nshow film 9 1Gbps\n{listeners}\n1 ann start film")
+  outcome = simulate_all(schedule, Setup { memory: 0, link: rate_of("1Gbps") })
+  expect outcome.viewers[20] == ViewerTotals { played: 9, stalled: 9, longest_stall: 1 }
+}
+
 test "the pool has the memory and a slot for each stream, and not one more" {
   // There are two viewers, so they never use more than two streams.
   (setup, slots) = each(
@@ -185,6 +205,7 @@ fn Simulation.bridged(self) -> Set<Chunk> { Set.of(@lanes.flat_map(bridged_chunk
 fn expect_same_as_model(schedule: Schedule, setup: Setup) {
   var simulation = Simulation.new(schedule, setup)
   var model = Model.new(schedule, setup.memory * schedule.unit_bytes, setup.streams)
+  model.link = setup.link?.bytes_per_second()
   model.is_shortest_first = setup.ranking == :shortest_first
   var expected = Outcome.new(schedule), now = 0
   while not simulation.is_over() {
@@ -250,7 +271,14 @@ fn Outcome.count_second(edit self, schedule: Schedule, model: Model) {
 // These don't depend on how gaps or streams are chosen.
 fn expect_no_harm(schedule: Schedule, model: Model) {
   expect bytes_of(schedule, model.held.keys()) <= model.memory
-  expect model.stalls.is_empty() or model.fetched.size == model.streams
+  load = bytes_of(schedule, model.fetched)
+  if model.link is some(bytes) { expect load <= bytes }
+  for viewer in model.stalls {
+    wanted = schedule.shows[model.people[viewer].show].chunk_bytes
+    expect model.fetched.size == model.streams
+      or (model.link is some(bytes) and load + wanted > bytes)
+  }
+
   expect model.people.all(person => person.waited < model.people.size)
   for (show, position) in model.held {
     expect model.people.any(person => {
@@ -310,12 +338,14 @@ test "every second agrees with the plain model, for a mix of rates" (
   seed: u64,
   memory: u16,
   streams: u8,
+  link: u8?,
   ranking: Ranking,
 ) {
   schedule = mixed_schedule(seed)
   setup = Setup {
     memory: schedule.in_units(memory % 20_000),
     streams: Streams.of(streams % 6),
+    link: link.map(extra => rate_of("{8 + extra % 16}kbps")),
     ranking,
     carried_bytes: 260,
   }
@@ -367,4 +397,36 @@ test "stalls are short, come only on a full link, and are all reported" (
   }
 
   expect simulation.outcome.viewers == seen
+}
+
+// The same, for a link that's only a little faster than the heaviest show.
+test "stalls are short, and come only when the link has too little room" (
+  seed: u64,
+  memory: u16,
+  extra: u8,
+) {
+  schedule = mixed_schedule(seed)
+  heaviest = schedule.shows.map(show => show.chunk_bytes).max() else panic("there are shows")
+  kbps = heaviest.ceil_div(125) + Int(extra) % 6
+  setup = Setup { memory: schedule.in_units(memory % 5000), link: rate_of("{kbps}kbps") }
+  var simulation = Simulation.new(schedule, setup), waits = List.filled(schedule.viewers.size, 0)
+  while not simulation.is_over() {
+    before = copy simulation.outcome.shows
+    var served = Set<Int>(), left = kbps * 125
+    _ = simulation.step((id, _) => served.add(id))
+    for show, totals in simulation.outcome.shows {
+      left -= (totals.fetched - before[show].fetched) * schedule.shows[show].chunk_bytes
+    }
+
+    expect left >= 0
+    for id, viewer in simulation.viewers {
+      show = schedule.shows[viewer.show]
+      if served.has(id) {
+        waits[id] = 0
+      } else if viewer.state == :playing and viewer.position < show.length {
+        waits[id] += 1
+        expect waits[id] < schedule.viewers.size and left < show.chunk_bytes
+      }
+    }
+  }
 }
