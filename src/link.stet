@@ -1,4 +1,6 @@
 // Decides who stalls when more streams or bytes are wanted than the satellite link carries.
+part proofs/link
+
 import splitmix
 import ./lane { Lane, Place }
 import ./schedule { Weight }
@@ -120,10 +122,35 @@ pub fn put_fitting_first(edit requests: [Request], streams: Int, room: Size) -> 
   requests.sort_with(goes_before)
   var served = 0, left = room
   for index in 0..requests.size {
+    // Those from `served` to `index` have been refused, and the rest are still in order.
+    invariant 0 <= served <= min(index, streams) and is_permutation(requests, old requests)
+    invariant left == room - requests[..served].sum(request => request.weight)
+    invariant every j in index..requests.size {
+      every i in 0..j { is_as_deserving(requests[i], requests[j]) }
+    }
+
+    invariant every refused in served..index {
+      is_crowded_out(requests[refused], requests[..served], streams, room)
+        and (served == streams or requests[refused].weight > left)
+    }
+
+    invariant every i in 0..served {
+      every refused in served..index {
+        is_as_deserving(requests[i], requests[refused])
+          or requests[i].weight < requests[refused].weight
+      }
+    }
+
+    spec ahead = requests[..served]
+    spec next = requests[index]
     if served < streams and requests[index].weight <= left {
       left -= requests[index].weight
       requests.swap(served, index)
       served += 1
+      prove requests[..served] == ahead + [next]
+      proof stay_crowded_out(ahead, next, streams, room)
+    } else {
+      proof all_are_ahead(next, ahead, streams, room)
     }
   }
 

@@ -14,7 +14,9 @@ pub const usual_chunk_bytes = 500_000
 // Memory is counted in units, and this is how many of them one of a show's chunks takes.
 pub type Weight = Int where 1 <= it <= 1 << 56
 
-pub data Show { name: Text, length: Seconds, chunk_bytes: Size }
+pub type ChunkBytes = Int where 1 <= it <= 1 << 56
+
+pub data Show { name: Text, length: Seconds, chunk_bytes: ChunkBytes }
 
 // A show or a viewer is named by its index in the schedule's lists.
 pub type Action =
@@ -35,11 +37,16 @@ pub type Schedule {
   pub readonly has_rates: Bool,
   pub readonly unit_bytes: Size,  // The largest size that divides every show's chunk.
 }
+  claim @unit_bytes > 0 and every show in @shows { show.chunk_bytes % @unit_bytes == 0 }
 
 // Bytes that are too few for another whole unit go unused.
 pub fn Schedule.in_units(self, bytes: Size) -> Size { bytes / @unit_bytes }
 
-pub fn Schedule.weight(self, show: Size) -> Weight { @in_units(@shows[show].chunk_bytes) }
+pub fn Schedule.weight(self, show: Size) -> Weight {
+  claim result * @unit_bytes == @shows[show].chunk_bytes
+
+  @in_units(@shows[show].chunk_bytes)
+}
 
 pub table Problem | message: Str {
   not_utf8        | "the line isn't UTF-8"
@@ -59,9 +66,7 @@ pub table Problem | message: Str {
 pub data Mistake { line: Size, problem: Problem }
 
 // `chunk_bytes` is for the shows that have no rate.
-pub fn parse(text: [u8], chunk_bytes: Size = usual_chunk_bytes) -> Schedule {
-  require chunk_bytes > 0
-
+pub fn parse(text: [u8], chunk_bytes: ChunkBytes = usual_chunk_bytes) -> Schedule {
   var draft = Draft { chunk_bytes }
   for bytes in (text.strip_prefix(byte_order_mark) else text).split('\n') {
     draft.line += 1
@@ -84,8 +89,18 @@ pub fn parse(text: [u8], chunk_bytes: Size = usual_chunk_bytes) -> Schedule {
 
 // The largest size that divides every show's chunk, if there are any shows.
 fn common_size(shows: [Show]) -> Size? {
-  var size = try shows.first()?.chunk_bytes
-  for show in shows { size = size.gcd(show.chunk_bytes) }
+  claim match result {
+    some(size) => size > 0 and every show in shows { show.chunk_bytes % size == 0 }
+    none => shows.is_empty()
+  }
+
+  var size: Size = try shows.first()?.chunk_bytes
+  for done, show in shows {
+    invariant size > 0 and every each in shows[..done] { each.chunk_bytes % size == 0 }
+
+    size = size.gcd(show.chunk_bytes)
+  }
+
   size
 }
 
@@ -112,7 +127,7 @@ pub fn time_text(time: Int) -> Text {
 
 // A schedule that has been read as far as `line`. The maps give each name's index.
 type Draft {
-  chunk_bytes: Size,
+  chunk_bytes: ChunkBytes,
   line: Size = 0,
   shows: List<Show> = [],
   total_length: Seconds = 0,
