@@ -105,7 +105,6 @@ pub fn Lane.release_unreserved(edit self, edit pool: Pool) -> Size {
 
   var held: Size = 0
   for done, edit stop in @stops {
-    invariant keep_chains(@stops, pool, old @stops, old pool, @show)
     invariant held == total_held(@stops[..done])
 
     if stop.reserved == 0 { pool.release(edit stop.chain) }

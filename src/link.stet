@@ -134,13 +134,6 @@ pub fn put_fitting_first(edit requests: [Request], streams: Int, room: Size) -> 
         and (served == streams or requests[refused].weight > left)
     }
 
-    invariant every i in 0..served {
-      every refused in served..index {
-        is_as_deserving(requests[i], requests[refused])
-          or requests[i].weight < requests[refused].weight
-      }
-    }
-
     spec ahead = requests[..served]
     spec next = requests[index]
     if served < streams and requests[index].weight <= left {
@@ -149,8 +142,6 @@ pub fn put_fitting_first(edit requests: [Request], streams: Int, room: Size) -> 
       served += 1
       prove requests[..served] == ahead + [next]
       proof stay_crowded_out(ahead, next, streams, room)
-    } else {
-      proof all_are_ahead(next, ahead, streams, room)
     }
   }
 

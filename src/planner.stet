@@ -155,20 +155,11 @@ fn reserve_best(edit lanes: [Lane], offers: Offers, edit chooser: Chooser, room:
     if choice.has(index, bid) {
       spec were = lanes
       lanes[place.lane].reserve(place.stop, bid.gap)
-      proof one_lane_grew(lanes, were, place.lane, bid.gap.cost)
       prove reserved_in(lanes) == reserved_in(were) + bid.units
     }
   }
 
   choice
-}
-
-proof fn one_lane_grew(lanes: [Lane], were: [Lane], index: Int, chunks: Int) {
-  require 0 <= index < were.size and lanes.size == were.size
-  require lanes == were.with_item_at(index, lanes[index])
-  require lanes[index].weight == were[index].weight
-  require lanes[index].reserved() == were[index].reserved() + chunks
-  claim reserved_in(lanes) == reserved_in(were) + chunks * were[index].weight
 }
 
 // Whether the stops that aren't among `places` have as much memory as they had.

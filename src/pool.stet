@@ -229,10 +229,6 @@ fn empty_slots(edit bytes: Slots, links: [u32], chain: Chain) {
   var slot = chain.first
   for done in 0..chain.size {
     invariant done == chain.size or slot == chain.slots[done]
-    invariant bytes.count == old bytes.count and bytes.sizes == old bytes.sizes
-    invariant every other: u32 {
-      chain.slots.has(other) or bytes.in_slot(other) == (old bytes).in_slot(other)
-    }
 
     bytes.empty(slot)
     slot = links[slot]

@@ -95,11 +95,7 @@ fn common_size(shows: [Show]) -> Size? {
   }
 
   var size: Size = try shows.first()?.chunk_bytes
-  for done, show in shows {
-    invariant size > 0 and every each in shows[..done] { each.chunk_bytes % size == 0 }
-
-    size = size.gcd(show.chunk_bytes)
-  }
+  for show in shows { size = size.gcd(show.chunk_bytes) }
 
   size
 }

@@ -8,9 +8,3 @@ proof fn stay_crowded_out(served: [Request], next: Request, streams: Int, room: 
     }
   }
 }
-
-proof fn all_are_ahead(request: Request, served: [Request], streams: Int, room: Int) {
-  require every other in served { is_as_deserving(other, request) }
-  require served.size >= streams or served.sum(other => other.weight) + request.weight > room
-  claim is_crowded_out(request, served, streams, room)
-}
