@@ -1,4 +1,6 @@
-import ./samples { random_schedule }
+import ./gaps
+import ./rate
+import ./samples { mixed_schedule, random_schedule }
 
 test "each trial is what a run with that much memory gives" (seed: u64, memory: u8, streams: u8) {
   schedule = random_schedule(seed)
@@ -19,6 +21,20 @@ test "more than enough memory changes nothing" (seed: u64, extra: u8, streams: u
   enough = compare(schedule, setup, []).enough
   expect simulate_all(schedule, Setup { ..setup, memory: enough + extra })
     == simulate_all(schedule, Setup { ..setup, memory: enough })
+}
+
+test "with a mix of rates, enough memory does as well as any more" (
+  seed: u64,
+  extra: u16,
+  ranking: gaps.Ranking,
+) {
+  schedule = mixed_schedule(seed)
+  setup = Setup { memory: 0, link: rate.parse("12kbps"), ranking }
+  comparison = compare(schedule, setup, [])
+  best = comparison.trials.last() else panic("there's a trial with enough memory")
+  expect best.outcome == simulate_all(schedule, Setup { ..setup, memory: comparison.enough })
+  expect best.outcome
+    == simulate_all(schedule, Setup { ..setup, memory: comparison.enough + extra })
 }
 
 type Scale = Int where 50 <= it <= 56

@@ -1,6 +1,6 @@
 // These tests run the real main on a simulated machine.
 import server/scenarios { CommandResult, run_command }
-import ./model { Chunk, Model }
+import ./model { Chunk, Model, bytes_of }
 import ./samples { random_schedule_text }
 
 const pair = """
@@ -198,10 +198,15 @@ data History {
   stalls: List<Int> = [],  // The show of each second that anyone stalled.
   peak_held: Int = 0,
   peak_streams: Int = 0,
+  peak_bytes: Int = 0,  // Across the link in one second.
 }
 
 fn History.of(plan: Schedule, memory: Int, streams: Int) -> History {
-  var history = History {}, model = Model.new(plan, memory * plan.unit_bytes, streams), now = 0
+  History.of_model(plan, Model.new(plan, memory * plan.unit_bytes, streams))
+}
+
+fn History.of_model(plan: Schedule, take model: Model) -> History {
+  var history = History {}, now = 0
   while plan.events.any(event => event.time >= now) or not model.playing(plan).is_empty() {
     model.run_second(plan, now)
     history.deliveries.extend(model.deliveries)
@@ -209,6 +214,7 @@ fn History.of(plan: Schedule, memory: Int, streams: Int) -> History {
     history.stalls.extend(model.stalls.map(viewer => model.people[viewer].show))
     history.peak_held = max(history.peak_held, model.held.size)
     history.peak_streams = max(history.peak_streams, model.fetched.size)
+    history.peak_bytes = max(history.peak_bytes, bytes_of(plan, model.fetched))
     now += 1
   }
 
@@ -275,6 +281,33 @@ test "the report's figures are the plain model's, and add up" (
     options = "--chunk 1k --memory {memory}k --compare {memory + 9}k --streams {streams}"
     report = run_command(options, input: input).stdout
     for row in rows { expect has_row(report, row) }
+  })
+}
+
+test "with a mix of rates, the report's bytes and Mbps are the plain model's" (
+  seed: u64,
+  drawn_memory: u16,
+  drawn_link: u8,
+  is_shortest_first: Bool,
+) with scenarios {
+  // The shows have 1 to 8 Mbps, and the model is given the memory without any rounding.
+  (memory, mbps) = (Int(drawn_memory) * 307, 8 + Int(drawn_link) % 20)
+  input = random_schedule_text(seed, true).replace("kbps", "Mbps")
+  plan = schedule.parse(input)
+  model = Model { ..Model.new(plan, memory, 6), link: mbps * 125_000, is_shortest_first }
+  history = History.of_model(plan, model)
+  received = bytes_of(plan, history.deliveries.map(delivery => delivery.1))
+  fetched = bytes_of(plan, history.fetched)
+  with_tool(() => {
+    ranking = if is_shortest_first { "--shortest-first" } else { "" }
+    options = "--memory {memory} --compare 0 --streams 6 --link {mbps}Mbps {ranking}"
+    lines = run_command(options, input: input).stdout.lines().map(line => "{line}")
+    for index, bytes in [received, fetched, received - fetched] {
+      expect lines[index].contains("({bytes.with_commas()} bytes)")
+    }
+
+    expect lines[2].ends_with(" {share_of(received - fetched, received)}")
+    expect lines[5] == "Peak link     {history.peak_bytes / 125_000}.0 Mbps of {mbps}.0 Mbps"
   })
 }
 

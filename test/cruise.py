@@ -1,6 +1,6 @@
 #!/usr/bin/env python3
 # Runs a large ship's schedule through the built program, and checks that the report adds up.
-# With a number of days as its argument, it only prints the schedule.
+# With a number of days as its argument, it only prints the schedule. Add "mixed" to give it rates.
 import os
 import random
 import re
@@ -10,16 +10,18 @@ import sys
 PASSENGERS = 7000
 SHOWS = 300
 HOUR = 3600
+CHUNKS = {"": 500_000, "128kbps": 16_000, "1.5Mbps": 187_500, "8Mbps": 10**6, "25Mbps": 3_125_000}
 
 
-def schedule(days):
-    """Returns the text, and the seconds that would be watched if nobody stalled."""
+def schedule(days, is_mixed=False, passengers=PASSENGERS):
+    """Returns the text, and the bytes that would be received if nobody stalled."""
     rng = random.Random(1)
     lengths = [rng.choice([22, 45, 60, 95, 130]) * 60 for _ in range(SHOWS)]
     popularity = [1 / rank for rank in range(1, SHOWS + 1)]
-    lines = [f"show s{show} {length}" for show, length in enumerate(lengths)]
+    rates = [list(CHUNKS)[show % len(CHUNKS)] if is_mixed else "" for show in range(SHOWS)]
+    lines = [f"show s{show} {length} {rates[show]}" for show, length in enumerate(lengths)]
     watched = 0
-    for passenger in range(PASSENGERS):
+    for passenger in range(passengers):
         time = 0
         for day in range(days):
             for hour in [9, 15, 21]:
@@ -29,7 +31,8 @@ def schedule(days):
                 lines.append(f"{time} p{passenger} start s{show}")
                 while True:
                     played = min(int(rng.expovariate(1 / 1500)), length - position)
-                    time, position, watched = time + played, position + played, watched + played
+                    time, position = time + played, position + played
+                    watched += played * CHUNKS[rates[show]]
                     roll = rng.random()
                     if position == length or roll < 0.15:
                         lines.append(f"{time} p{passenger} leave")
@@ -55,10 +58,19 @@ def run(text, *options):
 
 
 if len(sys.argv) > 1:
-    sys.stdout.write(schedule(int(sys.argv[1]))[0])
+    sys.stdout.write(schedule(int(sys.argv[1]), "mixed" in sys.argv)[0])
 else:
     text, watched = schedule(days=1)
     report, received = run(text)
-    assert received == watched * 500_000 and "Stalls        none" in report, report
+    assert received == watched and "Stalls        none" in report, report
     report, received = run(text, "--streams", "600")
-    assert received < watched * 500_000 and "Peak streams  600 of 600" in report, report
+    assert received < watched and "Peak streams  600 of 600" in report, report
+
+    text, watched = schedule(days=1, is_mixed=True, passengers=2000)
+    report, received = run(text)
+    assert received == watched, report
+
+    # A link of the size that the report shows is enough for nobody to stall.
+    peak = re.search(r"Peak link +([\d,.]+) Mbps with no limit", report)[1].replace(",", "")
+    report, received = run(text, "--link", f"{peak}Mbps")
+    assert received == watched and "Stalls        none" in report, report
