@@ -1,6 +1,6 @@
 # shipstream
 
-A simulator that lets passengers watching the same show minutes apart share one satellite stream. It keeps a chain of chunks between each leading viewer and those following, spends a fixed memory on the shortest gaps, and reports the bytes saved, the stalls and what more memory would buy.
+A simulator that lets passengers watching the same show minutes apart share one satellite stream. It keeps a chain of chunks between each leading viewer and those following, spends a fixed memory on the smallest gaps, and reports the bytes saved, the stalls, the link that it takes and what more memory would buy.
 
     stet build -o tmp/shipstream
     tmp/shipstream examples/evening.txt --memory 200M --streams 4
@@ -30,49 +30,86 @@ That prints:
 | Option | Meaning |
 |-|-|
 | `--memory SIZE` | The buffer memory, such as `512M` or `2GiB`. Required. |
-| `--streams N` | How many streams the link carries at once. Without it, nobody stalls. |
-| `--chunk SIZE` | The size of one second of a show. The default, `500k`, is 4 Mbit/s. |
+| `--streams N` | How many streams the link carries at once. |
+| `--link RATE` | What the link carries in a second, such as `50Mbps`. Without this or `--streams`, nobody stalls. |
+| `--chunk SIZE` | The size of one second of a show that has no rate. The default, `500k`, is 4 Mbps. |
+| `--shortest-first` | Rank gaps by their length alone, and not by their bytes. |
 | `--compare SIZE` | An amount of memory to try, in place of 0, 1.5, 2 and 4 times `--memory`. It can be repeated. |
 | `--viewers` | Also list each viewer's stalls. |
 | `--groups` | Print a show's groups each time they change, leader first, in place of the report. |
 | `--dump VIEWER` | Write the bytes that one viewer receives, in place of the report. |
 
-With no file, it reads standard input. It exits with 2 if an option or the schedule is wrong. If its output is lost, as on a full disk, it exits with 101, or with 2 for `--dump`.
+With no file, it reads standard input. It exits with 2 if an option or the schedule is wrong, or if anyone starts a show whose rate exceeds `--link`. If its output is lost, as on a full disk, it exits with 101, or with 2 for `--dump`.
 
 ## The schedule
 
-    show NAME LENGTH
+    show NAME LENGTH [RATE]
     TIME VIEWER start SHOW [POSITION]
     TIME VIEWER pause
     TIME VIEWER resume
     TIME VIEWER seek POSITION
     TIME VIEWER leave
 
-Times, lengths and positions are whole seconds, written as `90`, `1:30` or `1:01:30`. A name is one word, and `#` starts a comment. Declare a show above the lines that use it. Events can be in any order, and those with the same time happen in the order of their lines.
+Times, lengths and positions are whole seconds, written as `90`, `1:30` or `1:01:30`. A rate is written as `128kbps`, `1.5Mbps` or `1Gbps`, and has to be a whole number of kbps, from 1kbps to 1000Gbps. A name is one word, and `#` starts a comment. Declare a show above the lines that use it. Events can be in any order, and those with the same time happen in the order of their lines.
+
+## A mixed catalogue
+
+examples/mixed.txt has two viewers for each of these shows:
+
+    show concert 1:00:00 25Mbps
+    show film 1:35:00 8Mbps
+    show news 30:00
+    show radio 2:00:00 128kbps
+
+`tmp/shipstream examples/mixed.txt --memory 310M --link 60Mbps --compare 0` prints:
+
+    Received      35.9 GB (35,930,400,000 bytes)
+    By satellite  19.1 GB (19,120,025,000 bytes)
+    Saved         16.8 GB (16,810,375,000 bytes), or 46.8%
+    Stalls        5 of 8 viewers, 0:05:59 in all, longest 0:00:01
+    Peak streams  5 with no limit
+    Peak link     58.2 Mbps of 60.0 Mbps
+    Peak memory   307.5 MB of 310.0 MB
+
+    Show     Received  By satellite     Saved  Share  Stalled
+    concert   22.5 GB       12.2 GB   10.3 GB  45.8%  0:02:40
+    film      11.4 GB        5.8 GB    5.6 GB  48.9%  0:01:20
+    news       1.8 GB      975.0 MB  825.0 MB  45.8%  0:01:59
+    radio    230.4 MB      134.4 MB   96.0 MB  41.7%  0:00:00
+
+    Memory      Saved  Share     Change  Stalled  Peak streams  Peak link
+    0 B           0 B   0.0%   -16.8 GB  1:53:04             7  58.3 Mbps
+    310.0 MB  16.8 GB  46.8%   as given  0:05:59             5  58.2 Mbps
+    401.7 MB  17.6 GB  48.9%  +753.1 MB  0:00:00             5  58.2 Mbps
+    Every gap fits in 401.7 MB (401,700,000 bytes), so more adds nothing.
+
+"Peak link" is the busiest second, and appears when any show has a rate or `--link` is given. It's rounded up to a tenth, so a run with no limits gives a link to buy on which nobody stalls. On a full link, the longest wait goes first, but a chunk that doesn't fit in what's left of the second is passed by any that does, so the radio above never stalls.
+
+**When `--shortest-first` helps.** By default the gaps that take the fewest bytes go first, which is the least memory per stream saved. That suits a link that's short of streams. A gap's length alone is its memory per bit saved, so try `--shortest-first` when you pay by the Mbps and memory is tight. Here, with 310M and no `--link`, it bridges the concert's gap in place of the news's and the radio's. The saving goes from 23.9% to 46.5%, and the peak from 66.2 to 58.2 Mbps. It can also do worse, since choosing stops at the first gap that doesn't fit. With 150M, the concert's gap shuts out all the others, and the saving falls from 13.0% to 6.0%. It makes no difference if all the shows have one rate.
 
 ## How it works
 
 Time moves a second at a time, and a chunk is one second of a show. Viewers take their next chunk from memory if it's there, and otherwise need a stream, which they share with anyone at the same position.
 
-A gap of 120 seconds costs 120 chunks and saves one stream, so each second the shortest gaps in all the shows get the memory, until one doesn't fit. A follower keeps their own stream until they reach the first chunk that was kept for them. Viewers who are joined by such gaps are a group, and every chunk outside the chosen gaps is released.
+A gap of 120 seconds costs 120 chunks and saves one stream, so each second the gaps that take the fewest bytes, in all the shows, get the memory, until one doesn't fit. A follower keeps their own stream until they reach the first chunk that was kept for them. Viewers who are joined by such gaps are a group, and every chunk outside the chosen gaps is released.
 
-The shows' bytes are made up (src/content.stet). A report moves only each chunk's 16-byte header through the pool, so it can simulate more memory than the machine has. `--dump` moves whole chunks for every viewer, so give it a small `--chunk` on a large schedule.
+The shows' bytes are made up (src/content.stet). A report moves only each chunk's 16-byte header through the pool, so it can simulate more memory than the machine has. `--dump` moves every viewer's chunks, up to the size of the largest that its own viewer needs, so give it a small `--chunk` or low rates on a large schedule.
 
-`test/cruise.py 7` prints a week's schedule for 7,000 passengers, with 730,000 events and 130,000 hours of viewing. Its report, which is six simulations, took 43 seconds and 86 MB on four cores.
+`test/cruise.py 7` prints a week's schedule for 7,000 passengers, with 730,000 events and 130,000 hours of viewing. Its report, which is six simulations, took 51 seconds and 84 MB on four cores. `test/cruise.py 7 mixed` gives its shows rates, and with `--link 4Gbps` that took 76 seconds.
 
 ## What's proved, checked and tested
 
-The numbers are those of the rules in NOTES.md. The proofs cover every schedule, but only runs that don't panic. That there's no panic or endless loop is proved just for choosing the gaps and for ordering the link's requests.
+The numbers are those of the rules in NOTES.md. The proofs cover every schedule, but only runs that don't panic. That there's no panic or endless loop is proved just for choosing the gaps and for choosing among the link's requests.
 
 | Rule | Proved | Only tested |
 |-|-|-|
-| 1. My own bytes | Each byte that a viewer is handed is right for their show and position, and each chunk moves them on by one second (src/viewer.stet). Every chain has the chunks just before its stop, in order, and no slot is in two chains or lost (src/pool.stet, src/lane.stet). | That everyone who is playing and hasn't stalled does get a chunk, and a whole one. Reading the schedule, where an event puts a viewer, and writing `--dump`. The proof takes a show's bytes from src/content.stet. |
-| 2. The memory | After each second, the chunks held are no more than those reserved, and those are no more than the memory (src/planner.stet). | Turning `--memory` into chunks, and that the pool has just one more slot for each stream. |
-| 3. Cheapest gaps first | The list of gaps has every gap, with its true length (src/lane_gaps.stet). They're given their whole cost, shortest first and with the ties in NOTES.md, until one doesn't fit, and the rest are turned down (src/gaps.stet, src/planner.stet). After each second, a chain with no playing leader has no memory beyond its own chunks. | That this is done each second, for playing viewers and then for paused ones. That the gap that doesn't fit then keeps part of its chain, in the room that's left. |
+| 1. My own bytes | Each byte that a viewer is handed is right for their show and position, and each chunk moves them on by one second (src/viewer.stet). Every chain has the chunks just before its stop, in order, and no slot is in two chains or lost (src/pool.stet, src/lane.stet). A chunk that's read from the pool has the size that the pool has for its show. | That everyone who is playing and hasn't stalled does get a chunk, and that the pool has the right sizes, so that it's a whole one. Reading the schedule and its rates, where an event puts a viewer, and writing `--dump`. The proof takes a show's bytes from src/content.stet. |
+| 2. The memory | After each second, the chunks held, each at its own show's size, take no more than was reserved, and that's no more than the memory (src/planner.stet, src/simulation.stet). The unit that memory is counted in divides every show's chunk (src/schedule.stet). | Turning `--memory` into units, and that no larger unit would do. That the pool has just one more slot for each stream, and that chunks of mixed sizes really take only their own bytes. |
+| 3. Cheapest gaps first | The list of gaps has every gap, with its true length, and its cost at its show's size (src/lane_gaps.stet). They're given their whole cost, smallest or shortest first and with the ties in NOTES.md, until one doesn't fit, and the rest are turned down (src/gaps.stet, src/planner.stet). After each second, a chain with no playing leader has no memory beyond its own chunks. | That this is done each second, for playing viewers and then for paused ones, with the ranking that was asked for. That the gap that doesn't fit then keeps part of its chain, in the room that's left. |
 | 4. Prompt release | After each second, every chunk that's held has a viewer who hasn't passed it, with chosen gaps all the way from them to the chunk (src/lane_memory.stet). Releasing the gaps that weren't chosen takes nothing from one that was. | That no chunk is released too soon in any other way. That a show's last chunk isn't handed on to another group, since the proof sees only the groups after each second. That a lane's list of paused viewers is right, and that `--groups` prints the groups. |
-| 5. The link | Only those who need a stream are refused one, and never while it goes to a party that has waited less (src/simulation.stet). Requests with equal waits go by their party's size and then its stalls (src/link.stet). Applying an event to a viewer doesn't change their wait (src/viewer.stet). | That nobody stalls while a stream is free, or for as many seconds as there are viewers. Counting the waits, parties and stalls, and that the refused are the ones who go without. |
+| 5. The link | Only those who need a stream are refused one, and never while it goes to a party that has waited less, unless there's a `--link` and that party's chunk is smaller (src/simulation.stet). Requests with equal waits go by their party's size and then its stalls. When the requests outweigh the link, those that are chosen fit its streams and its room, and one is refused only if chosen ones that are at least as deserving leave it no stream or too little room (src/link.stet). Applying an event to a viewer doesn't change their wait (src/viewer.stet). | That the choice is given the right limits, so that nobody stalls while there's a stream and room for them. That nobody stalls for as many seconds as there are viewers, and that a show that's too large for the link is refused. Counting the waits, parties and stalls, and that the refused are the ones who go without. |
 | 6. The report | The peak memory that it's given is within the memory. | All of its figures. |
 
-**Checked on every run,** with a panic if it's ever false: the link carries no more streams than it has, and the pool never needs more slots than it was given. Each delivered chunk's header, and the chunks held after each second, are checked too, though they're proved. Tests trip each of these four checks.
+**Checked on every run,** with a panic if it's ever false: the link carries no more streams than it has, and no more bytes in a second, and the pool never needs more slots than it was given. Each delivered chunk's header, and the chunks held after each second, are checked too, though they're proved. Tests trip each of these five checks.
 
-**How it's tested:** on random schedules, every second is compared with a plain model that has no chains or pool. That covers each viewer's bytes, exactly which chunks are held and reserved, how many are fetched, the groups and who stalls. Rule 4 is also checked directly on the program's memory, and the limits on stalls by counting the chunks that it delivers. The report's bytes, shares and peaks, each show's stalls, and `--dump` are compared with the model through the whole command. Scripts check the built program's bytes against shows that are made in Python, its groups, and that a day of a large cruise adds up.
+**How it's tested:** on random schedules, with one rate and with a mix, every second is compared with a plain model that has no chains or pool. That covers each viewer's bytes, exactly which chunks are held and reserved, how many are fetched, the groups and who stalls. Rule 4 is also checked directly on the program's memory, and the limits on stalls by counting the chunks that it delivers. The report's bytes, shares and peaks, each show's stalls, and `--dump` are compared with the model through the whole command. For a mix of rates, that's the total bytes and the peak link, and the rest is tested by examples. Scripts check the built program's bytes against shows that are made in Python, its groups, and that a day of a large cruise adds up, with and without rates.
