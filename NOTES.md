@@ -1,14 +1,14 @@
 # Notes
 
 ## Open questions about the spec
-None.
+- What should happen if the last `link` line leaves a viewer waiting for a recovery that never comes? The ticket lets a show exceed a line's rate, but rule 5 says that nobody stalls for ever, and such a run would have no end. For now it's refused, even if that happens in only one of the report's trials. It could instead stop there, and report who was left waiting.
 
 ## Rules that must always hold
 1. I get exactly the bytes of my show, from my own position and in whole chunks of its size, whatever anyone else does.
 2. The buffers never hold more bytes than the memory that I gave them, whatever the mix of shows.
 3. Gaps that cost less memory per stream saved are chosen first: that's their whole length times their show's chunk size, or with `--shortest-first` their length alone. The next one is turned down only if it doesn't fit.
 4. A chunk is released as soon as its group's last viewer has passed it.
-5. The link never carries more streams, or more bytes in a second, than I gave it. I stall only when those ahead of me left no stream or too little room for my chunk, and never for ever, however large my show's rate.
+5. The link never carries more streams than I gave it, or more bytes than its rate in that second: the lesser of `--link` and the `link` line that's in force. I stall only when that rate, or those ahead of me, left no stream or too little room for my chunk, and never for ever, however large my show's rate.
 6. The report adds up: the bytes saved are those that viewers received, less those that crossed the link. Each chunk counts at its own show's size.
 
 ## Other rules that a user would notice
@@ -24,12 +24,14 @@ None.
 - Nothing is kept for a viewer who hasn't started yet, or who might seek back.
 - The link goes first to those who have waited longest. Of viewers who have waited equally long, the larger party goes first, and then the one with the most stalls so far.
 - Waiting for a show's first chunk counts as a stall. The longest stall is the most seconds stalled between two chunks. Only a chunk ends a wait, so a viewer who pauses, seeks, switches shows or leaves and comes back keeps their place in the queue.
-- Events keep their times whatever the stalls, so a viewer who stalls sees less before they leave. Stalls also bunch viewers together, which saves bytes. So with `--streams` or `--link`, compare amounts of memory by their stalls as well.
+- Events keep their times whatever the stalls, so a viewer who stalls sees less before they leave. Stalls also bunch viewers together, which saves bytes. So with `--streams`, `--link` or `link` lines, compare amounts of memory by their stalls as well.
 - More memory can occasionally save less, and the report then shows a negative change.
 - `start` switches shows for someone who is already watching. A second `pause` or `resume` does nothing, and a viewer who seeks while paused stays paused.
 - A viewer who has reached the end can seek back, until they leave. Any event but `start` for someone who isn't watching is an error, as is a position past the end.
-- The run ends when there are no more events and nobody is playing, even if someone is still paused.
-- `--link` also refuses a show with no rate, if `--chunk` is too large for it, and a show that's only started at its very end. It names the first such show to be started.
+- The run ends when there are no more events and nobody is playing, even if someone is still paused or there are `link` lines to come.
+- A show that exceeds the last `link` line's rate is refused only if someone would really stall for ever: after every event, they're still playing and need a chunk that isn't in memory. Nothing is printed but the error, which names that line, the viewer and the show, and the amount of memory if it's only in one of the report's other trials. `--groups` and `--dump` are refused too, whoever is dumped.
+- A viewer who is stalled by a fade is still playing, so the gaps ahead of and behind them keep their claim on the memory.
+- `--link` also refuses a show with no rate, if `--chunk` is too large for it, and a show that's only started at its very end. It names the first such show to be started. It does so whatever the `link` lines say.
 - Every amount of memory is rounded down to a multiple of the largest size that divides every declared show's chunk, or of `--chunk` if there are no shows. The report's 1.5, 2 and 4 times are of the rounded amount.
 - A chunk is at least 16 bytes. `k`, `M` and `G` are powers of 1,000.
 - The shows can last 2^56 seconds in all, which is over two billion years. If any has a rate, they can also come to 2^56 bytes at most, counting those that use `--chunk`. A schedule with more is refused, at the line that takes it over.
