@@ -28,12 +28,16 @@ pub type Action =
 
 pub data Event { time: Seconds, viewer: Size, action: Action, line: Size }
 
+// A `link` line. It has no rate if the link is full.
+pub data LinkChange { time: Seconds, rate: rate.Rate?, line: Size }
+
 // The events are in order of time. Each one but a start is for a viewer who has started a show and
 // not left it, and no position is past the end of its show.
 pub type Schedule {
   pub readonly shows: List<Show>,
   pub readonly viewers: List<Text>,
   pub readonly events: List<Event>,
+  pub readonly link_changes: List<LinkChange>,  // In order of time, and then of line.
   pub readonly has_rates: Bool,
   pub readonly unit_bytes: Size,  // The largest size that divides every show's chunk.
 }
@@ -48,9 +52,20 @@ pub fn Schedule.weight(self, show: Size) -> Weight {
   @in_units(@shows[show].chunk_bytes)
 }
 
+// The link lines that have come into force by this time are the first so many.
+fn Schedule.link_changes_by(self, time: Int) -> Int {
+  @link_changes.partition_point(change => change.time <= time)
+}
+
+// What the link lines let the link carry in this second, if they limit it.
+pub fn Schedule.link_rate_at(self, time: Int) -> rate.Rate? {
+  try @link_changes[..@link_changes_by(time)].last()?.rate
+}
+
 pub table Problem | message: Str {
   not_utf8        | "the line isn't UTF-8"
   bad_show        | "expected show NAME LENGTH [RATE]"
+  bad_link        | "expected link TIME RATE or link TIME full"
   bad_event       | "expected TIME VIEWER, then start SHOW [POSITION], pause, resume, seek POSITION or leave"
   bad_time        | "expected a time such as 90, 1:30 or 1:01:30"
   bad_rate        | "expected a whole number of kbps from 1kbps to 1000Gbps, such as 128kbps or 1.5Mbps"
@@ -74,11 +89,13 @@ pub fn parse(text: [u8], chunk_bytes: ChunkBytes = usual_chunk_bytes) -> Schedul
   }
 
   draft.events.sort_by_int(event => event.time)
+  draft.link_changes.sort_by_int(change => change.time)
   unit_bytes = common_size(draft.shows) else chunk_bytes
   schedule = Schedule {
     shows: draft.shows,
     viewers: draft.viewers.keys(),
     events: draft.events,
+    link_changes: draft.link_changes,
     has_rates: draft.has_rates,
     unit_bytes,
   }
@@ -132,6 +149,7 @@ type Draft {
   show_indexes: Map<Text, Size> = Map(),
   viewers: Map<Text, Size> = Map(),
   events: List<Event> = [],
+  link_changes: List<LinkChange> = [],
 }
 
 fn Draft.add_line(edit self, bytes: [u8]) {
@@ -143,6 +161,9 @@ fn Draft.add_line(edit self, bytes: [u8]) {
     ["show", name, length] => @add_show(name, time_in(length), none)
     ["show", name, length, word] => @add_show(name, time_in(length), rate_in(word))
     ["show", ..] => fail Problem.bad_show
+    ["link", time, "full"] => @add_link_change(time_in(time), none)
+    ["link", time, word] => @add_link_change(time_in(time), rate_in(word))
+    ["link", ..] => fail Problem.bad_link
     [time, name, _, ..] => @add_event(time_in(time), name, @action_in(words[2..]))
     else => fail Problem.bad_event
   }
@@ -185,6 +206,10 @@ fn Draft.add_event(edit self, time: Seconds, name: Str, action: Action) {
   next_index = @viewers.size
   viewer = @viewers.get_or_insert(name, next_index)
   @events.push(Event { time, viewer, action, line: @line })
+}
+
+fn Draft.add_link_change(edit self, time: Seconds, new_rate: rate.Rate?) {
+  @link_changes.push(LinkChange { time, rate: new_rate, line: @line })
 }
 
 // Follows each viewer through the events, to find one that makes no sense at its time.

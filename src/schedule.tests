@@ -7,6 +7,8 @@ const sample = """
   60 bob pause
   70 bob seek 30:00
   80 bob resume
+  link 1:15 2Mbps
+  link 90 full
   """
 
 test "events are sorted by time, and ties keep the order of their lines" {
@@ -41,6 +43,14 @@ test "each mistake is reported with its line" {
     ("show film 5 1.5kbps", :bad_rate),
     ("show film 5 8 Mbps", :bad_show),
     ("show film 576461 1000Gbps", :too_large),
+    ("link", :bad_link),
+    ("link 5", :bad_link),
+    ("link 5 2 Mbps", :bad_link),
+    ("link 5 full now", :bad_link),
+    ("link soon full", :bad_time),
+    ("link 2Mbps 5", :bad_time),
+    ("link 5 0Mbps", :bad_rate),
+    ("link 5 Full", :bad_rate),
     ("5 ann", :bad_event),
     ("5 ann dance", :bad_event),
     ("5 ann pause now", :bad_event),
@@ -70,6 +80,22 @@ test "a show's chunks are a second of its rate, and the unit divides them all" {
   expect parse("show film 60 8Mbps\nshow news 40", 1001).unit_bytes == 1
   plain = parse(each("", "show news 40"), 1001)
   expect not plain.has_rates and plain.unit_bytes == 1001
+}
+
+test "a link line holds until the next by time, and the later of two at one time holds" {
+  schedule = parse("link 9 full\nlink 5 1kbps\nlink 1:00 3kbps\nlink 5 2kbps\nlink 2 4kbps")
+  bytes = [0, 1, 2, 4, 5, 8, 9, 59, 60, 1 << 57].map(time => {
+    schedule.link_rate_at(time)?.bytes_per_second()
+  })
+
+  expect bytes == [none, none, 500, 500, 250, 250, none, none, 375, 375]
+  expect not schedule.has_rates and schedule.unit_bytes == usual_chunk_bytes
+}
+
+test "a viewer and a show can be named link" {
+  schedule = parse("show link 5\n0 link start link")
+  expect schedule.viewers == ["link"] and schedule.shows[0].name == "link"
+  expect schedule.link_changes.is_empty()
 }
 
 test "with any rate, all the shows can come to 2^56 bytes and no more" {
