@@ -647,3 +647,43 @@ test "the link also limits shows that have no rate" with scenarios {
     expect dumped != run_command("--memory 0 --chunk 125 --dump ann", input: events)
   })
 }
+
+test "a fade delays the groups" with scenarios {
+  events = "show film 20 8Mbps\n0 ann start film\n6 bob start film\nlink 4 1Mbps\nlink 8 full\n"
+  with_tool(() => {
+    expect run_command("--memory 0 --groups", input: events) == CommandResult {
+      stdout: """
+        0:00:00  film  [ann]
+        0:00:06  film  [ann] [bob]
+        0:00:23  film  [bob]
+        0:00:27  film  nobody
+
+        """,
+    }
+  })
+}
+
+test "a viewer who leaves in a fade has received what was fetched before it" with scenarios {
+  events = "show film 20 2kbps\n0 ann start film\n2 bob start film\n9 ann leave\n9 bob leave\n"
+  with_tool(() => {
+    // Bob plays from memory until he reaches Ann, so they both get the first five chunks.
+    options = "--memory 500 --dump {each("ann", "bob")}"
+    expect run_command(options, input: "{events}link 5 1kbps")
+      == run_command(options, input: events.replace("film 20", "film 5"))
+  })
+}
+
+test "a malformed link line is refused with its line" with scenarios {
+  (line, message) = each(
+    (
+      "link 5 0Mbps",
+      "expected a whole number of kbps from 1kbps to 1000Gbps, such as 128kbps or 1.5Mbps",
+    ),
+    ("link 5", "expected link TIME RATE or link TIME full"),
+  )
+
+  with_tool(() => {
+    expect run_command("--memory 0", input: "show film 20\n0 ann start film\n{line}\nlink 8 full\n")
+      == refused("line 3: {message}")
+  })
+}

@@ -17,7 +17,7 @@ pub data Person {
 pub data Model {
   memory: Int,  // In bytes.
   streams: Int?,
-  link: Int? = none,  // In bytes a second.
+  link: Int? = none,  // What was bought, in bytes a second.
   is_shortest_first: Bool = false,
   people: List<Person>,
   held: Set<Chunk> = Set(),
@@ -52,7 +52,7 @@ pub fn Model.run_second(edit self, schedule: Schedule, now: Int) {
     }
   }
 
-  @play(schedule)
+  @play(schedule, now)
   @release_endings(schedule)
   @reserved = Set()
   @bridged = Set()
@@ -73,7 +73,15 @@ pub fn Model.playing(self, schedule: Schedule) -> List<Chunk> {
   @people.filter(person => not person.is_paused).filter_map(person => person.needs(schedule))
 }
 
-fn Model.play(edit self, schedule: Schedule) {
+// The bytes that the link can carry in this second, if there's a limit.
+pub fn Model.capacity(self, schedule: Schedule, now: Int) -> Int? {
+  begun = schedule.link_changes.filter(change => change.time <= now)
+  weather = begun.max_by(change => (change.time, change.line))?.rate?.bytes_per_second()
+  limits: List<Int?> = [@link, weather]
+  limits.filter_map(limit => limit).min()
+}
+
+fn Model.play(edit self, schedule: Schedule, now: Int) {
   wanted = Set.of(@playing(schedule)).difference(@held).keys()
   queue = wanted.sorted_by(chunk => {
     party = @people.filter(person => not person.is_paused and person.needs(schedule) == chunk)
@@ -82,10 +90,11 @@ fn Model.play(edit self, schedule: Schedule) {
     (-waited, -party.size, -stalled, chunk)
   })
 
+  capacity = @capacity(schedule, now)
   @fetched = []
   for chunk in queue {
     if @streams is some(streams) and @fetched.size == streams { continue }
-    if @link is some(bytes) and bytes_of(schedule, @fetched + [chunk]) > bytes { continue }
+    if capacity is some(bytes) and bytes_of(schedule, @fetched + [chunk]) > bytes { continue }
     @fetched.push(chunk)
   }
 

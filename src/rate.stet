@@ -12,6 +12,11 @@ pub type Rate { kbps: Kbps }
 
 pub fn Rate.bytes_per_second(self) -> Size { @kbps * bytes_per_kilobit }
 
+// The tighter of two limits, where none is no limit.
+pub fn lesser(a: Rate?, b: Rate?) -> Rate? {
+  if a is some(first) and b is some(second) and second.kbps < first.kbps { b } else { a else b }
+}
+
 Rate is Shown {
   fn text(self) -> Text { "{@kbps}kbps" }
 }

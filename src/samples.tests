@@ -7,6 +7,22 @@ pub fn random_schedule(seed: u64) -> Schedule { parse(random_schedule_text(seed)
 // Its chunks have 125 to 1,000 bytes.
 pub fn mixed_schedule(seed: u64) -> Schedule { parse(random_schedule_text(seed, true), 300) }
 
+// A mixed schedule whose link fades, often below a show's rate, and then recovers.
+pub fn stormy_schedule(seed: u64) -> Schedule {
+  parse(random_schedule_text(seed, true) + random_weather(seed) + "link 99 full", 300)
+}
+
+// Link lines in no order, some of them with the same time.
+pub fn random_weather(seed: u64) -> Text {
+  var rng = random.new(~seed), text = ""
+  for _ in 0..1 + rng.below(8) {
+    rate = if rng.below(5) == 0 { "full" } else { "{1 + rng.below(1 + rng.below(20))}kbps" }
+    text.add("link {3 * rng.below(30)} {rate}\n")
+  }
+
+  text
+}
+
 // A crowded schedule of short shows, in which viewers keep running into each other.
 pub fn random_schedule_text(seed: u64, has_rates: Bool = false) -> Text {
   var rng = random.new(seed), text = ""

@@ -14,7 +14,7 @@ import ./viewer { Viewer }
 pub data Setup {
   memory: Size,              // In the schedule's units.
   streams: Streams? = none,  // How many the link carries at once, if there's a limit.
-  link: Rate? = none,        // What it carries in a second, if there's a limit.
+  link: Rate? = none,        // The most that it carries in any second, if there's a limit.
   ranking: Ranking = :smallest_first,
   carried_bytes: Size = content.header_bytes,  // The most that's really stored of each chunk.
 }
@@ -203,26 +203,30 @@ fn Simulation.leave_lane(edit self, id: Size) {
   if viewer.state == :playing { @playing_count -= 1 }
 }
 
-// The units that the link carries in a second, if there's a limit.
-fn Simulation.link_room(self) -> Size? { @schedule.in_units((try @setup.link).bytes_per_second()) }
+// The units that the link carries in this second, if there's a limit.
+fn Simulation.link_room(self) -> Size? {
+  @schedule.in_units(
+    (try rate.lesser(@setup.link, @schedule.link_rate_at(@now))).bytes_per_second()
+  )
+}
 
 // Stalls the viewers who need the link, and find no stream or too little room.
 fn Simulation.share_link(edit self) {
   // Rule 5. Nobody is refused a stream while it goes to a party that has waited less, unless the
-  // link's rate is limited and that party's chunk is smaller.
+  // link's rate is limited in this second and that party's chunk is smaller.
   claim every refused: Place {
     if @is_stalled(refused) and not (old self).is_stalled(refused) {
       (old self).needs_stream(refused) and every served: Place {
         if (old self).needs_stream(served) and not @is_stalled(served) {
           (old self).wait_at(served) >= (old self).wait_at(refused)
-            or (@setup.link is not none
+            or ((@setup.link is not none or @schedule.link_rate_at(@now) is not none)
               and (old self).weight_at(served) < (old self).weight_at(refused))
         }
       }
     }
   }
 
-  if @setup.streams is none and @setup.link is none { return }
+  if @setup.streams is none and @link_room() is none { return }
   link.gather(edit @requests, @lanes)
   load = link.load_of(@requests)
   (streams, room) = (@setup.streams else @requests.size, @link_room() else load)

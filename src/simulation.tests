@@ -2,7 +2,7 @@ import ./lane { bridged_chunks, held_chunks, reserved_chunks }
 import ./model { Chunk, Model, bytes_of }
 import ./panics { panic_of }
 import ./pool { Chain, stored_bytes }
-import ./samples { mixed_schedule, random_schedule }
+import ./samples { mixed_schedule, random_schedule, stormy_schedule }
 import ./schedule { parse }
 
 // Two shows of 100 seconds, with events that are separated by semicolons.
@@ -160,6 +160,17 @@ test "more bytes than the link carries stop the run" {
   expect outcomes == [none, "the link carried too many bytes"]
 }
 
+test "more bytes than a link line allows stop the run" {
+  outcomes = ["8000kbps", "7999kbps"].map(text => panic_of(() => {
+    schedule = schedule_of("0 ann start news; 0 bob start film; link 0 {text}; link 1 full")
+    var simulation = Simulation.new(schedule, Setup { memory: 9, link: rate_of("1Gbps") })
+    for event in schedule.events { simulation.apply(event) }
+    simulation.play((_, _) => {})  // The link hasn't been shared out.
+  }))
+
+  expect outcomes == [none, "the link carried too many bytes"]
+}
+
 test "a film that needs the whole link takes turns with a crowd of radio listeners" {
   listeners = List.filled_by(20, id => "0 v{id} start radio {2 * id}").join("\n")
   schedule = parse("show radio 999 1kbps\nshow film 9 1Gbps\n{listeners}\n1 ann start film")
@@ -231,7 +242,7 @@ fn expect_same_as_model(schedule: Schedule, setup: Setup) {
     expect simulation.reserved() == model.reserved.keys().sorted()
     expect simulation.bridged() == model.bridged
     expect simulation.outcome == expected
-    expect_no_harm(schedule, model)
+    expect_no_harm(schedule, model, time)
     expect_nothing_kept_in_vain(simulation)
     groups = simulation.groups_by_show()
     for show in 0..schedule.shows.size {
@@ -269,17 +280,25 @@ fn Outcome.count_second(edit self, schedule: Schedule, model: Model) {
 }
 
 // These don't depend on how gaps or streams are chosen.
-fn expect_no_harm(schedule: Schedule, model: Model) {
+fn expect_no_harm(schedule: Schedule, model: Model, now: Int) {
   expect bytes_of(schedule, model.held.keys()) <= model.memory
   load = bytes_of(schedule, model.fetched)
-  if model.link is some(bytes) { expect load <= bytes }
+  capacity = model.capacity(schedule, now)
+  if capacity is some(bytes) { expect load <= bytes }
   for viewer in model.stalls {
     wanted = schedule.shows[model.people[viewer].show].chunk_bytes
     expect model.fetched.size == model.streams
-      or (model.link is some(bytes) and load + wanted > bytes)
+      or (capacity is some(bytes) and load + wanted > bytes)
   }
 
-  expect model.people.all(person => person.waited < model.people.size)
+  // Only a fade below some show's rate can make a wait any longer.
+  has_faded = schedule.link_changes.any(change => {
+    change.time <= now
+      and change.rate is some(faded)
+      and schedule.shows.any(show => show.chunk_bytes > faded.bytes_per_second())
+  })
+
+  expect has_faded or model.people.all(person => person.waited < model.people.size)
   for (show, position) in model.held {
     expect model.people.any(person => {
       person.is_here and person.show == show and person.position <= position
@@ -348,6 +367,24 @@ test "every second agrees with the plain model, for a mix of rates" (
     link: link.map(extra => rate_of("{8 + extra % 16}kbps")),
     ranking,
     carried_bytes: 260,
+  }
+
+  expect_same_as_model(schedule, setup)
+}
+
+test "every second agrees with the plain model, as the link's rate changes" (
+  seed: u64,
+  memory: u16,
+  streams: u8,
+  link: u8?,
+  ranking: Ranking,
+) {
+  schedule = stormy_schedule(seed)
+  setup = Setup {
+    memory: schedule.in_units(memory % 20_000),
+    streams: Streams.of(streams % 6),
+    link: link.map(extra => rate_of("{8 + extra % 16}kbps")),
+    ranking,
   }
 
   expect_same_as_model(schedule, setup)
