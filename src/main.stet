@@ -122,7 +122,8 @@ fn report_text(options: Options, plan: Schedule, setup: Setup) -> Text {
 
   comparison = benefit.compare(plan, setup, other_amounts)
   outcome = comparison.given.outcome
-  report = Report { schedule: plan, has_peak_link: plan.has_rates or setup.link is not none }
+  has_peak_link = plan.has_rates or plan.has_link_lines() or setup.link is not none
+  report = Report { schedule: plan, has_peak_link }
   var sections: List<Text> = [
     report.summary(setup, outcome),
     report.by_show(outcome),

@@ -55,8 +55,12 @@ pub fn Report.summary(self, setup: Setup, outcome: Outcome) -> Text {
   ]
 
   if @has_peak_link {
-    link_limit = setup.link.map(rate => "of {mbps_text(rate.bytes_per_second())}")
-    rows.push(["Peak link", "{@peak_link(outcome)} {link_limit else "with no limit"}"])
+    link_limit = match setup.link {
+      some(rate) => "of {mbps_text(rate.bytes_per_second())}"
+      none => if @schedule.has_link_lines() { "as scheduled" } else { "with no limit" }
+    }
+
+    rows.push(["Peak link", "{@peak_link(outcome)} {link_limit}"])
   }
 
   rows.push(["Peak memory", "{@size(outcome.peak_held)} of {@size(setup.memory)}"])

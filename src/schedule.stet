@@ -52,6 +52,8 @@ pub fn Schedule.weight(self, show: Size) -> Weight {
   @in_units(@shows[show].chunk_bytes)
 }
 
+pub fn Schedule.has_link_lines(self) -> Bool { not @link_changes.is_empty() }
+
 // The link lines that have come into force by this time are the first so many.
 fn Schedule.link_changes_by(self, time: Int) -> Int {
   @link_changes.partition_point(change => change.time <= time)
