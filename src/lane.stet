@@ -170,6 +170,11 @@ pub spec fn Lane.is_stalled(self, index: Int) -> Bool {
   0 <= index < @stops.size and @stops[index].is_stalled
 }
 
+// Whether the next `play` will give nobody a chunk.
+pub fn Lane.is_all_stalled(self) -> Bool {
+  @stops.all(stop => stop.is_stalled or stop.playing.is_empty())
+}
+
 // Makes the next `play` pass over this stop.
 pub fn Lane.stall(edit self, index: Size) {
   claim @has_same_chains(old self) and @has_same_viewers(old self)

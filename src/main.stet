@@ -10,7 +10,7 @@ import ./group_log
 import ./rate { Rate }
 import ./report { Report }
 import ./schedule { Schedule }
-import ./simulation { Setup, Simulation, Streams }
+import ./simulation { Outcome, Setup, Simulation, Streams, simulate_all }
 
 // Simulates passengers sharing satellite streams through a fixed amount of buffer memory.
 data Options {
@@ -77,6 +77,11 @@ fn run(options: Options) {
     fail Refusal { message: "the show {plan.shows[show].name} has a higher rate than --link" }
   }
 
+  // These print as they go, so a run that may have no end is tried first.
+  if (options.groups or options.dump is not none) and plan.may_strand() {
+    refuse_if_stranded(plan, simulate_all(plan, setup))
+  }
+
   if options.dump is some(name) {
     viewer = plan.viewers.find(name)
       else fail Refusal { message: "the schedule has no viewer {name}" }
@@ -87,6 +92,16 @@ fn run(options: Options) {
     group_log.run(plan, setup, line => Console.print(printf.replace_control_chars(line)))
   } else {
     Console.print(report_text(options, plan, setup).trim_end())
+  }
+}
+
+// Rule 5. Nobody stalls for ever, so a run in which they would is refused.
+fn refuse_if_stranded(plan: Schedule, outcome: Outcome, trial: Str = "") {
+  stranded = outcome.stranded else return
+  last = plan.link_changes.last() else panic("only a link line can strand a viewer")
+  fail Refusal {
+    message: "line {last.line}: the link never recovers enough for {plan.shows[stranded.show].name}, "
+      + "so {plan.viewers[stranded.viewer]} would stall for ever{trial}",
   }
 }
 
@@ -124,6 +139,15 @@ fn report_text(options: Options, plan: Schedule, setup: Setup) -> Text {
   outcome = comparison.given.outcome
   has_peak_link = plan.has_rates or plan.has_link_lines() or setup.link is not none
   report = Report { schedule: plan, has_peak_link }
+  refuse_if_stranded(plan, outcome)
+  for trial in comparison.trials {
+    refuse_if_stranded(
+      plan,
+      trial.outcome,
+      " in the trial with {report.size(trial.memory)} of memory",
+    )
+  }
+
   var sections: List<Text> = [
     report.summary(setup, outcome),
     report.by_show(outcome),

@@ -920,3 +920,57 @@ test "a line that limits nothing still gets the peak link" with scenarios {
     expect report.contains("Peak streams  Peak link\n")
   })
 }
+
+const lasting_fade = """
+  show radio 60 128kbps
+  show film 20 8Mbps
+  link 5 2Mbps
+  link 2 full
+  0 bob start radio
+  0 ann start film
+  """
+
+test "a run in which someone would stall for ever is refused before any output" with scenarios {
+  options = each("", "--groups", "--dump ann", "--dump bob", "--link 9Mbps --streams 1")
+  with_tool(() => {
+    expect run_command("--memory 1G {options}", input: lasting_fade)
+      == refused("line 3: the link never recovers enough for film, so ann would stall for ever")
+  })
+}
+
+test "a fade that never ends is allowed if nobody is left waiting" with scenarios {
+  (line, stalls) = each(
+    ("90 ann leave", "1 of 2 viewers, 0:01:25 in all, longest 0:01:25"),
+    ("90 ann pause", "1 of 2 viewers, 0:01:25 in all, longest 0:01:25"),
+    ("90 ann start radio", "1 of 2 viewers, 0:01:25 in all, longest 0:01:25"),
+    ("link 90 8Mbps", "1 of 2 viewers, 0:01:25 in all, longest 0:01:25"),
+    ("0 ann seek 15", "none"),
+  )
+
+  with_tool(() => {
+    input = "{lasting_fade}\n{line}"
+    expect run_command("--memory 0", input: input).stdout.contains("Stalls        {stalls}\n")
+    expect run_command("--memory 0 --groups", input: input).exit_code == 0
+  })
+}
+
+test "a viewer can finish from memory in such a fade, but not in a trial with none" with scenarios {
+  events = "show film 10 8Mbps\n0 ann start film\n4 bob start film\nlink 10 1Mbps"
+  with_tool(() => {
+    expect run_command("--memory 4M --compare 8M", input: events).stdout
+      .contains("Stalls        none\n")
+    expect run_command("--memory 4M --groups", input: events).stdout
+      .ends_with("0:00:13  film  nobody\n")
+    expect run_command("--memory 4M", input: events) == refused(
+      "line 4: the link never recovers enough for film, so bob would stall for ever "
+        + "in the trial with 0 B of memory"
+    )
+  })
+}
+
+test "a show that exceeds --link is refused, whatever the link lines allow" with scenarios {
+  with_tool(() => {
+    expect run_command("--memory 0 --link 3Mbps", input: "{pair}\nlink 0 {each("1Gbps", "full")}")
+      == refused("the show news has a higher rate than --link")
+  })
+}

@@ -65,7 +65,7 @@ pub fn bytes_of(schedule: Schedule, chunks: [Chunk]) -> Int {
   chunks.sum(chunk => Int(schedule.shows[chunk.0].chunk_bytes))
 }
 
-fn Person.needs(self, schedule: Schedule) -> Chunk? {
+pub fn Person.needs(self, schedule: Schedule) -> Chunk? {
   if @is_here and @position < schedule.shows[@show].length { (@show, @position) } else { none }
 }
 

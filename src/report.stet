@@ -143,7 +143,7 @@ fn Traffic.share_saved(self) -> Text {
 
 fn Report.in_bytes(self, units: Int) -> i128 { i128(units) * @schedule.unit_bytes }
 
-fn Report.size(self, units: Int) -> Text { size_text(@in_bytes(units)) }
+pub fn Report.size(self, units: Int) -> Text { size_text(@in_bytes(units)) }
 
 fn Report.peak_link(self, outcome: Outcome) -> Text { mbps_text(@in_bytes(outcome.peak_load)) }
 

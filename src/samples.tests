@@ -7,9 +7,9 @@ pub fn random_schedule(seed: u64) -> Schedule { parse(random_schedule_text(seed)
 // Its chunks have 125 to 1,000 bytes.
 pub fn mixed_schedule(seed: u64) -> Schedule { parse(random_schedule_text(seed, true), 300) }
 
-// A mixed schedule whose link fades, often below a show's rate, and then recovers.
+// A mixed schedule whose link fades, often below a show's rate, and may never recover.
 pub fn stormy_schedule(seed: u64) -> Schedule {
-  parse(random_schedule_text(seed, true) + random_weather(seed) + "link 99 full", 300)
+  parse(random_schedule_text(seed, true) + random_weather(seed), 300)
 }
 
 // Link lines in no order, some of them with the same time.

@@ -64,6 +64,27 @@ pub fn Schedule.link_rate_at(self, time: Int) -> rate.Rate? {
   try @link_changes[..@link_changes_by(time)].last()?.rate
 }
 
+// The first time after this one that has a link line.
+pub fn Schedule.next_link_change(self, time: Int) -> Seconds? {
+  @link_changes.get(@link_changes_by(time))?.time
+}
+
+// The first show that anyone starts whose chunks are too large to cross a link with this rate.
+pub fn Schedule.first_show_over(self, limit: rate.Rate) -> Size? {
+  for event in @events {
+    if event.action is :start(show, _) and @shows[show].chunk_bytes > limit.bytes_per_second() {
+      return show
+    }
+  }
+
+  none
+}
+
+// Whether the last link line is too slow for a show that's started. If not, every stall ends.
+pub fn Schedule.may_strand(self) -> Bool {
+  @link_changes.last()?.rate is some(last) and @first_show_over(last) is not none
+}
+
 pub table Problem | message: Str {
   not_utf8        | "the line isn't UTF-8"
   bad_show        | "expected show NAME LENGTH [RATE]"

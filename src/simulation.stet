@@ -7,7 +7,7 @@ import ./link { Request, longest_wait }
 import ./planner { Planner, held_in }
 import ./pool { Pool }
 import ./rate { Rate }
-import ./schedule { Event, Schedule }
+import ./schedule { Event, Schedule, Seconds }
 import ./slots { Sizes }
 import ./viewer { Viewer }
 
@@ -25,6 +25,9 @@ pub type Streams = Int where it >= 1
 pub data ShowTotals { delivered: Size = 0, fetched: Size = 0, stalled: Size = 0 }
 pub data ViewerTotals { played: Size = 0, stalled: Size = 0, longest_stall: Size = 0 }
 
+// A viewer who would stall for ever, since the link never again has room for their show's chunk.
+pub data Stranded { viewer: Size, show: Size }
+
 // The peaks of memory, and the load on the link in its busiest second, are in units.
 pub data Outcome {
   shows: List<ShowTotals>,
@@ -33,6 +36,7 @@ pub data Outcome {
   peak_reserved: Size = 0,
   peak_streams: Size = 0,
   peak_load: Size = 0,
+  stranded: Stranded? = none,  // If there is one, the run was cut short.
 }
 
 fn Outcome.new(schedule: Schedule) -> Outcome {
@@ -79,15 +83,7 @@ spec fn is_declared(lane: Lane, schedule: Schedule) -> Bool {
 
 // The first show that anyone starts whose chunks are too large ever to cross the link.
 pub fn Setup.unplayable_show(self, schedule: Schedule) -> Size? {
-  rate = try @link
-  for event in schedule.events {
-    if event.action is :start(show, _)
-        and schedule.shows[show].chunk_bytes > rate.bytes_per_second() {
-      return show
-    }
-  }
-
-  none
+  schedule.first_show_over(try @link)
 }
 
 pub fn Simulation.new(schedule: Schedule, setup: Setup) -> Simulation {
@@ -120,7 +116,7 @@ pub fn simulate_all(schedule: Schedule, setup: Setup) -> Outcome {
 }
 
 pub fn Simulation.is_over(self) -> Bool {
-  @playing_count == 0 and @next_event == @schedule.events.size
+  (@playing_count == 0 and @next_event == @schedule.events.size) or @outcome.stranded is not none
 }
 
 // Plays the next second in which anything happens, and returns its time. `receive` is given each
@@ -136,10 +132,32 @@ pub fn Simulation.step(edit self, receive: fn(Size, [u8])) -> Int {
   }
 
   @share_link()
+  is_all_stalled = @playing_count > 0 and @lanes.all(lane => lane.is_all_stalled())
+  chunks_before = @pool.slots_in_use()
   @play(receive)
   @share_memory()
+
+  // If nobody moved and no chunk was released, each second is like this one until the next change.
+  is_at_standstill = is_all_stalled and @pool.slots_in_use() == chunks_before
+  if is_at_standstill and @next_change(@now) is none { @outcome.stranded = @first_stranded() }
   @now += 1
   @now - 1
+}
+
+// The time of the first event or link line after this second, which is the last that was played.
+fn Simulation.next_change(self, time: Int) -> Seconds? {
+  (event, change) = (@schedule.events.get(@next_event)?.time, @schedule.next_link_change(time))
+  if event is some(first) and change is some(second) {
+    min(first, second)
+  } else {
+    event else change
+  }
+}
+
+fn Simulation.first_stranded(self) -> Stranded {
+  viewer = @viewers.find_where(each => each.state == :playing and @is_in_lane(each))
+    else panic("someone is playing")
+  Stranded { viewer, show: @viewers[viewer].show }
 }
 
 // Rule 2. The lanes' chains have every slot that's in use, and each counts at its show's size.

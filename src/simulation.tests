@@ -236,6 +236,7 @@ fn expect_same_as_model(schedule: Schedule, setup: Setup) {
     model.run_second(schedule, now)
     now += 1
     expected.count_second(schedule, model)
+    if simulation.is_over() { expected.stranded = stranded_in(schedule, model, now) }
     expect deliveries.sorted() == model.deliveries
     expect simulation.pool.slots_in_use() == model.held.size
     expect simulation.held() == model.held.keys().sorted()
@@ -254,8 +255,24 @@ fn expect_same_as_model(schedule: Schedule, setup: Setup) {
     }
   }
 
-  expect model.playing(schedule).is_empty() and schedule.events.all(event => event.time < now)
+  expect schedule.events.all(event => event.time < now)
+  if expected.stranded is not none { return }
+  expect model.playing(schedule).is_empty()
   expect model.people.any(person => person.is_here and person.is_paused) or model.held.is_empty()
+}
+
+// The first viewer who is still playing at the end. No amount of waiting may get anyone a chunk.
+fn stranded_in(schedule: Schedule, take model: Model, end: Int) -> Stranded? {
+  viewer = try model.people.find_where(
+    person => not person.is_paused and person.needs(schedule) is not none
+  )
+  expect schedule.may_strand() and schedule.link_changes.all(change => change.time < end)
+  for now in end..end + 5 {
+    model.run_second(schedule, now)
+    expect model.deliveries.is_empty()
+  }
+
+  Stranded { viewer, show: model.people[viewer].show }
 }
 
 fn Outcome.count_second(edit self, schedule: Schedule, model: Model) {
