@@ -4,7 +4,7 @@ part proofs/link
 import splitmix
 import ./lane { Lane, Place }
 import ./schedule { Weight }
-import ./viewer { Viewer }
+import ./viewer { Viewer, Wait }
 
 // The viewers at one stop, who need a chunk that isn't in memory. `weight` is its size in units.
 // `waited` and `stalled` are the worst among them: the seconds stalled since their last chunk, and
@@ -13,8 +13,8 @@ pub data Request {
   place: Place,
   weight: Weight,
   viewer_count: Size,
-  waited: Size = 0,
-  stalled: Size = 0,
+  waited: Wait = 0,
+  stalled: Wait = 0,
 }
 
 // Whether every stop that needs a stream has a request, and no other has.

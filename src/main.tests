@@ -974,3 +974,12 @@ test "a show that exceeds --link is refused, whatever the link lines allow" with
       == refused("the show news has a higher rate than --link")
   })
 }
+
+test "a fade can last until the latest time that a schedule can name" with scenarios {
+  crowd = List.filled_by(200, id => "0 v{id} start news").join("\n")
+  events = "show news 100\n{crowd}\nlink 0 1kbps\nlink 72057594037927936 full"
+  with_tool(() => {
+    expect run_command("--memory 0", input: events).stdout
+      .contains("200 of 200 viewers, 4003199668773774:13:20 in all, longest 20015998343868:52:16\n")
+  })
+}

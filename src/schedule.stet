@@ -154,11 +154,11 @@ fn parse_time(text: Str) -> Seconds? {
   total
 }
 
-// A show that starts at the latest time there is goes on past it, so this takes more than Seconds.
-pub fn time_text(time: Int) -> Text {
+// This takes more than Seconds, since a show can go on past the latest time, and stalls add up.
+pub fn time_text(time: i128) -> Text {
   require time >= 0
 
-  "{time / 3600}:{(time / 60 % 60).zero_pad(2)}:{(time % 60).zero_pad(2)}"
+  "{time / 3600}:{Int(time / 60 % 60).zero_pad(2)}:{Int(time % 60).zero_pad(2)}"
 }
 
 // A schedule that has been read as far as `line`. The maps give each name's index.

@@ -9,7 +9,7 @@ import ./pool { Pool }
 import ./rate { Rate }
 import ./schedule { Event, Schedule, Seconds }
 import ./slots { Sizes }
-import ./viewer { Viewer }
+import ./viewer { Viewer, Wait }
 
 pub data Setup {
   memory: Size,              // In the schedule's units.
@@ -22,8 +22,8 @@ pub data Setup {
 pub type Streams = Int where it >= 1
 
 // These count chunks, each of which is a second of viewing.
-pub data ShowTotals { delivered: Size = 0, fetched: Size = 0, stalled: Size = 0 }
-pub data ViewerTotals { played: Size = 0, stalled: Size = 0, longest_stall: Size = 0 }
+pub data ShowTotals { delivered: Size = 0, fetched: Size = 0, stalled: i128 = 0 }
+pub data ViewerTotals { played: Size = 0, stalled: Wait = 0, longest_stall: Wait = 0 }
 
 // A viewer who would stall for ever, since the link never again has room for their show's chunk.
 pub data Stranded { viewer: Size, show: Size }
@@ -61,6 +61,7 @@ pub type Simulation {
   now: Int = 0,
   viewers: List<Viewer>,
   playing_count: Size = 0,
+  standstill_end: Seconds? = none,  // If everyone is stalled, and will stay so until this time.
   lanes: List<Lane> = [],  // Only the shows that are being watched, in the schedule's order.
   pool: Pool,
   requests: List<Request> = [],
@@ -126,6 +127,7 @@ pub fn Simulation.step(edit self, receive: fn(Size, [u8])) -> Int {
   claim @keeps_to_memory() and @keeps_nothing_in_vain()
 
   if @playing_count == 0 { @now = @schedule.events[@next_event].time }
+  if @standstill_end.take() is some(end) { @stall_everyone_until(end) }
   while @schedule.events.get(@next_event) is some(event) and event.time == @now {
     @apply(event)
     @next_event += 1
@@ -138,20 +140,34 @@ pub fn Simulation.step(edit self, receive: fn(Size, [u8])) -> Int {
   @share_memory()
 
   // If nobody moved and no chunk was released, each second is like this one until the next change.
-  is_at_standstill = is_all_stalled and @pool.slots_in_use() == chunks_before
-  if is_at_standstill and @next_change(@now) is none { @outcome.stranded = @first_stranded() }
+  if is_all_stalled and @pool.slots_in_use() == chunks_before {
+    @standstill_end = @next_change()
+    if @standstill_end is none { @outcome.stranded = @first_stranded() }
+  }
+
   @now += 1
   @now - 1
 }
 
-// The time of the first event or link line after this second, which is the last that was played.
-fn Simulation.next_change(self, time: Int) -> Seconds? {
-  (event, change) = (@schedule.events.get(@next_event)?.time, @schedule.next_link_change(time))
+// The time of the first event or link line after the second that's being played.
+fn Simulation.next_change(self) -> Seconds? {
+  (event, change) = (@schedule.events.get(@next_event)?.time, @schedule.next_link_change(@now))
   if event is some(first) and change is some(second) {
     min(first, second)
   } else {
     event else change
   }
+}
+
+// A fade may last for years, so its seconds are counted and not played.
+fn Simulation.stall_everyone_until(edit self, end: Seconds) {
+  for index in 0..@lanes.size {
+    for stop in 0..@lanes[index].stop_count() {
+      @count_stall(Place { lane: index, stop }, end - @now)
+    }
+  }
+
+  @now = end
 }
 
 fn Simulation.first_stranded(self) -> Stranded {
@@ -305,14 +321,18 @@ fn Simulation.stall(edit self, place: Place) {
     @is_stalled(at) == (at == place or (old self).is_stalled(at))
   }
 
-  edit lane = @lanes[place.lane]
-  lane.stall(place.stop)
+  @lanes[place.lane].stall(place.stop)
+  @count_stall(place, 1)
+}
+
+fn Simulation.count_stall(edit self, place: Place, seconds: Wait) {
+  lane = @lanes[place.lane]
   for id in lane.playing_at(place.stop) {
-    @viewers[id].stall()
+    @viewers[id].stall(seconds)
     edit totals = @outcome.viewers[id]
-    totals.stalled += 1
+    totals.stalled += seconds
     totals.longest_stall = max(totals.longest_stall, @viewers[id].waited)
-    @outcome.shows[lane.show].stalled += 1
+    @outcome.shows[lane.show].stalled += seconds
   }
 }
 

@@ -82,6 +82,22 @@ test "idle years cost nothing, and a viewer who never resumes doesn't hold up th
   expect fetched("0 ann start news; 5 ann pause; 72057594037927936 bob start film", 9) == [5, 100]
 }
 
+test "years of fade cost nothing, and their stalls are all counted" {
+  end = 1 << 56
+  crowd = List.filled_by(200, id => "0 v{id} start news").join(";")
+  events = "link 0 1kbps; {crowd}; 0 ann start film; 0 bob start film; {end - 9} bob leave; link {end} 4Mbps"
+  outcome = outcome_of(events, 9)
+
+  // The crowd goes first when the link recovers, and then Ann takes turns with them.
+  expect outcome.viewers[199..] == [
+    ViewerTotals { played: 100, stalled: end + 99, longest_stall: end },
+    ViewerTotals { played: 100, stalled: end + 100, longest_stall: end + 1 },
+    ViewerTotals { played: 0, stalled: end - 9, longest_stall: end - 9 },
+  ]
+
+  expect outcome.totals().stalled == i128(end) * 202 + 200 * 99 + 100 - 9
+}
+
 fn stalls(events: Str, memory: Size, streams: Streams) -> List<(Int, Int)> {
   outcome = simulate_all(schedule_of(events), Setup { memory, streams })
   outcome.viewers.map(totals => (Int(totals.stalled), Int(totals.longest_stall)))
@@ -225,11 +241,15 @@ fn expect_same_as_model(schedule: Schedule, setup: Setup) {
       (viewer, bytes) => deliveries.push((viewer, identify(bytes, schedule, setup)))
     )
 
-    // The model also plays the seconds that the simulation skips, and nothing may happen in them.
+    // The model also plays the seconds that the simulation skips, and only stalls may happen in
+    // them.
     while now < time {
-      held = copy model.held
+      (held, bridged) = (copy model.held, copy model.bridged)
       model.run_second(schedule, now)
       expect model.deliveries.is_empty() and model.held == held
+      expect model.stalls.is_empty() or model.bridged == bridged
+      expected.count_second(schedule, model)
+      expect_no_harm(schedule, model, now)
       now += 1
     }
 

@@ -5,11 +5,14 @@ import ./schedule { Action, Seconds }
 
 pub type State = away | playing | paused
 
+// Seconds stalled. A fade can last until the latest time there is, so this takes more than Seconds.
+pub type Wait = Int where it >= 0
+
 pub type Viewer {
   pub readonly state: State = :away,
   pub readonly show: Size = 0,
   pub readonly position: Seconds = 0,
-  pub readonly waited: Size = 0,  // Seconds stalled since their last chunk.
+  pub readonly waited: Wait = 0,  // Seconds stalled since their last chunk.
 }
 
 pub fn Viewer.new() -> Viewer { Viewer {} }
@@ -31,10 +34,10 @@ pub fn Viewer.apply(edit self, action: Action) {
   }
 }
 
-pub fn Viewer.stall(edit self) {
-  claim @waited == old @waited + 1
+pub fn Viewer.stall(edit self, seconds: Wait) {
+  claim @waited == old @waited + seconds
 
-  @waited += 1
+  @waited += seconds
 }
 
 // Shows them a chunk, through `deliver`, and moves them past it.
