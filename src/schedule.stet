@@ -31,17 +31,24 @@ pub data Event { time: Seconds, viewer: Size, action: Action, line: Size }
 // A `link` line. It has no rate if the link is full.
 pub data LinkChange { time: Seconds, rate: rate.Rate?, line: Size }
 
+pub spec fn LinkChange.overrides(self, other: LinkChange) -> Bool {
+  @time > other.time or (@time == other.time and @line > other.line)
+}
+
 // The events are in order of time. Each one but a start is for a viewer who has started a show and
 // not left it, and no position is past the end of its show.
 pub type Schedule {
   pub readonly shows: List<Show>,
   pub readonly viewers: List<Text>,
   pub readonly events: List<Event>,
-  pub readonly link_changes: List<LinkChange>,  // In order of time, and then of line.
+  pub readonly link_changes: List<LinkChange>,
   pub readonly has_rates: Bool,
   pub readonly unit_bytes: Size,  // The largest size that divides every show's chunk.
 }
   claim @unit_bytes > 0 and every show in @shows { show.chunk_bytes % @unit_bytes == 0 }
+  claim every j in 0..@link_changes.size {
+    every i in 0..j { not @link_changes[i].overrides(@link_changes[j]) }
+  }
 
 // Bytes that are too few for another whole unit go unused.
 pub fn Schedule.in_units(self, bytes: Size) -> Size { bytes / @unit_bytes }
@@ -61,11 +68,30 @@ fn Schedule.link_changes_by(self, time: Int) -> Int {
 
 // What the link lines let the link carry in this second, if they limit it.
 pub fn Schedule.link_rate_at(self, time: Int) -> rate.Rate? {
+  // The link is full before the first line. After that, the latest line that has begun holds.
+  claim if every change in @link_changes { change.time > time } {
+    result is none
+  } else {
+    any holding in @link_changes {
+      holding.time <= time
+        and result == holding.rate
+        and every other in @link_changes { other.time > time or not other.overrides(holding) }
+    }
+  }
+
   try @link_changes[..@link_changes_by(time)].last()?.rate
 }
 
 // The first time after this one that has a link line.
 pub fn Schedule.next_link_change(self, time: Int) -> Seconds? {
+  claim if result is some(next) {
+    next > time and any change in @link_changes { change.time == next }
+  }
+
+  claim every change in @link_changes {
+    change.time <= time or (result is some(next) and next <= change.time)
+  }
+
   @link_changes.get(@link_changes_by(time))?.time
 }
 
@@ -112,7 +138,7 @@ pub fn parse(text: [u8], chunk_bytes: ChunkBytes = usual_chunk_bytes) -> Schedul
   }
 
   draft.events.sort_by_int(event => event.time)
-  draft.link_changes.sort_by_int(change => change.time)
+  draft.link_changes.sort_by(change => (change.time, change.line))
   unit_bytes = common_size(draft.shows) else chunk_bytes
   schedule = Schedule {
     shows: draft.shows,

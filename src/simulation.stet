@@ -239,6 +239,14 @@ fn Simulation.leave_lane(edit self, id: Size) {
 
 // The units that the link carries in this second, if there's a limit.
 fn Simulation.link_room(self) -> Size? {
+  // Rule 5. That's as many units as both --link and this second's link line have room for.
+  claim every units: Size {
+    bytes = units * @schedule.unit_bytes
+    (if result is some(room) { units <= room })
+      == ((if @setup.link is some(bought) { bytes <= bought.bytes_per_second() })
+        and (if @schedule.link_rate_at(@now) is some(faded) { bytes <= faded.bytes_per_second() }))
+  }
+
   @schedule.in_units(
     (try rate.lesser(@setup.link, @schedule.link_rate_at(@now))).bytes_per_second()
   )
