@@ -1,7 +1,7 @@
 // These tests run the real main on a simulated machine.
 import server/scenarios { CommandResult, run_command }
 import ./model { Chunk, Model, bytes_of }
-import ./samples { random_schedule_text }
+import ./samples { random_schedule_text, random_weather }
 
 const pair = """
   show news 100
@@ -981,5 +981,33 @@ test "a fade can last until the latest time that a schedule can name" with scena
   with_tool(() => {
     expect run_command("--memory 0", input: events).stdout
       .contains("200 of 200 viewers, 4003199668773774:13:20 in all, longest 20015998343868:52:16\n")
+  })
+}
+
+test "in changing weather, each trial's stalls and peak link are the plain model's" (
+  seed: u64,
+  drawn_memory: u8,
+  drawn_link: u8?,
+) with scenarios {
+  (memory, mbps) =
+    (1_000_000 * (1 + Int(drawn_memory) % 20), drawn_link.map(extra => 8 + Int(extra) % 20))
+  input =
+    "{random_weather(seed)}{random_schedule_text(seed, true)}link 99 full".replace("kbps", "Mbps")
+  plan = schedule.parse(input)
+  with_tool(() => {
+    link = mbps.map(bought => "--link {bought}Mbps") else ""
+    report = run_command("--memory {memory} --compare 0 {link}", input: input).stdout
+    for bytes in [0, memory] {
+      model = Model { ..Model.new(plan, bytes, none), link: mbps.map(bought => bought * 125_000) }
+      history = History.of_model(plan, model)
+      row = report.lines().first_where(line => if bytes == 0 {
+        line.starts_with("0 B ")
+      } else {
+        line.contains("as given")
+      }) else panic("each trial has a row")
+
+      expect row.words().list().last_items(4).join(" ")
+        == "{schedule.time_text(history.stalls.size)} {history.peak_streams} {history.peak_bytes / 125_000}.0 Mbps"
+    }
   })
 }

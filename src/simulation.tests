@@ -427,6 +427,30 @@ test "every second agrees with the plain model, as the link's rate changes" (
   expect_same_as_model(schedule, setup)
 }
 
+test "the memory is shared out again after a release, even while everyone is stalled" {
+  // At 5, the concert's gap leaves no room for the chain that Ann left. Only once that chain has
+  // gone can the choosing reach the news's gap, which is at 6.
+  schedule = parse("""
+    show film 20 16kbps
+    show concert 20 40kbps
+    show news 20 2kbps
+    link 2 1kbps
+    link 30 full
+    0 ann start film 3
+    0 bob start film
+    2 ann leave
+    5 cat start concert 1
+    5 dan start concert
+    5 eve start news 4
+    5 fay start news
+    """)
+
+  expect_same_as_model(schedule, Setup {
+    memory: schedule.in_units(6000),
+    ranking: :shortest_first,
+  })
+}
+
 // Rule 2, of the bytes that are really allocated.
 test "whole chunks of mixed sizes take no more than the memory" (seed: u64, memory: u16) {
   schedule = mixed_schedule(seed)

@@ -46,10 +46,10 @@ def chunk(show, second, size):
     return struct.pack(f"<{len(words)}Q", *words)[:size]
 
 
-def check(viewer, rates, chunks_of_memory, *options):
+def check(viewer, rates, chunks_of_memory, *options, weather=""):
     command = [os.environ["PROGRAM"], "--chunk", str(CHUNK), "--dump", viewer, *options]
     command += ["--memory", str(chunks_of_memory * CHUNK)]
-    received = subprocess.check_output(command, input=SCHEDULE.format(*rates).encode())
+    received = subprocess.check_output(command, input=(SCHEDULE.format(*rates) + weather).encode())
     expected = b"".join(
         chunk(show, second, SIZES[rates[show]])
         for show, start, end in EXPECTED[viewer]
@@ -65,3 +65,4 @@ for rates in [("", ""), ("1kbps", ""), ("0.064Mbps", "1kbps")]:
 
         # Stalls change where a seek happens, but bob never seeks, so he has to see the same.
         check("bob", rates, memory, "--streams", "1")
+        check("bob", rates, memory, weather="link 15 1kbps\nlink 60 64kbps\nlink 140 full\n")

@@ -1,6 +1,7 @@
 #!/usr/bin/env python3
 # Runs a large ship's schedule through the built program, and checks that the report adds up.
-# With a number of days as its argument, it only prints the schedule. Add "mixed" to give it rates.
+# With a number of days as its argument, it only prints the schedule. Add "mixed" to give it rates,
+# and "rain" for showers.
 import os
 import random
 import re
@@ -47,6 +48,15 @@ def schedule(days, is_mixed=False, passengers=PASSENGERS):
     return "\n".join(lines) + "\n", watched
 
 
+def rain(days):
+    """A shower in each hour, in which the rate changes every second."""
+    lines = []
+    for start in range(0, days * 24 * HOUR, HOUR):
+        lines += [f"link {start + second} {1 + abs(second - 300)}Mbps" for second in range(600)]
+        lines.append(f"link {start + 600} full")
+    return "\n".join(lines) + "\n"
+
+
 def run(text, *options):
     command = [os.environ["PROGRAM"], "--memory", "32G", "--compare", "64G", *options]
     report = subprocess.check_output(command, input=text, text=True)
@@ -59,6 +69,8 @@ def run(text, *options):
 
 if len(sys.argv) > 1:
     sys.stdout.write(schedule(int(sys.argv[1]), "mixed" in sys.argv)[0])
+    if "rain" in sys.argv:
+        sys.stdout.write(rain(int(sys.argv[1])))
 else:
     text, watched = schedule(days=1)
     report, received = run(text)
@@ -74,3 +86,9 @@ else:
     peak = re.search(r"Peak link +([\d,.]+) Mbps with no limit", report)[1].replace(",", "")
     report, received = run(text, "--link", f"{peak}Mbps")
     assert received == watched and "Stalls        none" in report, report
+
+    # Showers bring stalls to such a link, and a fade of years takes no longer to simulate.
+    report, received = run(text + rain(days=1), "--link", f"{peak}Mbps")
+    assert received < watched and "Stalls        none" not in report, report
+    report, received = run(text + f"link {20 * HOUR} 1kbps\nlink {2**56} full\n")
+    assert received < watched and "Mbps as scheduled" in report, report
