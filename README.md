@@ -31,7 +31,7 @@ That prints:
 |-|-|
 | `--memory SIZE` | The buffer memory, such as `512M` or `2GiB`. Required. |
 | `--streams N` | How many streams the link carries at once. |
-| `--link RATE` | What the link carries in a second, such as `50Mbps`. Without this or `--streams`, nobody stalls. |
+| `--link RATE` | The most that the link carries in a second, such as `50Mbps`. Without this, `--streams` or `link` lines, nobody stalls. |
 | `--chunk SIZE` | The size of one second of a show that has no rate. The default, `500k`, is 4 Mbps. |
 | `--shortest-first` | Rank gaps by their length alone, and not by their bytes. |
 | `--compare SIZE` | An amount of memory to try, in place of 0, 1.5, 2 and 4 times `--memory`. It can be repeated. |
@@ -39,7 +39,7 @@ That prints:
 | `--groups` | Print a show's groups each time they change, leader first, in place of the report. |
 | `--dump VIEWER` | Write the bytes that one viewer receives, in place of the report. |
 
-With no file, it reads standard input. It exits with 2 if an option or the schedule is wrong, or if anyone starts a show whose rate exceeds `--link`. If its output is lost, as on a full disk, it exits with 101, or with 2 for `--dump`.
+With no file, it reads standard input. It exits with 2 if an option or the schedule is wrong, if anyone starts a show whose rate exceeds `--link`, or if the last `link` line would leave someone stalled for ever. If its output is lost, as on a full disk, it exits with 101, or with 2 for `--dump`.
 
 ## The schedule
 
@@ -49,8 +49,12 @@ With no file, it reads standard input. It exits with 2 if an option or the sched
     TIME VIEWER resume
     TIME VIEWER seek POSITION
     TIME VIEWER leave
+    link TIME RATE
+    link TIME full
 
 Times, lengths and positions are whole seconds, written as `90`, `1:30` or `1:01:30`. A rate is written as `128kbps`, `1.5Mbps` or `1Gbps`, and has to be a whole number of kbps, from 1kbps to 1000Gbps. A name is one word, and `#` starts a comment. Declare a show above the lines that use it. Events can be in any order, and those with the same time happen in the order of their lines.
+
+From the TIME of a `link` line, the link carries at most its RATE, until the next such line by time. `full` lifts that limit, and the link is full before the first line. These lines can go anywhere, and of two with the same time, the later one holds.
 
 ## A mixed catalogue
 
@@ -83,19 +87,66 @@ examples/mixed.txt has two viewers for each of these shows:
     401.7 MB  17.6 GB  48.9%  +753.1 MB  0:00:00             5  58.2 Mbps
     Every gap fits in 401.7 MB (401,700,000 bytes), so more adds nothing.
 
-"Peak link" is the busiest second, and appears when any show has a rate or `--link` is given. It's rounded up to a tenth, so a run with no limits gives a link to buy on which nobody stalls. On a full link, the longest wait goes first, but a chunk that doesn't fit in what's left of the second is passed by any that does, so the radio above never stalls.
+"Peak link" is the busiest second, and appears when any show has a rate, the schedule has a `link` line or `--link` is given. It's rounded up to a tenth, so a run with no limits gives a link to buy on which nobody stalls. On a full link, the longest wait goes first, but a chunk that doesn't fit in what's left of the second is passed by any that does, so the radio above never stalls.
 
 **When `--shortest-first` helps.** By default the gaps that take the fewest bytes go first, which is the least memory per stream saved. That suits a link that's short of streams. A gap's length alone is its memory per bit saved, so try `--shortest-first` when you pay by the Mbps and memory is tight. Here, with 310M and no `--link`, it bridges the concert's gap in place of the news's and the radio's. The saving goes from 23.9% to 46.5%, and the peak from 66.2 to 58.2 Mbps. It can also do worse, since choosing stops at the first gap that doesn't fit. With 150M, the concert's gap shuts out all the others, and the saving falls from 13.0% to 6.0%. It makes no difference if all the shows have one rate.
 
+## A shower of rain
+
+examples/rain.txt cuts the link to 2Mbps for ten minutes:
+
+    show film 1:35:00 8Mbps
+    show radio 2:00:00 128kbps
+
+    link 20:30:00 2Mbps
+    link 20:40:00 full
+
+    20:00:00 ann start film
+    20:04:00 bob start film
+    20:10:00 cat start film
+
+    20:00:00 dan start radio
+
+`tmp/shipstream examples/rain.txt --memory 600M --compare 0 --viewers` prints:
+
+    Received      17.2 GB (17,215,200,000 bytes)
+    By satellite  6.4 GB (6,415,200,000 bytes)
+    Saved         10.8 GB (10,800,000,000 bytes), or 62.7%
+    Stalls        2 of 4 viewers, 0:16:00 in all, longest 0:10:00
+    Peak streams  3 with no limit
+    Peak link     16.2 Mbps as scheduled
+    Peak memory   600.0 MB of 600.0 MB
+
+    Show   Received  By satellite    Saved  Share  Stalled
+    film    17.1 GB        6.3 GB  10.8 GB  63.2%  0:16:00
+    radio  115.2 MB      115.2 MB      0 B   0.0%  0:00:00
+
+    Memory      Saved  Share    Change  Stalled  Peak streams  Peak link
+    0 B           0 B   0.0%  -10.8 GB  0:30:00             4  24.2 Mbps
+    600.0 MB  10.8 GB  62.7%  as given  0:16:00             3  16.2 Mbps
+    Every gap fits in 600.0 MB (600,000,000 bytes), so more adds nothing.
+
+    Viewer  Watched  Stalled  Longest stall
+    ann     1:35:00  0:10:00        0:10:00
+    bob     1:35:00  0:06:00        0:06:00
+    cat     1:35:00  0:00:00        0:00:00
+    dan     2:00:00  0:00:00        0:00:00
+
+The radio plays on, but the film's chunks don't fit, so Ann waits out the whole shower. Chunks that are in memory still play: Bob has four minutes of them before he catches up with her, and Cat has ten and never notices. With no memory, all three wait for ten minutes.
+
+`--link` is still what you've bought. Each second carries the lesser of it and the line's rate, so you can try several links against the same weather. `--streams` applies as well.
+
+If the link never recovers, and someone is left playing a show that no longer fits, the run is refused. That goes for each of the report's trials too. Add a `link` line that ends the fade, or have the viewer leave.
+
 ## How it works
 
-Time moves a second at a time, and a chunk is one second of a show. Viewers take their next chunk from memory if it's there, and otherwise need a stream, which they share with anyone at the same position.
+Time moves a second at a time, and a chunk is one second of a show. Viewers take their next chunk from memory if it's there, and otherwise need a stream, which they share with anyone at the same position. Seconds in which nobody is playing are skipped, and those in which everyone is waiting out a fade are only counted, so years of either cost nothing.
 
 A gap of 120 seconds costs 120 chunks and saves one stream, so each second the gaps that take the fewest bytes, in all the shows, get the memory, until one doesn't fit. A follower keeps their own stream until they reach the first chunk that was kept for them. Viewers who are joined by such gaps are a group, and every chunk outside the chosen gaps is released.
 
 The shows' bytes are made up (src/content.stet). A report moves only each chunk's 16-byte header through the pool, so it can simulate more memory than the machine has. `--dump` moves every viewer's chunks, up to the size of the largest that its own viewer needs, so give it a small `--chunk` or low rates on a large schedule.
 
-`test/cruise.py 7` prints a week's schedule for 7,000 passengers, with 730,000 events and 130,000 hours of viewing. Its report, which is six simulations, took 51 seconds and 84 MB on four cores. `test/cruise.py 7 mixed` gives its shows rates, and with `--link 4Gbps` that took 76 seconds.
+`test/cruise.py 7` prints a week's schedule for 7,000 passengers, with 730,000 events and 130,000 hours of viewing. Its report, which is six simulations, took 51 seconds and 84 MB on four cores. `test/cruise.py 7 mixed` gives its shows rates, and with `--link 4Gbps` that took 76 seconds. `test/cruise.py 7 mixed rain` adds a shower each hour, in 100,000 `link` lines, and takes about as long.
 
 ## What's proved, checked and tested
 
@@ -107,9 +158,9 @@ The numbers are those of the rules in NOTES.md. The proofs cover every schedule,
 | 2. The memory | After each second, the chunks held, each at its own show's size, take no more than was reserved, and that's no more than the memory (src/planner.stet, src/simulation.stet). The unit that memory is counted in divides every show's chunk (src/schedule.stet). | Turning `--memory` into units, and that no larger unit would do. That the pool has just one more slot for each stream, and that chunks of mixed sizes really take only their own bytes. |
 | 3. Cheapest gaps first | The list of gaps has every gap, with its true length, and its cost at its show's size (src/lane_gaps.stet). They're given their whole cost, smallest or shortest first and with the ties in NOTES.md, until one doesn't fit, and the rest are turned down (src/gaps.stet, src/planner.stet). After each second, a chain with no playing leader has no memory beyond its own chunks. | That this is done each second, for playing viewers and then for paused ones, with the ranking that was asked for. That the gap that doesn't fit then keeps part of its chain, in the room that's left. |
 | 4. Prompt release | After each second, every chunk that's held has a viewer who hasn't passed it, with chosen gaps all the way from them to the chunk (src/lane_memory.stet). Releasing the gaps that weren't chosen takes nothing from one that was. | That no chunk is released too soon in any other way. That a show's last chunk isn't handed on to another group, since the proof sees only the groups after each second. That a lane's list of paused viewers is right, and that `--groups` prints the groups. |
-| 5. The link | Only those who need a stream are refused one, and never while it goes to a party that has waited less, unless there's a `--link` and that party's chunk is smaller (src/simulation.stet). Requests with equal waits go by their party's size and then its stalls. When the requests outweigh the link, those that are chosen fit its streams and its room, and one is refused only if chosen ones that are at least as deserving leave it no stream or too little room (src/link.stet). Applying an event to a viewer doesn't change their wait (src/viewer.stet). | That the choice is given the right limits, so that nobody stalls while there's a stream and room for them. That nobody stalls for as many seconds as there are viewers, and that a show that's too large for the link is refused. Counting the waits, parties and stalls, and that the refused are the ones who go without. |
+| 5. The link | Only those who need a stream are refused one, and never while it goes to a party that has waited less, unless `--link` or a `link` line limits that second and that party's chunk is smaller (src/simulation.stet). The `link` line that's looked up for a second is the latest that has begun, and the later of two with the same time (src/schedule.stet). The room that's worked out for a second is just what both that line and `--link` allow. Requests with equal waits go by their party's size and then its stalls. When the requests outweigh the link, those that are chosen fit its streams and its room, and one is refused only if chosen ones that are at least as deserving leave it no stream or too little room (src/link.stet). Applying an event to a viewer doesn't change their wait (src/viewer.stet). | That the choice is given the right limits, so that nobody stalls while there's a stream and room for them. That nobody stalls for as many seconds as there are viewers, unless the link has faded below a show's rate. That a show that's too large for `--link` is refused, and so is a run in which someone would stall for ever. Reading the `link` lines. Counting the waits, parties and stalls, also in the seconds that aren't played, and that the refused are the ones who go without. |
 | 6. The report | The peak memory that it's given is within the memory. | All of its figures. |
 
-**Checked on every run,** with a panic if it's ever false: the link carries no more streams than it has, and no more bytes in a second, and the pool never needs more slots than it was given. Each delivered chunk's header, and the chunks held after each second, are checked too, though they're proved. Tests trip each of these five checks.
+**Checked on every run,** with a panic if it's ever false: the link carries no more streams than it has, and no more bytes in a second than its rate in that second, and the pool never needs more slots than it was given. Each delivered chunk's header, and the chunks held after each second, are checked too, though they're proved. Tests trip each of these five checks.
 
-**How it's tested:** on random schedules, with one rate and with a mix, every second is compared with a plain model that has no chains or pool. That covers each viewer's bytes, exactly which chunks are held and reserved, how many are fetched, the groups and who stalls. Rule 4 is also checked directly on the program's memory, and the limits on stalls by counting the chunks that it delivers. The report's bytes, shares and peaks, each show's stalls, and `--dump` are compared with the model through the whole command. For a mix of rates, that's the total bytes and the peak link, and the rest is tested by examples. Scripts check the built program's bytes against shows that are made in Python, its groups, and that a day of a large cruise adds up, with and without rates.
+**How it's tested:** on random schedules, with one rate, with a mix and in changing weather, every second is compared with a plain model that has no chains or pool. That covers each viewer's bytes, exactly which chunks are held and reserved, how many are fetched, the groups and who stalls. Rule 4 is also checked directly on the program's memory, and the limits on stalls by counting the chunks that it delivers. The report's bytes, shares and peaks, each show's stalls, and `--dump` are compared with the model through the whole command. For a mix of rates, that's the total bytes and the peak link, and in changing weather it's the trials' stalls and peaks. The rest is tested by examples. Scripts check the built program's bytes against shows that are made in Python, its groups, and that a day of a large cruise adds up, with and without rates and rain.
