@@ -150,17 +150,23 @@ The shows' bytes are made up (src/content.stet). A report moves only each chunk'
 
 ## What's proved, checked and tested
 
-The numbers are those of the rules in NOTES.md. The proofs cover every schedule, but only runs that don't panic. That there's no panic or endless loop is proved just for choosing the gaps and for choosing among the link's requests.
+The numbers are those of the rules in NOTES.md. A *party* is the viewers who are playing the same second of a show, and so share a stream.
+
+Three limits apply to every rule:
+- The proofs cover every schedule, but only runs that don't panic. Just two steps are proved never to panic or loop for ever: choosing the gaps, and choosing who gets the link.
+- They start from a schedule that has been read. Reading it and the options, turning rates and `--memory` into amounts of bytes, and where each event puts a viewer are only tested.
+- They stop short of the output. The report, `--groups` and `--dump` are only tested.
 
 | Rule | Proved | Only tested |
 |-|-|-|
-| 1. My own bytes | Each byte that a viewer is handed is right for their show and position, and each chunk moves them on by one second (src/viewer.stet). Every chain has the chunks just before its stop, in order, and no slot is in two chains or lost (src/pool.stet, src/lane.stet). A chunk that's read from the pool has the size that the pool has for its show. | That everyone who is playing and hasn't stalled does get a chunk, and that the pool has the right sizes, so that it's a whole one. Reading the schedule and its rates, where an event puts a viewer, and writing `--dump`. The proof takes a show's bytes from src/content.stet. |
-| 2. The memory | After each second, the chunks held, each at its own show's size, take no more than was reserved, and that's no more than the memory (src/planner.stet, src/simulation.stet). The unit that memory is counted in divides every show's chunk (src/schedule.stet). | Turning `--memory` into units, and that no larger unit would do. That the pool has just one more slot for each stream, and that chunks of mixed sizes really take only their own bytes. |
-| 3. Cheapest gaps first | The list of gaps has every gap, with its true length, and its cost at its show's size (src/lane_gaps.stet). They're given their whole cost, smallest or shortest first and with the ties in NOTES.md, until one doesn't fit, and the rest are turned down (src/gaps.stet, src/planner.stet). After each second, a chain with no playing leader has no memory beyond its own chunks. | That this is done each second, for playing viewers and then for paused ones, with the ranking that was asked for. That the gap that doesn't fit then keeps part of its chain, in the room that's left. |
-| 4. Prompt release | After each second, every chunk that's held has a viewer who hasn't passed it, with chosen gaps all the way from them to the chunk (src/lane_memory.stet). Releasing the gaps that weren't chosen takes nothing from one that was. | That no chunk is released too soon in any other way. That a show's last chunk isn't handed on to another group, since the proof sees only the groups after each second. That a lane's list of paused viewers is right, and that `--groups` prints the groups. |
-| 5. The link | Only those who need a stream are refused one, and never while it goes to a party that has waited less, unless `--link` or a `link` line limits that second and that party's chunk is smaller (src/simulation.stet). The `link` line that's looked up for a second is the latest that has begun, and the later of two with the same time (src/schedule.stet). The room that's worked out for a second is just what both that line and `--link` allow. Requests with equal waits go by their party's size and then its stalls. When the requests outweigh the link, those that are chosen fit its streams and its room, and one is refused only if chosen ones that are at least as deserving leave it no stream or too little room (src/link.stet). Applying an event to a viewer doesn't change their wait (src/viewer.stet). | That the choice is given the right limits, so that nobody stalls while there's a stream and room for them. That nobody stalls for as many seconds as there are viewers, unless the link has faded below a show's rate. That a show that's too large for `--link` is refused, and so is a run in which someone would stall for ever. Reading the `link` lines. Counting the waits, parties and stalls, also in the seconds that aren't played, and that the refused are the ones who go without. |
-| 6. The report | The peak memory that it's given is within the memory. | All of its figures. |
+| 1. My own bytes | Each byte that a viewer is handed is right for their show and position, and each chunk moves them on by one second (src/viewer.stet). Chains keep their chunks in order, and no memory is lost or used by two chains at once (src/pool.stet, src/lane.stet). | That everyone who is playing and hasn't stalled does get a chunk, and that it's a whole one. |
+| 2. The memory | After each second, the chunks held, each counted at its own show's size, fit in the memory (src/planner.stet, src/simulation.stet). | That during a second, the buffers have only one more chunk for each stream. That chunks of mixed sizes really take only their own bytes. |
+| 3. Cheapest gaps first | Every gap is considered, at its true length and cost (src/lane_gaps.stet). They get memory smallest or shortest first, with the ties in NOTES.md, until one doesn't fit, and the rest are turned down (src/gaps.stet, src/planner.stet). A chain with no playing leader takes memory only for the chunks that it has. | That this choice is made each second, with all the memory and the ranking that you asked for, for playing viewers and then for paused ones. That the gap that doesn't fit keeps part of its chain. |
+| 4. Prompt release | After each second, every chunk that's held is still ahead of a viewer in its group. Releasing the gaps that weren't chosen takes nothing from one that was (src/lane_memory.stet). | That no chunk is released too soon in any other way. That a show's last chunk isn't handed on to another group. Keeping track of who is paused, and where. |
+| 5. The link's limits | Each second's limit is the lesser of `--link` and the `link` line in force. That's the latest to have begun, or the later of two with the same time (src/schedule.stet, src/simulation.stet). When too many bytes are wanted, the parties that are chosen fit the limits that the choice is given (src/link.stet). | That the choice is given that second's limits, and that just those who aren't chosen go without. So "no second carries too much" isn't proved, but it's checked on every run. |
+| 5. Who stalls | Only those who need a stream are refused one. The longest wait goes first, though a smaller chunk may pass it when `--link` or a `link` line limits that second (src/simulation.stet). With the same exception, equal waits go by the party's size and then its stalls. When too many bytes are wanted, the choice leaves a party out only if those ahead leave it no stream or too little room (src/link.stet). Pausing, seeking, switching shows or leaving doesn't change a viewer's wait (src/viewer.stet). | That nobody stalls while there's a stream and room for them. That no wait lasts as many seconds as there are viewers, unless the link has faded below a show's rate. That nobody stalls for ever, since such a run is refused, as is a show that's too large for `--link`. Counting the waits, parties and stalls, also in the seconds that are skipped. |
+| 6. The report | The simulation's count of peak memory is never above the memory. | All of its figures, and that they add up. |
 
-**Checked on every run,** with a panic if it's ever false: the link carries no more streams than it has, and no more bytes in a second than its rate in that second, and the pool never needs more slots than it was given. Each delivered chunk's header, and the chunks held after each second, are checked too, though they're proved. Tests trip each of these five checks.
+**Checked on every run,** with a panic if it's ever false: the link carries no more streams than it has, and no more bytes in a second than its rate in that second, and the buffers never need room for more chunks than they were given. Each delivered chunk's header, and the chunks held after each second, are checked too, though they're proved. Tests trip each of these five checks.
 
 **How it's tested:** on random schedules, with one rate, with a mix and in changing weather, every second is compared with a plain model that has no chains or pool. That covers each viewer's bytes, exactly which chunks are held and reserved, how many are fetched, the groups and who stalls. Rule 4 is also checked directly on the program's memory, and the limits on stalls by counting the chunks that it delivers. The report's bytes, shares and peaks, each show's stalls, and `--dump` are compared with the model through the whole command. For a mix of rates, that's the total bytes and the peak link, and in changing weather it's the trials' stalls and peaks. The rest is tested by examples. Scripts check the built program's bytes against shows that are made in Python, its groups, and that a day of a large cruise adds up, with and without rates and rain.
