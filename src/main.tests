@@ -1011,3 +1011,57 @@ test "in changing weather, each trial's stalls and peak link are the plain model
     }
   })
 }
+
+const film_and_news = """
+  show film 1:00:00
+  show news 2:00:00
+  0 ann start film
+  1:00 bob start film
+  11:00 cat start film
+  0 dan start news
+  10:00 eve start news
+  """
+
+test "a last chunk that's played from memory isn't kept for another group" with scenarios {
+  with_tool(() => {
+    expect run_command("--memory 300M --compare 0", input: film_and_news) == CommandResult {
+      stdout: """
+        Received      12.6 GB (12,600,000,000 bytes)
+        By satellite  9.1 GB (9,059,500,000 bytes)
+        Saved         3.5 GB (3,540,500,000 bytes), or 28.1%
+        Stalls        none
+        Peak streams  4 with no limit
+        Peak memory   300.0 MB of 300.0 MB
+
+        Show  Received  By satellite   Saved  Share  Stalled
+        film    5.4 GB        3.6 GB  1.8 GB  32.8%  0:00:00
+        news    7.2 GB        5.4 GB  1.8 GB  24.6%  0:00:00
+
+        Memory     Saved  Share    Change  Stalled  Peak streams
+        0 B          0 B   0.0%   -3.5 GB  0:00:00             5
+        300.0 MB  3.5 GB  28.1%  as given  0:00:00             4
+        630.0 MB  6.6 GB  52.1%   +3.0 GB  0:00:00             4
+        Every gap fits in 630.0 MB (630,000,000 bytes), so more adds nothing.
+
+        """,
+    }
+  })
+}
+
+test "a group's memory goes to the next gap as its last viewer finishes" with scenarios {
+  with_tool(() => {
+    expect run_command("--memory 300M --groups", input: film_and_news).stdout.lines() == [
+      "0:00:00  film  [ann]",
+      "0:00:00  news  [dan]",
+      "0:01:00  film  [ann bob]",
+      "0:10:00  news  [dan] [eve]",
+      "0:11:00  film  [ann bob] [cat]",
+      "0:59:59  film  [bob] [cat]",
+      "1:00:59  film  [cat]",
+      "1:00:59  news  [dan eve]",
+      "1:10:59  film  nobody",
+      "1:59:59  news  [eve]",
+      "2:09:59  news  nobody",
+    ]
+  })
+}
