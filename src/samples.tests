@@ -12,6 +12,9 @@ pub fn stormy_schedule(seed: u64) -> Schedule {
   parse(random_schedule_text(seed, true) + random_weather(seed), 300)
 }
 
+// Its shows last a few seconds, so events often come just as someone finishes one.
+pub fn short_schedule(seed: u64) -> Schedule { parse(random_schedule_text(seed, longest: 14)) }
+
 // Link lines in no order, some of them with the same time.
 pub fn random_weather(seed: u64) -> Text {
   var rng = random.new(~seed), text = ""
@@ -24,9 +27,9 @@ pub fn random_weather(seed: u64) -> Text {
 }
 
 // A crowded schedule of short shows, in which viewers keep running into each other.
-pub fn random_schedule_text(seed: u64, has_rates: Bool = false) -> Text {
+pub fn random_schedule_text(seed: u64, has_rates: Bool = false, longest: Int = 50) -> Text {
   var rng = random.new(seed), text = ""
-  lengths = List.filled_by(1 + rng.below(3), _ => 1 + rng.below(50))
+  lengths = List.filled_by(1 + rng.below(3), _ => 1 + rng.below(longest))
   for show, length in lengths {
     rate = if has_rates { ["", "1kbps", "2kbps", "3kbps", "8kbps"][rng.below(5)] } else { "" }
     text.add("show s{show} {length} {rate}\n")

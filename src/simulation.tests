@@ -2,7 +2,7 @@ import ./lane { bridged_chunks, held_chunks, reserved_chunks }
 import ./model { Chunk, Model, bytes_of }
 import ./panics { panic_of }
 import ./pool { Chain, stored_bytes }
-import ./samples { mixed_schedule, random_schedule, stormy_schedule }
+import ./samples { mixed_schedule, random_schedule, short_schedule, stormy_schedule }
 import ./schedule { parse }
 
 // Two shows of 100 seconds, with events that are separated by semicolons.
@@ -370,6 +370,33 @@ test "a chunk goes as its group's last viewer passes it, though another group is
   expect simulation.held() == [(0, 53), (0, 54), (0, 55)]
   _ = simulation.step((_, _) => {})
   expect simulation.held() == [(0, 54), (0, 55), (0, 56)]
+}
+
+// Rule 4, of the group that played the chunk. The next plan can't be the judge of that, since a
+// chunk that's wrongly kept makes a gap for whoever is behind it.
+test "a last chunk stays only if someone in the group that played it still needs it" (seed: u64) {
+  schedule = short_schedule(seed)
+  for memory in 1..12 {
+    var simulation = Simulation.new(schedule, Setup { memory })
+    while not simulation.is_over() {
+      bridged = simulation.bridged()
+      var played = Map<Int, Chunk>()
+      _ = simulation.step((id, bytes) => played[id] = identify(bytes, schedule, Setup { memory }))
+      for (show, last) in simulation.held() {
+        if last + 1 < schedule.shows[show].length or not played.values().has((show, last)) {
+          continue
+        }
+
+        expect any id, viewer in simulation.viewers {
+          from = played.get(id)?.1 else viewer.position
+          viewer.state != :away
+            and viewer.show == show
+            and viewer.position <= last
+            and every between in from..last { bridged.has((show, between)) }
+        }
+      }
+    }
+  }
 }
 
 test "viewers who are too far apart to be a group never have a chunk kept" (
