@@ -7,7 +7,7 @@
 1. I get exactly the bytes of my show, from my own position and in whole chunks of its size, whatever anyone else does.
 2. The buffers never hold more bytes than the memory that I gave them, whatever the mix of shows.
 3. Gaps that cost less memory per stream saved are chosen first: that's their whole length times their show's chunk size, or with `--shortest-first` their length alone. The next one is turned down only if it doesn't fit.
-4. A chunk is released as soon as its group's last viewer has passed it.
+4. A chunk is released as soon as its group's last viewer has passed it, a show's last chunk included.
 5. The link never carries more streams than I gave it, or more bytes than its rate in that second: the lesser of `--link` and the `link` line that's in force. I stall only when that rate, or those ahead of me, left no stream or too little room for my chunk, and never for ever, however large my show's rate.
 6. The report adds up: the bytes saved are those that viewers received, less those that crossed the link. Each chunk counts at its own show's size.
 
@@ -20,7 +20,7 @@
 - A chosen gap behind a playing leader has its whole length reserved at once, though its chain takes that long to fill. So peak memory, which counts the chunks held, can be below what had to be reserved.
 - The first gap that doesn't fit keeps the follower's end of its chain, in whole chunks of its show. Behind a playing leader, that's the chunks that are no further from the follower than the room would reach. With no leader, it's as many as fit.
 - When a leader leaves, pauses, seeks or finishes, the chain behind them stays, and competes as a gap from the follower to its end. It can't grow, so it takes memory only for the chunks that it has.
-- A viewer who fetches a show's last chunk leaves it behind only if someone in their group still needs it.
+- When viewers play a show's last chunk, from the satellite or from memory, it stays only if someone in their group still needs it. That second's events come first, so the group is whoever the gaps that were last chosen still join to them. Someone who has just left, or gone back beyond those gaps, isn't in it.
 - Nothing is kept for a viewer who hasn't started yet, or who might seek back.
 - The link goes first to those who have waited longest. Of viewers who have waited equally long, the larger party goes first, and then the one with the most stalls so far.
 - Waiting for a show's first chunk counts as a stall. The longest stall is the most seconds stalled between two chunks. Only a chunk ends a wait, so a viewer who pauses, seeks, switches shows or leaves and comes back keeps their place in the queue.

@@ -29,9 +29,6 @@ fn Stop.is_vacant(self) -> Bool { @playing.is_empty() and @paused.is_empty() }
 // Whether a viewer behind this stop could get chunks from it, now or as its viewers play.
 fn Stop.is_source(self) -> Bool { not @playing.is_empty() or @chain.size > 0 }
 
-// Whether anyone in the group will need the chunk that this stop's playing viewers get next.
-fn Stop.is_followed(self) -> Bool { @bridged > 0 or not @paused.is_empty() }
-
 fn Stop.chain_start(self) -> Int { @position - @chain.size }
 
 pub type Lane {
@@ -233,14 +230,31 @@ pub fn Lane.play(
   second
 }
 
-// Whether the next `play` fetches the show's last chunk for the last viewers of a group.
+// Whether the next `play` gives the show's last chunk to the last viewers of a group.
 pub fn Lane.is_group_finishing(self) -> Bool {
-  stop = @stops.last_where(each => each.is_source()) else return false
+  stop = @stops.last_where(each => each.position < @length) else return false
   stop.position == @length - 1
-    and not (stop.playing.is_empty() or stop.is_stalled or stop.is_followed())
+    and not (stop.playing.is_empty() or stop.is_stalled or @is_followed(stop.position))
 }
 
-// Releases the chunk that such a group has left, which would otherwise be a chain for another.
+// Whether the group of the lane's leading viewers, who are playing at `position`, has anyone else
+// in it. A chosen gap doesn't settle that, since its follower may have gone since it was chosen.
+fn Lane.is_followed(self, position: Seconds) -> Bool {
+  var bridged_from: Int = position
+  for stop in reverse @stops {
+    if stop.position < bridged_from { return false }
+    if not stop.paused.is_empty() or (stop.position < position and not stop.playing.is_empty()) {
+      return true
+    }
+
+    bridged_from = min(bridged_from, stop.position - stop.bridged)
+  }
+
+  false
+}
+
+// Releases the last chunk after such a group has played it, or it would be a chain for another.
+// Any chunks before it stay, as they do whenever a follower goes.
 pub fn Lane.release_ending(edit self, edit pool: Pool) {
   require @stops.size > 0 and @stops[@stops.size - 1].is_vacant()
   proved require @is_sound(pool)
@@ -248,8 +262,11 @@ pub fn Lane.release_ending(edit self, edit pool: Pool) {
   claim if (old self).has_no_unused_stop() { @has_no_unused_stop() }
 
   last = @stops.size - 1
+  position = @stops[last].position - 1
+  chain = pool.split(edit @stops[last].chain, @stops[last].chain.size - 1)
   pool.release(edit @stops[last].chain)
   @stops.truncate(last)
+  if chain.size > 0 { @stops.push(Stop { position, chain }) }
 }
 
 pub spec fn spares_other_shows(viewers: [Viewer], were: [Viewer], show: Size) -> Bool {

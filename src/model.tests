@@ -52,8 +52,9 @@ pub fn Model.run_second(edit self, schedule: Schedule, now: Int) {
     }
   }
 
+  groups = List.filled_by(schedule.shows.size, show => @groups(schedule, show))
   @play(schedule, now)
-  @release_endings(schedule)
+  @release_endings(schedule, groups)
   @reserved = Set()
   @bridged = Set()
   @reserve(schedule, @gaps(schedule, for_paused: false))
@@ -116,13 +117,15 @@ fn Model.play(edit self, schedule: Schedule, now: Int) {
   }
 }
 
-// A show's last chunk outlasts those who fetched it only if someone in their group still needs it.
-fn Model.release_endings(edit self, schedule: Schedule) {
-  for chunk in @fetched {
-    (show, position) = chunk
-    is_needed = @bridged.has((show, position - 1))
-      or @people.any(person => person.is_paused and person.needs(schedule) == chunk)
-    if position + 1 == schedule.shows[show].length and not is_needed { @held.swap_remove(chunk) }
+// A show's last chunk outlasts those who played it only if someone in their group still needs it.
+// `groups` has each show's, as they were just before playing.
+fn Model.release_endings(edit self, schedule: Schedule, groups: [List<List<(Int, Bool)>>]) {
+  for (viewer, (show, position)) in @deliveries {
+    if position + 1 < schedule.shows[show].length { continue }
+    group = groups[show].first_where(each => each.has((viewer, false))) else panic("they played")
+    if group.all(member => @people[member.0].needs(schedule) is none) {
+      @held.swap_remove((show, position))
+    }
   }
 }
 

@@ -60,6 +60,28 @@ test "a gap that loses to a shorter one keeps the part of its chain that still f
   expect fetched(events, 10) == [121, 12]
 }
 
+test "a last chunk stays for a follower who is still in the group, and for nobody else" {
+  // Ann plays the last chunk at 49, when Bob is at 94 and Cat, in a group of her own, is at 49.
+  events = "0 ann start news 50; 0 bob start news 45; 0 cat start news"
+  (event, first, last) = each(
+    ("49 bob resume", 95, 99),
+    ("49 bob pause", 94, 99),
+    ("49 bob seek 98", 99, 99),
+    ("49 bob leave", 94, 98),
+    ("49 bob seek 100", 94, 98),
+    ("49 bob seek 60", 94, 98),
+    ("49 bob start film", 94, 98),
+  )
+
+  schedule = schedule_of("{events}; {event}")
+  var simulation = Simulation.new(schedule, Setup { memory: 20 })
+  for _ in 0..50 {
+    _ = simulation.step((_, _) => {})
+  }
+
+  expect simulation.held().last() == (0, last) and simulation.held().has((0, first))
+}
+
 test "a paused follower's chain grows into the spare memory, and is cut when that runs out" {
   events = "{pair}; 30 bob pause; 50 bob resume"
   expect fetched(events, 30) == [110, 0]
@@ -415,6 +437,15 @@ test "viewers who are too far apart to be a group never have a chunk kept" (
 test "every second agrees with the plain model" (seed: u64, memory: u8, streams: u8) {
   setup = Setup { memory: memory % 64, streams: Streams.of(streams % 6), carried_bytes: 27 }
   expect_same_as_model(random_schedule(seed), setup)
+}
+
+test "every second agrees with the plain model, as short shows end" (
+  seed: u64,
+  memory: u8,
+  streams: u8,
+) {
+  setup = Setup { memory: memory % 12, streams: Streams.of(streams % 6) }
+  expect_same_as_model(short_schedule(seed), setup)
 }
 
 test "every second agrees with the plain model, for a mix of rates" (
