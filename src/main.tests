@@ -1065,3 +1065,82 @@ test "a group's memory goes to the next gap as its last viewer finishes" with sc
     ]
   })
 }
+
+test "stalls on different days aren't reported as one" with scenarios {
+  events = """
+    show film 1:00:00 8Mbps
+    link 0 2Mbps
+    link 10:00 full
+    link 24:00:00 2Mbps
+    link 24:10:00 full
+    0 ann start film
+    9:00 ann leave
+    24:00:00 ann start film
+    """
+
+  with_tool(() => {
+    expect run_command("--memory 0 --viewers", input: events) == CommandResult {
+      stdout: """
+        Received      3.6 GB (3,600,000,000 bytes)
+        By satellite  3.6 GB (3,600,000,000 bytes)
+        Saved         0 B (0 bytes), or 0.0%
+        Stalls        1 of 1 viewers, 0:19:00 in all, longest 0:10:00
+        Peak streams  1 with no limit
+        Peak link     8.0 Mbps as scheduled
+        Peak memory   0 B of 0 B
+
+        Show  Received  By satellite  Saved  Share  Stalled
+        film    3.6 GB        3.6 GB    0 B   0.0%  0:19:00
+
+        Memory  Saved  Share    Change  Stalled  Peak streams  Peak link
+        0 B       0 B   0.0%  as given  0:19:00             1   8.0 Mbps
+        Every gap fits in 0 B (0 bytes), so more adds nothing.
+
+        Viewer  Watched  Stalled  Longest stall
+        ann     1:00:00  0:19:00        0:10:00
+
+        """,
+    }
+  })
+}
+
+test "a pause ends a stall, and a seek doesn't" with scenarios {
+  events = """
+    show film 3 8Mbps
+    show news 4 8Mbps
+    link 0 2Mbps
+    link 10 8Mbps
+    0 ann start film
+    4 ann pause
+    8 ann resume
+    5 bob start news
+    7 bob seek 1
+    """
+
+  with_tool(() => {
+    expect run_command("--memory 0 --viewers", input: events) == CommandResult {
+      stdout: """
+        Received      6.0 MB (6,000,000 bytes)
+        By satellite  6.0 MB (6,000,000 bytes)
+        Saved         0 B (0 bytes), or 0.0%
+        Stalls        2 of 2 viewers, 0:00:16 in all, longest 0:00:06
+        Peak streams  1 with no limit
+        Peak link     8.0 Mbps as scheduled
+        Peak memory   0 B of 0 B
+
+        Show  Received  By satellite  Saved  Share  Stalled
+        film    3.0 MB        3.0 MB    0 B   0.0%  0:00:08
+        news    3.0 MB        3.0 MB    0 B   0.0%  0:00:08
+
+        Memory  Saved  Share    Change  Stalled  Peak streams  Peak link
+        0 B       0 B   0.0%  as given  0:00:16             1   8.0 Mbps
+        Every gap fits in 0 B (0 bytes), so more adds nothing.
+
+        Viewer  Watched  Stalled  Longest stall
+        ann     0:00:03  0:00:08        0:00:04
+        bob     0:00:03  0:00:08        0:00:06
+
+        """,
+    }
+  })
+}
