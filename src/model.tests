@@ -12,6 +12,7 @@ pub data Person {
   is_paused: Bool = false,
   waited: Int = 0,
   stalled: Int = 0,
+  stalled_in_a_row: Int = 0,
 }
 
 pub data Model {
@@ -114,6 +115,10 @@ fn Model.play(edit self, schedule: Schedule, now: Int) {
       person.waited += 1
       person.stalled += 1
     }
+  }
+
+  for id, edit person in @people {
+    person.stalled_in_a_row = if @stalls.has(id) { person.stalled_in_a_row + 1 } else { 0 }
   }
 }
 

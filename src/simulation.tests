@@ -327,7 +327,7 @@ fn Outcome.count_second(edit self, schedule: Schedule, model: Model) {
     @shows[model.people[viewer].show].stalled += 1
     @viewers[viewer].stalled += 1
     @viewers[viewer].longest_stall =
-      max(@viewers[viewer].longest_stall, model.people[viewer].waited)
+      max(@viewers[viewer].longest_stall, model.people[viewer].stalled_in_a_row)
   }
 
   for (show, _) in model.fetched { @shows[show].fetched += 1 }
@@ -534,10 +534,11 @@ test "stalls are short, come only on a full link, and are all reported" (
   var simulation = Simulation.new(schedule, setup)
   var seen = List.filled(schedule.viewers.size, ViewerTotals {})
   var waits = List<Size>.filled(schedule.viewers.size, 0)
+  var stalled_seconds = Set<(Int, Int)>()  // By viewer and time.
   while not simulation.is_over() {
     fetched_before = simulation.outcome.totals().fetched
     var served = Set<Int>()
-    _ = simulation.step((id, _) => served.add(id))
+    time = simulation.step((id, _) => served.add(id))
     for id, viewer in simulation.viewers {
       if served.has(id) {
         waits[id] = 0
@@ -545,7 +546,10 @@ test "stalls are short, come only on a full link, and are all reported" (
       } else if viewer.state == :playing and viewer.position < schedule.shows[viewer.show].length {
         waits[id] += 1
         seen[id].stalled += 1
-        seen[id].longest_stall = max(seen[id].longest_stall, waits[id])
+        stalled_seconds.add((id, time))
+        var in_a_row = 0
+        while stalled_seconds.has((id, time - in_a_row)) { in_a_row += 1 }
+        seen[id].longest_stall = max(seen[id].longest_stall, in_a_row)
         expect waits[id] < schedule.viewers.size
         expect simulation.outcome.totals().fetched - fetched_before == setup.streams
       }
