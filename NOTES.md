@@ -10,6 +10,7 @@
 4. A chunk is released as soon as its group's last viewer has passed it, a show's last chunk included.
 5. The link never carries more streams than I gave it, or more bytes than its rate in that second: the lesser of `--link` and the `link` line that's in force. I stall only when that rate, or those ahead of me, left no stream or too little room for my chunk, and never for ever, however large my show's rate.
 6. The report adds up: the bytes saved are those that viewers received, less those that crossed the link. Each chunk counts at its own show's size.
+7. My longest stall is one unbroken run of stalled seconds.
 
 ## Other rules that a user would notice
 - A paused viewer's gap gets only the memory that the playing viewers' gaps leave over. Those gaps are ranked in the same way.
@@ -23,7 +24,8 @@
 - When viewers play a show's last chunk, from the satellite or from memory, it stays only if someone in their group still needs it. That second's events come first, so the group is whoever the gaps that were last chosen still join to them. Someone who has just left, or gone back beyond those gaps, isn't in it.
 - Nothing is kept for a viewer who hasn't started yet, or who might seek back.
 - The link goes first to those who have waited longest. Of viewers who have waited equally long, the larger party goes first, and then the one with the most stalls so far.
-- Waiting for a show's first chunk counts as a stall. The longest stall is the most seconds stalled between two chunks. Only a chunk ends a wait, so a viewer who pauses, seeks, switches shows or leaves and comes back keeps their place in the queue.
+- Waiting for a show's first chunk counts as a stall. Any second in which a viewer doesn't stall ends their stall, as when they're paused or away. Seeking or switching shows doesn't, if they stall on without a break.
+- Only a chunk ends a wait for the link, so a viewer who pauses, seeks, switches shows or leaves and comes back keeps their place in the queue.
 - Events keep their times whatever the stalls, so a viewer who stalls sees less before they leave. Stalls also bunch viewers together, which saves bytes. So with `--streams`, `--link` or `link` lines, compare amounts of memory by their stalls as well.
 - More memory can occasionally save less, and the report then shows a negative change.
 - `start` switches shows for someone who is already watching. A second `pause` or `resume` does nothing, and a viewer who seeks while paused stays paused.

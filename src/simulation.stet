@@ -25,6 +25,10 @@ pub type Streams = Int where it >= 1
 pub data ShowTotals { delivered: Size = 0, fetched: Size = 0, stalled: i128 = 0 }
 pub data ViewerTotals { played: Size = 0, stalled: Wait = 0, longest_stall: Wait = 0 }
 
+// The seconds in a row that a viewer stalled, from `start` to just before `end`. Unlike their wait,
+// which only a chunk ends, it's ended by any second in which they don't stall.
+data Stall { start: Int = 0, end: Int = 0 }
+
 // A viewer who would stall for ever, since the link never again has room for their show's chunk.
 pub data Stranded { viewer: Size, show: Size }
 
@@ -60,6 +64,7 @@ pub type Simulation {
   next_event: Size = 0,
   now: Int = 0,
   viewers: List<Viewer>,
+  latest_stalls: List<Stall>,  // By viewer.
   playing_count: Size = 0,
   standstill_end: Seconds? = none,  // If everyone is stalled, and will stay so until this time.
   lanes: List<Lane> = [],  // Only the shows that are being watched, in the schedule's order.
@@ -101,6 +106,7 @@ pub fn Simulation.new(schedule: Schedule, setup: Setup) -> Simulation {
     schedule,
     setup,
     viewers: List.filled(schedule.viewers.size, Viewer.new()),
+    latest_stalls: List.filled(schedule.viewers.size, Stall {}),
     pool: Pool.new(slots, sizes),
     planner: Planner.new(setup.ranking),
     outcome: Outcome.new(schedule),
@@ -333,13 +339,17 @@ fn Simulation.stall(edit self, place: Place) {
   @count_stall(place, 1)
 }
 
+// Counts this many seconds, starting with the one that's being played.
 fn Simulation.count_stall(edit self, place: Place, seconds: Wait) {
   lane = @lanes[place.lane]
   for id in lane.playing_at(place.stop) {
     @viewers[id].stall(seconds)
+    edit latest = @latest_stalls[id]
+    if latest.end != @now { latest.start = @now }
+    latest.end = @now + seconds
     edit totals = @outcome.viewers[id]
     totals.stalled += seconds
-    totals.longest_stall = max(totals.longest_stall, @viewers[id].waited)
+    totals.longest_stall = max(totals.longest_stall, latest.end - latest.start)
     @outcome.shows[lane.show].stalled += seconds
   }
 }

@@ -141,6 +141,21 @@ test "a viewer who switches shows while stalled keeps their place in the queue" 
   expect outcome.viewers[2] == ViewerTotals { played: 30, stalled: 30, longest_stall: 1 }
 }
 
+test "events that leave no second unstalled don't end a stall, and the shortest break does" {
+  (events, stalled, longest) = each(
+    ("4 ann seek 50", 10, 10),
+    ("4 ann start film", 10, 10),
+    ("4 ann pause; 4 ann resume", 10, 10),
+    ("4 ann leave; 4 ann start news", 10, 10),
+    ("4 ann pause; 5 ann resume", 9, 5),
+    ("4 ann leave; 5 ann start news", 9, 5),
+    ("4 ann seek 100; 5 ann seek 0", 9, 5),
+  )
+
+  expect stalls("link 0 1kbps; link 10 full; 0 ann start news; {events}", 0, 1)
+    == [(stalled, longest)]
+}
+
 // Plays half a minute of `pair`, does some damage, and returns how the next second panics.
 fn panic_after(setup: Setup, damage: concurrent fn(edit Simulation)) -> Text? {
   panic_of(() => {
