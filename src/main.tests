@@ -1144,3 +1144,35 @@ test "a pause ends a stall, and a seek doesn't" with scenarios {
     }
   })
 }
+
+test "a comment ends at a bare CR" with scenarios {
+  input = "# my ship\rshow film 10\r0 ann start film\r"
+  with_tool(() => {
+    expect run_command("--memory 0", input: input) == CommandResult {
+      stdout: """
+        Received      5.0 MB (5,000,000 bytes)
+        By satellite  5.0 MB (5,000,000 bytes)
+        Saved         0 B (0 bytes), or 0.0%
+        Stalls        none
+        Peak streams  1 with no limit
+        Peak memory   0 B of 0 B
+
+        Show  Received  By satellite  Saved  Share  Stalled
+        film    5.0 MB        5.0 MB    0 B   0.0%  0:00:00
+
+        Memory  Saved  Share    Change  Stalled  Peak streams
+        0 B       0 B   0.0%  as given  0:00:00             1
+        Every gap fits in 0 B (0 bytes), so more adds nothing.
+
+        """,
+    }
+  })
+}
+
+test "LF, CRLF and a bare CR each count as one line in an error" with scenarios {
+  input = "# my ship\rshow film 10\r\n\r0 ann start film # first\n5 ann start nothing\r"
+  with_tool(() => {
+    expect run_command("--memory 0", input: input)
+      == refused("line 5: no show with this name is declared above")
+  })
+}
