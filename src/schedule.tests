@@ -29,6 +29,30 @@ test "a file that was saved on Windows reads the same" {
   expect parse(concat([byte_order_mark, sample.replace("\n", "\r\n")])) == parse(sample)
 }
 
+table LineEnd | bytes: Str {
+  lf          | "\n"
+  crlf        | "\r\n"
+  cr          | "\r"
+}
+
+// Events and link lines keep their line numbers, so those are compared too.
+test "any mix of line ends reads as LFs do" (endings: List<(LineEnd, LineEnd?)>) {
+  var mixed = "", plain = ""
+  for index, line in sample.lines() {
+    (end, blank_end) = endings.get(index) else (:cr, none)
+    mixed.add("{line}{end.bytes}")
+    plain.add("{line}\n")
+
+    // A blank line can't end in LF after a CR, since the two would be one CRLF.
+    if blank_end is some(other) and (end, other) != (:cr, :lf) {
+      mixed.add(other.bytes)
+      plain.add("\n")
+    }
+  }
+
+  expect parse(mixed) == parse(plain)
+}
+
 fn mistake_in(text: [u8]) -> Mistake? {
   _ = parse(text) catch mistake { return mistake }
   none
