@@ -52,7 +52,7 @@ With no file, it reads standard input. It exits with 2 if an option or the sched
     link TIME RATE
     link TIME full
 
-Times, lengths and positions are whole seconds, written as `90`, `1:30` or `1:01:30`. A rate is written as `128kbps`, `1.5Mbps` or `1Gbps`, and has to be a whole number of kbps, from 1kbps to 1000Gbps. A name is one word, and `#` starts a comment. Declare a show above the lines that use it. Events can be in any order, and those with the same time happen in the order of their lines.
+Times, lengths and positions are whole seconds, written as `90`, `1:30` or `1:01:30`. A rate is written as `128kbps`, `1.5Mbps` or `1Gbps`, and has to be a whole number of kbps, from 1kbps to 1000Gbps. A name is one word, and `#` starts a comment. A line, and any comment on it, ends at LF, CRLF or a bare CR, in any mix. Declare a show above the lines that use it. Events can be in any order, and those with the same time happen in the order of their lines.
 
 From the TIME of a `link` line, the link carries at most its RATE, until the next such line by time. `full` lifts that limit, and the link is full before the first line. These lines can go anywhere, and of two with the same time, the later one holds.
 

@@ -132,9 +132,12 @@ pub data Mistake { line: Size, problem: Problem }
 // `chunk_bytes` is for the shows that have no rate.
 pub fn parse(text: [u8], chunk_bytes: ChunkBytes = usual_chunk_bytes) -> Schedule {
   var draft = Draft { chunk_bytes }
-  for bytes in (text.strip_prefix(byte_order_mark) else text).split('\n') {
-    draft.line += 1
-    draft.add_line(bytes) catch problem { fail Mistake { line: draft.line, problem } }
+  for before_lf in (text.strip_prefix(byte_order_mark) else text).split('\n') {
+    // A bare CR ends a line too, but a CRLF ends only one.
+    for bytes in (before_lf.strip_suffix("\r") else before_lf).split('\r') {
+      draft.line += 1
+      draft.add_line(bytes) catch problem { fail Mistake { line: draft.line, problem } }
+    }
   }
 
   draft.events.sort_by_int(event => event.time)

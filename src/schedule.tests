@@ -146,6 +146,6 @@ test "a damaged schedule is read or refused, and never crashes" (position: u16, 
   index = Int(position) % input.size
   if new_byte is some(byte) { input[index] = byte } else { input.truncate(index) }
   if mistake_in(input) is some(mistake) {
-    expect 1 <= mistake.line <= input.count(byte => byte == '\n') + 1
+    expect 1 <= mistake.line <= input.count(byte => byte is '\n' | '\r') + 1
   }
 }
