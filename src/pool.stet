@@ -2,6 +2,7 @@
 // chains, so a chunk changes hands, and whole chains are joined or released, without moving a byte.
 part proofs/pool
 
+import cost
 import ./content
 import ./slots { Sizes, Slots }
 
@@ -176,6 +177,9 @@ pub fn Pool.split(self, edit chain: Chain, count: Int) -> Chain {
   claim @holds(result)
     and result.size == count
     and result.ends_at(old chain.show, (old chain).start() + count)
+
+  // A chain can be cut anywhere and in every second, so its length mustn't matter.
+  claim cost.steps() <= 300
 
   var last = chain.first, next = chain.first
   for done in 0..count {

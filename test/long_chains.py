@@ -2,6 +2,7 @@
 # Checks that cutting a chain of days takes the built program no longer than cutting a short one.
 import math
 import os
+import random
 import resource
 import subprocess
 
@@ -57,3 +58,17 @@ LIMIT = math.ceil(10 * resource.getrusage(resource.RUSAGE_CHILDREN).ru_utime)
 
 # Dan's gap grows each second, and takes a chunk from the far end of Bob's chain.
 assert run(PAUSED_LISTENERS, "7G", LIMIT) == REPORT
+for memory in ["100M", "3G", "13G", "20G"]:
+    run(PAUSED_LISTENERS, memory, LIMIT)
+
+# The cut can come anywhere. Here Cat's gap doesn't fit, and Bob's keeps the rest of her chain, so
+# it's cut in the middle and joined again each second. The news gives the chunks mixed sizes.
+for other_show in ["", "show news 10"]:
+    lines = ["show radio 500:00:00 128kbps", other_show, "100:00:00 cat start radio"]
+    lines += ["0 ann start radio 200:00:00", "0 bob start radio 200:00:00", "0 bob pause"]
+    run("\n".join(lines), "14400M", LIMIT)
+
+# A viewer who lands in a chain cuts it too.
+rng = random.Random(1)
+seeks = [f"{time} eve seek {rng.randrange(time)}\n" for time in range(300_000, 400_000)]
+run(PAUSED_LISTENERS + "0 eve start radio\n" + "".join(seeks), "100G", LIMIT)
