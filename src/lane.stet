@@ -138,7 +138,9 @@ fn Lane.make_stop(edit self, edit pool: Pool, position: Seconds) -> Int {
     edit next = @stops[index]
     if next.position == position { return index }
     behind = position - next.chain_start()
-    if behind > 0 { stop.chain = pool.split(edit next.chain, behind) }
+    if behind > 0 {
+      stop.chain = pool.split(edit next.chain, @show, next.position, behind)
+    }
   }
 
   @stops.insert(index, stop)
@@ -262,11 +264,11 @@ pub fn Lane.release_ending(edit self, edit pool: Pool) {
   claim if (old self).has_no_unused_stop() { @has_no_unused_stop() }
 
   last = @stops.size - 1
-  position = @stops[last].position - 1
-  chain = pool.split(edit @stops[last].chain, @stops[last].chain.size - 1)
-  pool.release(edit @stops[last].chain)
+  end = @stops[last].position
+  chain = pool.split(edit @stops[last].chain, @show, end, @stops[last].chain.size - 1)
+  pool.release(edit @stops[last].chain, @show, end)
   @stops.truncate(last)
-  if chain.size > 0 { @stops.push(Stop { position, chain }) }
+  if chain.size > 0 { @stops.push(Stop { position: end - 1, chain }) }
 }
 
 pub spec fn spares_other_shows(viewers: [Viewer], were: [Viewer], show: Size) -> Bool {

@@ -85,7 +85,7 @@ pub fn Lane.reserve_part(edit self, edit pool: Pool, index: Size, gap: Gap, room
   kept = @stops[index].chain.size - lost
   if kept <= 0 { return 0 }
   position = @stops[index].position - lost
-  chain = pool.split(edit @stops[index].chain, kept)
+  chain = pool.split(edit @stops[index].chain, @show, @stops[index].position, kept)
   @stops.insert(index, Stop { position, chain, bridged: gap.length - lost, reserved: kept })
   kept
 }
@@ -107,7 +107,7 @@ pub fn Lane.release_unreserved(edit self, edit pool: Pool) -> Size {
   for done, edit stop in @stops {
     invariant held == total_held(@stops[..done])
 
-    if stop.reserved == 0 { pool.release(edit stop.chain) }
+    if stop.reserved == 0 { pool.release(edit stop.chain, @show, stop.position) }
     held += stop.chain.size
   }
 

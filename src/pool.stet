@@ -40,19 +40,33 @@ pub spec fn Chain.is_apart_from(self, other: Chain) -> Bool {
     or other.end <= @start()
 }
 
+// A chunk whose position is a multiple of this is a landmark, and its slot can be looked up. So a
+// chain of any length is cut after a short walk, and few chunks pay for the bookkeeping.
+const landmark_spacing = 256
+
 // Slots are made when they're first needed, so a huge capacity costs nothing until it's used.
-pub type Pool { capacity: Int, links: List<u32>, bytes: Slots, free: Chain }
+pub type Pool {
+  capacity: Int,
+  links: List<u32>,
+  bytes: Slots,
+  free: Chain,
+  landmarks: Map<(Size, Int), u32> = Map(),  // The slots of those in use, by show and position.
+}
   claim is_linked(@links, @free.slots)
   claim @bytes.count == @links.size
   claim @links.size <= max(@capacity, 0)
 
 // Whether following the chain's links gives every byte of the chunks that it stands for, in order,
-// in slots that aren't free.
+// in slots that aren't free, and its landmarks are all known.
 pub spec fn Pool.holds(self, chain: Chain) -> Bool {
   opaque
   is_linked(@links, chain.slots)
     and are_disjoint(chain.slots, @free.slots)
-    and every i, slot in chain.slots { @bytes.has(slot, chain.show, chain.start() + i) }
+    and every i, slot in chain.slots {
+      position = chain.start() + i
+      @bytes.has(slot, chain.show, position)
+        and (position % landmark_spacing != 0 or @landmarks.get((chain.show, position)) == slot)
+    }
 }
 
 // Whether every chain that's apart from these two is as sound as it was.
@@ -101,11 +115,12 @@ pub fn Pool.newest(self, chain: Chain) -> [u8] {
 pub fn Pool.fetch(edit self, edit chain: Chain, show: Size, position: Size) {
   proved require @holds(chain) and chain.ends_at(show, position)
   claim @holds(chain) and chain.size == old chain.size + 1 and chain.ends_at(show, position + 1)
-  claim @spares_others(old self, old chain, old chain)
+  claim @spares_others(old self, old chain, chain)
   claim @slots_in_use() == (old self).slots_in_use() + 1
 
   if @free.size == 0 { @add_slot() }
   @bytes.fill(@free.first, show, position)
+  if position % landmark_spacing == 0 { @landmarks[(show, position)] = @free.first }
   move_first(edit @links, edit @free, edit chain)
   chain.show = proof_only(show)
   chain.end = proof_only(position + 1)
@@ -157,20 +172,25 @@ pub fn Pool.prepend(edit self, edit older: Chain, edit chain: Chain) {
 }
 
 // Empties the chain. Its slots are the first to be reused, while they're still in the CPU's cache.
-pub fn Pool.release(edit self, edit chain: Chain) {
-  proved require @holds(chain)
+pub fn Pool.release(edit self, edit chain: Chain, show: Size, end: Size) {
+  proved require @holds(chain) and chain.ends_at(show, end)
   claim chain.size == 0
   claim @spares_others(old self, old chain, old chain)
   claim @slots_in_use() == (old self).slots_in_use() - old chain.size
+
+  if chain.size == 0 { return }
+  if (end - 1) % landmark_spacing < chain.size {
+    forget_landmarks(edit @landmarks, show, end - chain.size, end)
+  }
 
   if @bytes.sizes is :by_show(_) { empty_slots(edit @bytes, @links, chain) }
   splice(edit @links, edit chain, edit @free)
 }
 
-// Removes the chain's `count` oldest chunks, and returns them. It takes one step for each.
-pub fn Pool.split(self, edit chain: Chain, count: Int) -> Chain {
+// Removes the chain's `count` oldest chunks, and returns them.
+pub fn Pool.split(self, edit chain: Chain, show: Size, end: Size, count: Int) -> Chain {
   require 0 <= count <= chain.size
-  proved require @holds(chain)
+  proved require @holds(chain) and chain.ends_at(show, end)
   claim @holds(chain)
     and chain.size == old chain.size - count
     and chain.ends_at(old chain.show, old chain.end)
@@ -181,27 +201,40 @@ pub fn Pool.split(self, edit chain: Chain, count: Int) -> Chain {
   // A chain can be cut anywhere and in every second, so its length mustn't matter.
   claim cost.steps() <= 300
 
-  var last = chain.first, next = chain.first
-  for done in 0..count {
-    invariant done == chain.size or next == chain.slots[done]
-
-    last = next
-    next = @links[next]
-  }
-
+  if count == 0 { return Chain.new() }
   older = Chain {
     first: chain.first,
-    last,
+    last: @slot_at(chain, show, end - chain.size, count - 1),
     size: count,
     slots: proof_only(chain.slots[..count]),
     show: chain.show,
-    end: proof_only(if count == 0 { 0 } else { chain.start() + count }),
+    end: proof_only(chain.start() + count),
   }
 
-  chain.first = next
+  chain.first = @links[older.last]
   chain.size -= count
   chain.slots = proof_only(chain.slots[count..])
   older
+}
+
+// Walks to a chunk from the landmark before it, or from the chain's start if that's nearer.
+fn Pool.slot_at(self, chain: Chain, show: Size, start: Size, index: Size) -> u32 {
+  proved require @holds(chain) and chain.ends_at(show, start + chain.size) and index < chain.size
+  claim result == chain.slots[index]
+
+  from = max(index - (start + index) % landmark_spacing, 0)
+  var slot = chain.first
+  if from > 0 {
+    slot = @landmarks.get((show, start + from)) else panic("a chain's landmarks are known")
+  }
+
+  for at in from..index {
+    invariant slot == chain.slots[at]
+
+    slot = @links[slot]
+  }
+
+  slot
 }
 
 fn Pool.add_slot(edit self) {
@@ -219,6 +252,16 @@ fn Pool.add_slot(edit self) {
   @links.push(slot)
   @bytes.add()
   @free = Chain { first: slot, last: slot, size: 1, slots: proof_only([slot]) }
+}
+
+fn forget_landmarks(edit landmarks: Map<(Size, Int), u32>, show: Size, start: Size, end: Size) {
+  claim every key: (Size, Int) {
+    (key.0 == show and start <= key.1 < end) or landmarks.get(key) == (old landmarks).get(key)
+  }
+
+  for position in start.round_up(landmark_spacing)..end by landmark_spacing {
+    landmarks.swap_remove((show, position))
+  }
 }
 
 // With mixed sizes, a free slot's bytes are given back, since the next chunk may need another size.

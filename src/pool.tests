@@ -1,8 +1,7 @@
 import ./slots { bytes_in }
 
-// Each step acts on one of two chains, and on the other if it needs a second.
-type Move = fetch | pass | prepend | release | split(u8)
-data Step { is_swapped: Bool, move: Move }
+// Each step acts on two chains, the older of which ends where the newer starts.
+type Step = fetch(u8) | pass(u8) | prepend | release_older | release_newer | split(u16)
 
 // The bytes of each chunk in a chain, found by following its links.
 pub fn chunks_in(pool: Pool, chain: Chain) -> List<List<u8>> {
@@ -18,53 +17,57 @@ pub fn chunks_in(pool: Pool, chain: Chain) -> List<List<u8>> {
 // How many bytes the pool's slots really take, free or not.
 pub fn stored_bytes(pool: Pool) -> Int { bytes_in(pool.bytes) }
 
-fn Pool.labels(self, chain: Chain) -> List<u64> {
-  chunks_in(self, chain).map(chunk => chunk.load_le64(0))
+fn Pool.positions(self, chain: Chain) -> List<Int> {
+  chunks_in(self, chain).map(chunk => Int(chunk.load_le64(8)))
 }
 
-// The pool never reads a chunk, so this labels each one by its show, and joins them in any order.
-test "chains behave like lists, and released slots are reused" (steps: List<Step>) {
-  var pool = Pool.new(3 * steps.size, :same(content.header_bytes))
-  var one = Chain.new()
-  var other = Chain.new()
-  var one_model = List<u64>(), other_model = List<u64>(), peak = 0
-  for label, step in steps {
-    if step.is_swapped {
-      swap(edit one, edit other)
-      swap(edit one_model, edit other_model)
-    }
+fn run_of(start: Int, end: Int) -> List<Int> { List.filled_by(end - start, index => start + index) }
 
-    match step.move {
-      :fetch => for part in 0..3 {
-        pool.fetch(edit one, label * 3 + part, 0)
-        expect content.has_header(pool.newest(one), label * 3 + part, 0)
-        one_model.push(u64(label * 3 + part))
+// A few steps make a chain with several landmarks, and those that are released get fetched again.
+test "chains behave like lists, and released slots are reused" (first: u8, steps: List<Step>) {
+  var pool = Pool.new(3 * 255 * steps.size, :same(content.header_bytes))
+  var older = Chain.new()
+  var newer = Chain.new()
+  var start = Int(first), middle = start, end = start, peak = 0
+  for step in steps {
+    match step {
+      :fetch(count) => for _ in 0..3 * Int(count) {
+        pool.fetch(edit newer, 7, end)
+        expect content.has_header(pool.newest(newer), 7, end)
+        end += 1
       }
-      :pass => if one.size > 0 {
-        pool.pass(edit one, edit other)
-        other_model.push(one_model.remove(0))
+      :pass(count) => for _ in 0..min(Int(count), newer.size) {
+        pool.pass(edit newer, edit older)
+        middle += 1
       }
       :prepend => {
-        pool.prepend(edit one, edit other)
-        other_model = one_model.take() + other_model
+        pool.prepend(edit older, edit newer)
+        middle = start
       }
-      :release => {
-        pool.release(edit one)
-        one_model.clear()
+      :release_older => {
+        pool.release(edit older, 7, middle)
+        start = middle
+      }
+      :release_newer => {
+        pool.release(edit newer, 7, end)
+        end = middle
       }
       :split(pick) => {
-        count = Int(pick) % (one.size + 1)
-        pool.release(edit other)
-        other = pool.split(edit one, count)
-        other_model = copy one_model[..count]
-        one_model.remove_range(0, count)
+        count = Int(pick) % (newer.size + 1)
+        pool.release(edit older, 7, middle)
+        older = pool.split(edit newer, 7, end, count)
+        (start, middle) = (middle, middle + count)
       }
     }
 
-    peak = max(peak, one_model.size + other_model.size)
-    expect pool.labels(one) == one_model and pool.labels(other) == other_model
-    expect pool.slots_in_use() == one_model.size + other_model.size
+    peak = max(peak, end - start)
+    expect pool.positions(older) == run_of(start, middle)
+    expect pool.positions(newer) == run_of(middle, end)
+    expect pool.slots_in_use() == end - start
     expect pool.links.size == peak
+
+    // No landmark outlasts its chunk.
+    expect pool.landmarks.size == run_of(start, end).count(at => at % landmark_spacing == 0)
   }
 }
 
@@ -85,7 +88,7 @@ test "chunks of mixed sizes are whole, and take only their own bytes" (
       expect pool.newest(chains[show]) == chunk
       expected[show].push(chunk)
     } else {
-      pool.release(edit chains[show])
+      pool.release(edit chains[show], show, expected[show].size)
       expected[show].clear()
     }
 
