@@ -1176,3 +1176,15 @@ test "LF, CRLF and a bare CR each count as one line in an error" with scenarios 
       == refused("line 5: no show with this name is declared above")
   })
 }
+
+fn too_large_to_dump(show: Str) -> CommandResult {
+  refused("the show {show} has chunks of over 1,000,000,000 bytes, which is too large for --dump")
+}
+
+test "a dump of a huge chunk is refused" with scenarios {
+  input = "show film 10\n0 ann start film\n"
+  with_tool(() => {
+    expect run_command("--memory 0 --chunk 1000T --dump ann", input: input)
+      == too_large_to_dump("film")
+  })
+}
