@@ -1,4 +1,4 @@
-import ./slots { bytes_in }
+import ./slots { StoredBytes, bytes_in }
 
 // Each step acts on two chains, the older of which ends where the newer starts.
 type Step = fetch(u8) | pass(u8) | prepend | release_older | release_newer | split(u16)
@@ -77,7 +77,7 @@ type ShowIndex = Int where 0 <= it <= 2
 test "chunks of mixed sizes are whole, and take only their own bytes" (
   steps: List<(ShowIndex, Bool)>,
 ) {
-  sizes: List<Size> = [16, 125, 1001]
+  sizes: List<StoredBytes> = [16, 125, 1001]
   var pool = Pool.new(steps.size, Sizes.of(sizes)), chains = List.filled_by(3, _ => Chain.new())
   var expected = List.filled(3, List<List<u8>>())
   for (show, is_fetch) in steps {

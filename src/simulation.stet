@@ -8,7 +8,7 @@ import ./planner { Planner, held_in }
 import ./pool { Pool }
 import ./rate { Rate }
 import ./schedule { Event, Schedule, Seconds }
-import ./slots { Sizes }
+import ./slots { Sizes, StoredBytes }
 import ./viewer { Viewer, Wait }
 
 pub data Setup {
@@ -16,7 +16,8 @@ pub data Setup {
   streams: Streams? = none,  // How many the link carries at once, if there's a limit.
   link: Rate? = none,        // The most that it carries in any second, if there's a limit.
   ranking: Ranking = :smallest_first,
-  carried_bytes: Size = content.header_bytes,  // The most that's really stored of each chunk.
+  // The most that's really stored of each chunk.
+  carried_bytes: StoredBytes = content.header_bytes,
 }
 
 pub type Streams = Int where it >= 1

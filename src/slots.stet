@@ -2,10 +2,15 @@
 // each is allocated by itself, so that a second of radio doesn't take the room of a second of film.
 import ./content
 
-// How many bytes are stored of each chunk.
-pub type Sizes = same(Size) | by_show(List<Size>)
+// A show's chunk can be far larger than this, but a slot is real memory.
+pub const max_stored_bytes = 1_000_000_000
 
-pub fn Sizes.of(take by_show: List<Size>) -> Sizes {
+pub type StoredBytes = Int where 0 <= it <= max_stored_bytes
+
+// How many bytes are stored of each chunk.
+pub type Sizes = same(StoredBytes) | by_show(List<StoredBytes>)
+
+pub fn Sizes.of(take by_show: List<StoredBytes>) -> Sizes {
   first = by_show.first() else content.header_bytes
   if by_show.all(size => size == first) { :same(first) } else { :by_show(by_show) }
 }
