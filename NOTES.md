@@ -34,6 +34,7 @@
 - A show that exceeds the last `link` line's rate is refused only if someone would really stall for ever: after every event, they're still playing and need a chunk that isn't in memory. Nothing is printed but the error, which names that line, the viewer and the show, and the amount of memory if it's only in one of the report's other trials. `--groups` and `--dump` are refused too, whoever is dumped.
 - A viewer who is stalled by a fade is still playing, so the gaps ahead of and behind them keep their claim on the memory.
 - `--link` also refuses a show with no rate, if `--chunk` is too large for it, and a show that's only started at its very end. It names the first such show to be started. It does so whatever the `link` lines say.
+- A dump whose chunks are too large writes nothing, and its error names the limit and the first such show that the viewer starts, by time. That includes a show that's only started at its very end. It comes before any refusal for the link.
 - Every amount of memory is rounded down to a multiple of the largest size that divides every declared show's chunk, or of `--chunk` if there are no shows. The report's 1.5, 2 and 4 times are of the rounded amount.
 - A chunk is at least 16 bytes. `k`, `M` and `G` are powers of 1,000.
 - The shows can last 2^56 seconds in all, which is over two billion years. If any has a rate, they can also come to 2^56 bytes at most, counting those that use `--chunk`. A schedule with more is refused, at the line that takes it over.

@@ -37,9 +37,9 @@ That prints:
 | `--compare SIZE` | An amount of memory to try, in place of 0, 1.5, 2 and 4 times `--memory`. It can be repeated. |
 | `--viewers` | Also list each viewer's stalls. |
 | `--groups` | Print a show's groups each time they change, leader first, in place of the report. |
-| `--dump VIEWER` | Write the bytes that one viewer receives, in place of the report. |
+| `--dump VIEWER` | Write the bytes that one viewer receives, in place of the report. Their shows' chunks can be 1,000,000,000 bytes at most, which is 8Gbps. |
 
-With no file, it reads standard input. It exits with 2 if an option or the schedule is wrong, if anyone starts a show whose rate exceeds `--link`, or if the last `link` line would leave someone stalled for ever. If its output is lost, as on a full disk, it exits with 101, or with 2 for `--dump`.
+With no file, it reads standard input. It exits with 2 if an option or the schedule is wrong, if anyone starts a show whose rate exceeds `--link`, if the dumped viewer starts one whose chunk exceeds that limit, or if the last `link` line would leave someone stalled for ever. If its output is lost, as on a full disk, it exits with 101, or with 2 for `--dump`.
 
 ## The schedule
 
@@ -144,7 +144,7 @@ Time moves a second at a time, and a chunk is one second of a show. Viewers take
 
 A gap of 120 seconds costs 120 chunks and saves one stream, so each second the gaps that take the fewest bytes, in all the shows, get the memory, until one doesn't fit. A follower keeps their own stream until they reach the first chunk that was kept for them. Viewers who are joined by such gaps are a group, and every chunk outside the chosen gaps is released.
 
-The shows' bytes are made up (src/content.stet). A report moves only each chunk's 16-byte header through the pool, so it can simulate more memory than the machine has. `--dump` moves every viewer's chunks, up to the size of the largest that its own viewer needs, so give it a small `--chunk` or low rates on a large schedule.
+The shows' bytes are made up (src/content.stet). A report moves only each chunk's 16-byte header through the pool, so it can simulate more memory than the machine has. A dump holds its buffers in real memory. It moves every viewer's chunks, up to the size of the largest that its own viewer needs, and can take all of `--memory` and a chunk for each stream. So give it a small `--chunk` or low rates on a large schedule. Only the dumped viewer's shows have to keep to its limit of 1,000,000,000 bytes a chunk, and the report and `--groups` have no such limit.
 
 `test/cruise.py 7` prints a week's schedule for 7,000 passengers, with 730,000 events and 130,000 hours of viewing. Its report, which is six simulations, took 51 seconds and 84 MB on four cores. `test/cruise.py 7 mixed` gives its shows rates, and with `--link 4Gbps` that took 76 seconds. `test/cruise.py 7 mixed rain` adds a shower each hour, in 100,000 `link` lines, and takes about as long.
 

@@ -11,6 +11,7 @@ import ./rate { Rate }
 import ./report { Report }
 import ./schedule { Schedule }
 import ./simulation { Outcome, Setup, Simulation, Streams, simulate_all }
+import ./slots { StoredBytes, max_stored_bytes }
 
 // Simulates passengers sharing satellite streams through a fixed amount of buffer memory.
 data Options {
@@ -73,6 +74,8 @@ fn run(options: Options) {
     ranking: if options.shortest_first { :shortest_first } else { :smallest_first },
   }
 
+  // A dump that's too large is refused first, since no link would make it possible.
+  carried_bytes = largest_chunk(plan, options.dump)
   if setup.unplayable_show(plan) is some(show) {
     fail Refusal { message: "the show {plan.shows[show].name} has a higher rate than --link" }
   }
@@ -85,7 +88,7 @@ fn run(options: Options) {
   if options.dump is some(name) {
     viewer = plan.viewers.find(name)
       else fail Refusal { message: "the schedule has no viewer {name}" }
-    dump(plan, Setup { ..setup, carried_bytes: largest_chunk(plan, viewer) }, viewer) catch e {
+    dump(plan, Setup { ..setup, carried_bytes }, viewer) catch e {
       fail Refusal { message: "the output is incomplete: {e}" }
     }
   } else if options.groups {
@@ -106,11 +109,17 @@ fn refuse_if_stranded(plan: Schedule, outcome: Outcome, trial: Str = "") {
 }
 
 // A dump stores no more of any chunk than this, so someone else's show can't be too large for it.
-fn largest_chunk(plan: Schedule, viewer: Size) -> Size {
-  var largest: Size = 0
+fn largest_chunk(plan: Schedule, dumped: Text?) -> StoredBytes {
+  var largest: StoredBytes = 0
   for event in plan.events {
-    if event.viewer == viewer and event.action is :start(show, _) {
-      largest = max(largest, plan.shows[show].chunk_bytes)
+    if event.action is :start(index, _) and plan.viewers[event.viewer] == dumped {
+      show = plan.shows[index]
+      bytes = StoredBytes.of(show.chunk_bytes) else fail Refusal {
+        message: "the show {show.name} has chunks of over {max_stored_bytes.with_commas()} bytes, "
+          + "which is too large for --dump",
+      }
+
+      largest = max(largest, bytes)
     }
   }
 

@@ -1188,3 +1188,30 @@ test "a dump of a huge chunk is refused" with scenarios {
       == too_large_to_dump("film")
   })
 }
+
+// Ann starts the opera before the concert, though its line comes later, and never plays it.
+const huge_shows = """
+  show concert 9 1000Gbps
+  show opera 9 8000001kbps
+  show radio 9 1kbps
+  0 bob start concert
+  0 ann start radio
+  6 ann start concert
+  3 ann start opera 9
+  0 cat start radio
+  """
+
+test "a dump's refusal names the first show over the limit that its viewer starts" with scenarios {
+  (options, weather) = each(("", ""), ("--link 1Gbps", ""), ("", "link 5 1kbps"))
+  with_tool(() => {
+    expect run_command("--memory 0 --dump ann {options}", input: "{huge_shows}\n{weather}")
+      == too_large_to_dump("opera")
+  })
+}
+
+test "the dump's limit isn't on other viewers' shows, the report or the groups" with scenarios {
+  with_tool(() => {
+    result = run_command("--memory 0 {each("--dump cat", "--groups", "")}", input: huge_shows)
+    expect result.exit_code == 0 and result.stdout != ""
+  })
+}
