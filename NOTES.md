@@ -1,7 +1,7 @@
 # Notes
 
 ## Open questions about the spec
-- What should happen if the last `link` line leaves a viewer waiting for a recovery that never comes? The ticket lets a show exceed a line's rate, but rule 5 says that nobody stalls for ever, and such a run would have no end. For now it's refused, even if that happens in only one of the report's trials. It could instead stop there, and report who was left waiting.
+- Is a follower still in the group if they seek back beyond its gaps in the very second that its leader plays a show's last chunk? For now they aren't, like someone who starts in that second, so that chunk is released and they fetch it themselves.
 
 ## Rules that must always hold
 1. I get exactly the bytes of my show, from my own position and in whole chunks of its size, whatever anyone else does.
@@ -31,7 +31,7 @@
 - `start` switches shows for someone who is already watching. A second `pause` or `resume` does nothing, and a viewer who seeks while paused stays paused.
 - A viewer who has reached the end can seek back, until they leave. Any event but `start` for someone who isn't watching is an error, as is a position past the end.
 - The run ends when there are no more events and nobody is playing, even if someone is still paused or there are `link` lines to come.
-- A show that exceeds the last `link` line's rate is refused only if someone would really stall for ever: after every event, they're still playing and need a chunk that isn't in memory. Nothing is printed but the error, which names that line, the viewer and the show, and the amount of memory if it's only in one of the report's other trials. `--groups` and `--dump` are refused too, whoever is dumped.
+- A show that exceeds the last `link` line's rate is refused only if someone would really stall for ever: after every event, they're still playing and need a chunk that isn't in memory. One of the report's trials is enough. Nothing is printed but the error, which names that line, the viewer and the show, and the amount of memory if it's only in one of the report's other trials. `--groups` and `--dump` are refused too, whoever is dumped.
 - A viewer who is stalled by a fade is still playing, so the gaps ahead of and behind them keep their claim on the memory.
 - `--link` also refuses a show with no rate, if `--chunk` is too large for it, and a show that's only started at its very end. It names the first such show to be started. It does so whatever the `link` lines say.
 - A dump whose chunks are too large writes nothing, and its error names the limit and the first such show that the viewer starts, by time. That includes a show that's only started at its very end. It comes before any refusal for the link.

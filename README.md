@@ -8,14 +8,14 @@ A simulator that lets passengers watching the same show minutes apart share one 
 That prints:
 
     Received      12.8 GB (12,795,000,000 bytes)
-    By satellite  8.0 GB (7,979,500,000 bytes)
-    Saved         4.8 GB (4,815,500,000 bytes), or 37.6%
+    By satellite  8.0 GB (7,980,000,000 bytes)
+    Saved         4.8 GB (4,815,000,000 bytes), or 37.6%
     Stalls        5 of 7 viewers, 0:12:30 in all, longest 0:00:01
     Peak streams  4 of 4
     Peak memory   180.0 MB of 200.0 MB
 
     Show  Received  By satellite     Saved  Share  Stalled
-    film   10.3 GB        5.8 GB    4.4 GB  43.1%  0:05:00
+    film   10.3 GB        5.9 GB    4.4 GB  43.1%  0:05:00
     news    2.5 GB        2.1 GB  390.0 MB  15.5%  0:07:30
 
     Memory     Saved  Share     Change  Stalled  Peak streams
@@ -35,7 +35,7 @@ That prints:
 | `--chunk SIZE` | The size of one second of a show that has no rate. The default, `500k`, is 4 Mbps. |
 | `--shortest-first` | Rank gaps by their length alone, and not by their bytes. |
 | `--compare SIZE` | An amount of memory to try, in place of 0, 1.5, 2 and 4 times `--memory`. It can be repeated. |
-| `--viewers` | Also list each viewer's stalls. |
+| `--viewers` | Also list each viewer's stalls. The longest, here and in the summary, is the most seconds in a row that they stalled. |
 | `--groups` | Print a show's groups each time they change, leader first, in place of the report. |
 | `--dump VIEWER` | Write the bytes that one viewer receives, in place of the report. Their shows' chunks can be 1,000,000,000 bytes at most, which is 8Gbps. |
 
@@ -136,13 +136,13 @@ The radio plays on, but the film's chunks don't fit, so Ann waits out the whole 
 
 `--link` is still what you've bought. Each second carries the lesser of it and the line's rate, so you can try several links against the same weather. `--streams` applies as well.
 
-If the link never recovers, and someone is left playing a show that no longer fits, the run is refused. That goes for each of the report's trials too. Add a `link` line that ends the fade, or have the viewer leave.
+If the link never recovers, and someone is left playing a show that no longer fits, the run is refused. Add a `link` line that ends the fade, or have the viewer leave. It's refused even if that happens in only one of the report's trials, such as the one with no memory. `--compare` gets round that, since it replaces the usual trials: `--memory 300M --compare 300M` tries just 300M and the amount that every gap fits in.
 
 ## How it works
 
 Time moves a second at a time, and a chunk is one second of a show. Viewers take their next chunk from memory if it's there, and otherwise need a stream, which they share with anyone at the same position. Seconds in which nobody is playing are skipped, and those in which everyone is waiting out a fade are only counted, so years of either cost nothing.
 
-A gap of 120 seconds costs 120 chunks and saves one stream, so each second the gaps that take the fewest bytes, in all the shows, get the memory, until one doesn't fit. A follower keeps their own stream until they reach the first chunk that was kept for them. Viewers who are joined by such gaps are a group, and every chunk outside the chosen gaps is released.
+A gap of 120 seconds costs 120 chunks and saves one stream, so each second the gaps that take the fewest bytes, in all the shows, get the memory, until one doesn't fit. A follower keeps their own stream until they reach the first chunk that was kept for them. Viewers who are joined by such gaps are a group, and every chunk outside the chosen gaps is released. When a chain loses part of its memory, or someone seeks into it, it's cut in the same short time however long it is.
 
 The shows' bytes are made up (src/content.stet). A report moves only each chunk's 16-byte header through the pool, so it can simulate more memory than the machine has. A dump holds its buffers in real memory. It moves every viewer's chunks, up to the size of the largest that its own viewer needs, and can take all of `--memory` and a chunk for each stream. So give it a small `--chunk` or low rates on a large schedule. Only the dumped viewer's shows have to keep to its limit of 1,000,000,000 bytes a chunk, and the report and `--groups` have no such limit.
 
@@ -166,7 +166,10 @@ Three limits apply to every rule:
 | 5. The link's limits | Each second's limit is the lesser of `--link` and the `link` line in force. That's the latest to have begun, or the later of two with the same time (src/schedule.stet, src/simulation.stet). When too many bytes are wanted, the parties that are chosen fit the limits that the choice is given (src/link.stet). | That the choice is given that second's limits, and that just those who aren't chosen go without. So "no second carries too much" isn't proved, but it's checked on every run. |
 | 5. Who stalls | Only those who need a stream are refused one. The longest wait goes first, though a smaller chunk may pass it when `--link` or a `link` line limits that second (src/simulation.stet). With the same exception, equal waits go by the party's size and then its stalls. When too many bytes are wanted, the choice leaves a party out only if those ahead leave it no stream or too little room (src/link.stet). Pausing, seeking, switching shows or leaving doesn't change a viewer's wait (src/viewer.stet). | That nobody stalls while there's a stream and room for them. That no wait lasts as many seconds as there are viewers, unless the link has faded below a show's rate. That nobody stalls for ever, since such a run is refused, as is a show that's too large for `--link`. Counting the waits, parties and stalls, also in the seconds that are skipped. |
 | 6. The report | The simulation's count of peak memory is never above the memory. | All of its figures, and that they add up. |
+| 7. The longest stall | Nothing. | That it's the most seconds in a row that one viewer stalled. |
+
+**Speed:** cutting a chain is proved to take at most 300 steps, whatever its length, counting a lookup in a hash table as a few (src/pool.stet). That whole runs with chains of days are quick is only tested.
 
 **Checked on every run,** with a panic if it's ever false: the link carries no more streams than it has, and no more bytes in a second than its rate in that second, and the buffers never need room for more chunks than they were given. Each delivered chunk's header, and the chunks held after each second, are checked too, though they're proved. Tests trip each of these five checks.
 
-**How it's tested:** on random schedules, with one rate, with a mix and in changing weather, every second is compared with a plain model that has no chains or pool. That covers each viewer's bytes, exactly which chunks are held and reserved, how many are fetched, the groups and who stalls. Rule 4 is also checked directly on the program's memory, and the limits on stalls by counting the chunks that it delivers. The report's bytes, shares and peaks, each show's stalls, and `--dump` are compared with the model through the whole command. For a mix of rates, that's the total bytes and the peak link, and in changing weather it's the trials' stalls and peaks. The rest is tested by examples. Scripts check the built program's bytes against shows that are made in Python, its groups, and that a day of a large cruise adds up, with and without rates and rain.
+**How it's tested:** on random schedules, with one rate, with a mix and in changing weather, every second is compared with a plain model that has no chains or pool. That covers each viewer's bytes, exactly which chunks are held and reserved, how many are fetched, the groups and who stalls. Rule 4 is also checked directly on the program's memory, with each last chunk judged by the group that played it. The limits on stalls and the longest one are checked by counting the chunks that it delivers. The report's bytes, shares and peaks, each show's stalls, and `--dump` are compared with the model through the whole command. For a mix of rates, that's the total bytes and the peak link, and in changing weather it's the trials' stalls and peaks. The rest is tested by examples. Scripts check the built program's bytes against shows that are made in Python, its groups, the largest chunk that can be dumped, its time on long chains, and that a day of a large cruise adds up, with and without rates and rain.
