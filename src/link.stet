@@ -141,6 +141,8 @@ pub fn put_fitting_first(edit requests: [Request], streams: Int, room: Size) -> 
       requests.swap(served, index)
       served += 1
       prove requests[..served] == ahead + [next]
+
+      // Serving one more makes no room for those who were refused.
       proof stay_crowded_out(ahead, next, streams, room)
     }
   }
