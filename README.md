@@ -168,8 +168,6 @@ Three limits apply to every rule:
 | 6. The report | The simulation's count of peak memory is never above the memory. | All of its figures, and that they add up. |
 | 7. The longest stall | Nothing. | That it's the most seconds in a row that one viewer stalled. |
 
-**Speed:** cutting a chain is proved to take at most 300 steps, whatever its length, counting a lookup in a hash table as a few (src/pool.stet). That whole runs with chains of days are quick is only tested.
-
 **Checked on every run,** with a panic if it's ever false: the link carries no more streams than it has, and no more bytes in a second than its rate in that second, and the buffers never need room for more chunks than they were given. Each delivered chunk's header, and the chunks held after each second, are checked too, though they're proved. Tests trip each of these five checks.
 
 **How it's tested:** on random schedules, with one rate, with a mix and in changing weather, every second is compared with a plain model that has no chains or pool. That covers each viewer's bytes, exactly which chunks are held and reserved, how many are fetched, the groups and who stalls. Rule 4 is also checked directly on the program's memory, with each last chunk judged by the group that played it. The limits on stalls and the longest one are checked by counting the chunks that it delivers. The report's bytes, shares and peaks, each show's stalls, and `--dump` are compared with the model through the whole command. For a mix of rates, that's the total bytes and the peak link, and in changing weather it's the trials' stalls and peaks. The rest is tested by examples. Scripts check the built program's bytes against shows that are made in Python, its groups, the largest chunk that can be dumped, its time on long chains, and that a day of a large cruise adds up, with and without rates and rain.

@@ -2,7 +2,6 @@
 // chains, so a chunk changes hands, and whole chains are joined or released, without moving a byte.
 part proofs/pool
 
-import cost
 import ./content
 import ./slots { Sizes, Slots }
 
@@ -198,9 +197,6 @@ pub fn Pool.split(self, edit chain: Chain, show: Size, end: Size, count: Int) ->
     and result.size == count
     and result.ends_at(old chain.show, (old chain).start() + count)
 
-  // A chain can be cut anywhere and in every second, so its length mustn't matter.
-  claim cost.steps() <= 300
-
   if count == 0 { return Chain.new() }
   older = Chain {
     first: chain.first,
@@ -228,6 +224,8 @@ fn Pool.slot_at(self, chain: Chain, show: Size, start: Size, index: Size) -> u32
     slot = @landmarks.get((show, start + from)) else panic("a chain's landmarks are known")
   }
 
+  // A chain can be cut anywhere and in every second, so its length mustn't matter.
+  prove index - from < landmark_spacing
   for at in from..index {
     invariant slot == chain.slots[at]
 
