@@ -39,7 +39,7 @@ That prints:
 | `--groups` | Print a show's groups each time they change, leader first, in place of the report. |
 | `--dump VIEWER` | Write the bytes that one viewer receives, in place of the report. Their shows' chunks can be 1,000,000,000 bytes at most, which is 8Gbps. |
 
-With no file, it reads standard input. It exits with 2 if an option or the schedule is wrong, if anyone starts a show whose rate exceeds `--link`, if the dumped viewer starts one whose chunk exceeds that limit, or if the last `link` line would leave someone stalled for ever. If its output is lost, as on a full disk, it exits with 101, or with 2 for `--dump`.
+With no file, it reads standard input. It exits with 2 if an option or the schedule is wrong, if anyone starts a show whose rate exceeds `--link`, if the dumped viewer starts one whose chunk exceeds 1,000,000,000 bytes, or if the last `link` line would leave someone stalled for ever. If its output is lost, as on a full disk, it exits with 101, or with 2 for `--dump`.
 
 ## The schedule
 
