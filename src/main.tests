@@ -3,18 +3,14 @@ import server/scenarios { CommandResult, run_command }
 import ./model { Chunk, Model, bytes_of }
 import ./samples { random_schedule_text, random_weather }
 
-const pair = """
+pub const pair = """
   show news 100
   0 ann start news
   10 bob start news
   """
 
-fn with_tool(scene: fn()) {
+pub fn with_tool(scene: fn()) {
   scenarios.run(main, autostart: false, files: [("pair", pair)], scene)
-}
-
-fn refused(message: Str) -> CommandResult {
-  CommandResult { exit_code: 2, stderr: "shipstream: {message}\n" }
 }
 
 test "the report says what was saved, in all, for each show and with other memory" with scenarios {
@@ -141,53 +137,6 @@ test "the schedule comes from a file or from standard input, and may be empty" w
     expect run_command("--memory 5M {each("", "-")}", input: pair)
       == run_command("pair --memory 5M")
     expect run_command("--memory 0", input: "").stdout.starts_with("Received      0 B (0 bytes)\n")
-  })
-}
-
-test "a schedule that can't be read is refused" with scenarios {
-  with_tool(() => {
-    expect run_command("x --memory 0") == refused("\"x\": no such file or folder")
-    expect run_command("--memory 0", input: "\n0 ann pause")
-      == refused("line 2: the viewer isn't watching a show at this time")
-  })
-}
-
-test "shows whose gaps could outgrow the trial with unlimited memory are refused" with scenarios {
-  events = """
-    show news 72057594037927936
-    show film 72057594037927936
-    0 ann start news 72057594037927930
-    0 bob start news
-    0 cat start film 72057594037927930
-    0 dan start film
-    9 bob leave
-    9 dan leave
-    """
-
-  with_tool(() => {
-    expect run_command("--memory 0", input: events)
-      == refused("line 2: the shows last more than two billion years in all")
-  })
-}
-
-test "a wrong option is refused by name" with scenarios {
-  with_tool(() => {
-    (arguments, name) = each(
-      ("", "--memory"),
-      ("--memory lots", "--memory"),
-      ("--memory 100P", "--memory"),
-      ("--memory 1M --streams 0", "--streams"),
-      ("--memory 1M --link 10", "--link"),
-      ("--memory 1M --link 4000.5kbps", "--link"),
-      ("--memory 1M --chunk 15", "--chunk"),
-      ("--memory 1M --groups --dump ann", "--groups"),
-      ("--memory 1M --groups --viewers", "--groups"),
-      ("--memory 1M --dump ann --compare 2M", "--dump"),
-      ("--memory 1M --dump zoe", "no viewer zoe"),
-    )
-
-    result = run_command("pair {arguments}")
-    expect result.exit_code == 2 and result.stdout == "" and result.stderr.lines()[0].contains(name)
   })
 }
 
@@ -529,15 +478,6 @@ test "a film's gap that loses to radio keeps whole chunks of its chain" with sce
   })
 }
 
-test "a rate that isn't whole kbps is refused with its line" with scenarios {
-  events = "show film 10 1.5Mbps\nshow radio 10 1.5kbps\n0 ann start film\n"
-  with_tool(() => {
-    expect run_command("--memory 1G", input: events) == refused(
-      "line 2: expected a whole number of kbps from 1kbps to 1000Gbps, such as 128kbps or 1.5Mbps"
-    )
-  })
-}
-
 test "radio passes a show that's waiting for room on the link" with scenarios {
   events = """
     show film 4 8Mbps
@@ -621,20 +561,8 @@ test "both limits hold at once, and a show that nobody starts may exceed the lin
   })
 }
 
-test "starting a show that exceeds the link is refused before any output" with scenarios {
-  events = "show news 10 2Mbps\nshow concert 10 25Mbps\n0 ann start news\n5 bob start concert\n"
-  with_tool(() => {
-    expect run_command(
-      "--memory 1G --link 10Mbps {each("", "--groups", "--dump ann")}",
-      input: events,
-    ) == refused("the show concert has a higher rate than --link")
-  })
-}
-
 test "the link also limits shows that have no rate" with scenarios {
   with_tool(() => {
-    expect run_command("pair --memory 5M --link 3999kbps")
-      == refused("the show news has a higher rate than --link")
     expect run_command("pair --memory 5M --link 7901kbps").stdout
       .contains("Peak streams  1 with no limit\nPeak link     4.0 Mbps of 8.0 Mbps\n")
     expect run_command("pair --memory 5M --groups --link 4Mbps")
@@ -670,21 +598,6 @@ test "a viewer who leaves in a fade has received what was fetched before it" wit
     options = "--memory 500 --dump {each("ann", "bob")}"
     expect run_command(options, input: "{events}link 5 1kbps")
       == run_command(options, input: events.replace("film 20", "film 5"))
-  })
-}
-
-test "a malformed link line is refused with its line" with scenarios {
-  (line, message) = each(
-    (
-      "link 5 0Mbps",
-      "expected a whole number of kbps from 1kbps to 1000Gbps, such as 128kbps or 1.5Mbps",
-    ),
-    ("link 5", "expected link TIME RATE or link TIME full"),
-  )
-
-  with_tool(() => {
-    expect run_command("--memory 0", input: "show film 20\n0 ann start film\n{line}\nlink 8 full\n")
-      == refused("line 3: {message}")
   })
 }
 
@@ -921,60 +834,6 @@ test "a line that limits nothing still gets the peak link" with scenarios {
   })
 }
 
-const lasting_fade = """
-  show radio 60 128kbps
-  show film 20 8Mbps
-  link 5 2Mbps
-  link 2 full
-  0 bob start radio
-  0 ann start film
-  """
-
-test "a run in which someone would stall for ever is refused before any output" with scenarios {
-  options = each("", "--groups", "--dump ann", "--dump bob", "--link 9Mbps --streams 1")
-  with_tool(() => {
-    expect run_command("--memory 1G {options}", input: lasting_fade)
-      == refused("line 3: the link never recovers enough for film, so ann would stall for ever")
-  })
-}
-
-test "a fade that never ends is allowed if nobody is left waiting" with scenarios {
-  (line, stalls) = each(
-    ("90 ann leave", "1 of 2 viewers, 0:01:25 in all, longest 0:01:25"),
-    ("90 ann pause", "1 of 2 viewers, 0:01:25 in all, longest 0:01:25"),
-    ("90 ann start radio", "1 of 2 viewers, 0:01:25 in all, longest 0:01:25"),
-    ("link 90 8Mbps", "1 of 2 viewers, 0:01:25 in all, longest 0:01:25"),
-    ("0 ann seek 15", "none"),
-  )
-
-  with_tool(() => {
-    input = "{lasting_fade}\n{line}"
-    expect run_command("--memory 0", input: input).stdout.contains("Stalls        {stalls}\n")
-    expect run_command("--memory 0 --groups", input: input).exit_code == 0
-  })
-}
-
-test "a viewer can finish from memory in such a fade, but not in a trial with none" with scenarios {
-  events = "show film 10 8Mbps\n0 ann start film\n4 bob start film\nlink 10 1Mbps"
-  with_tool(() => {
-    expect run_command("--memory 4M --compare 8M", input: events).stdout
-      .contains("Stalls        none\n")
-    expect run_command("--memory 4M --groups", input: events).stdout
-      .ends_with("0:00:13  film  nobody\n")
-    expect run_command("--memory 4M", input: events) == refused(
-      "line 4: the link never recovers enough for film, so bob would stall for ever "
-        + "in the trial with 0 B of memory"
-    )
-  })
-}
-
-test "a show that exceeds --link is refused, whatever the link lines allow" with scenarios {
-  with_tool(() => {
-    expect run_command("--memory 0 --link 3Mbps", input: "{pair}\nlink 0 {each("1Gbps", "full")}")
-      == refused("the show news has a higher rate than --link")
-  })
-}
-
 test "a fade can last until the latest time that a schedule can name" with scenarios {
   crowd = List.filled_by(200, id => "0 v{id} start news").join("\n")
   events = "show news 100\n{crowd}\nlink 0 1kbps\nlink 72057594037927936 full"
@@ -1166,52 +1025,5 @@ test "a comment ends at a bare CR" with scenarios {
 
         """,
     }
-  })
-}
-
-test "LF, CRLF and a bare CR each count as one line in an error" with scenarios {
-  input = "# my ship\rshow film 10\r\n\r0 ann start film # first\n5 ann start nothing\r"
-  with_tool(() => {
-    expect run_command("--memory 0", input: input)
-      == refused("line 5: no show with this name is declared above")
-  })
-}
-
-fn too_large_to_dump(show: Str) -> CommandResult {
-  refused("the show {show} has chunks of over 1,000,000,000 bytes, which is too large for --dump")
-}
-
-test "a dump of a huge chunk is refused" with scenarios {
-  input = "show film 10\n0 ann start film\n"
-  with_tool(() => {
-    expect run_command("--memory 0 --chunk 1000T --dump ann", input: input)
-      == too_large_to_dump("film")
-  })
-}
-
-// Ann starts the opera before the concert, though its line comes later, and never plays it.
-const huge_shows = """
-  show concert 9 1000Gbps
-  show opera 9 8000001kbps
-  show radio 9 1kbps
-  0 bob start concert
-  0 ann start radio
-  6 ann start concert
-  3 ann start opera 9
-  0 cat start radio
-  """
-
-test "a dump's refusal names the first show over the limit that its viewer starts" with scenarios {
-  (options, weather) = each(("", ""), ("--link 1Gbps", ""), ("", "link 5 1kbps"))
-  with_tool(() => {
-    expect run_command("--memory 0 --dump ann {options}", input: "{huge_shows}\n{weather}")
-      == too_large_to_dump("opera")
-  })
-}
-
-test "the dump's limit isn't on other viewers' shows, the report or the groups" with scenarios {
-  with_tool(() => {
-    result = run_command("--memory 0 {each("--dump cat", "--groups", "")}", input: huge_shows)
-    expect result.exit_code == 0 and result.stdout != ""
   })
 }
