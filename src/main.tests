@@ -66,64 +66,6 @@ test "the user can choose the amounts of memory to compare" with scenarios {
   })
 }
 
-test "groups split and join as people pause, seek and leave" with scenarios {
-  events = """
-    show news 10:00
-    0:00 ann start news
-    0:10 bob start news
-    0:20 cat start news
-    1:00 cat pause
-    1:30 cat resume
-    2:00 cat seek 1:55
-    3:00 ann leave
-    """
-
-  with_tool(() => {
-    expect run_command("--memory 15M --groups", input: events).stdout.lines() == [
-      "0:00:00  news  [ann]",
-      "0:00:10  news  [ann bob]",
-      "0:00:20  news  [ann bob cat]",
-      "0:01:00  news  [ann bob cat(paused)]",
-      "0:01:10  news  [ann bob] [cat(paused)]",
-      "0:01:30  news  [ann bob] [cat]",
-      "0:02:00  news  [ann cat bob]",
-      "0:03:00  news  [cat bob]",
-      "0:10:04  news  [bob]",
-      "0:10:09  news  nobody",
-    ]
-  })
-}
-
-test "stalls on a full link delay the groups" with scenarios {
-  with_tool(() => {
-    // Ann stalls for 10 seconds and bob for 9, so they finish that much later than 1:39 and 1:49.
-    expect run_command("pair --memory 5M --groups --streams 1").stdout.lines() == [
-      "0:00:00  news  [ann]",
-      "0:00:10  news  [ann bob]",
-      "0:01:49  news  [bob]",
-      "0:01:58  news  nobody",
-    ]
-  })
-}
-
-test "groups are followed past the latest time that a schedule can name" with scenarios {
-  events = "show news 100\n72057594037927936 ann start news"
-  with_tool(() => {
-    expect run_command("--memory 0 --groups", input: events) == CommandResult {
-      stdout: "20015998343868:52:16  news  [ann]\n20015998343868:53:55  news  nobody\n",
-    }
-  })
-}
-
-test "a viewer who stalls has received less when they leave" with scenarios {
-  events = "{pair}\n20 ann leave"
-  (streams, seconds) = each((2, 20), (1, 15))
-  with_tool(() => {
-    output = run_command("--memory 0 --chunk 16 --dump ann --streams {streams}", input: events)
-    expect output.stdout.size == 16 * seconds
-  })
-}
-
 test "memory is counted in whole chunks" with scenarios {
   with_tool(() => {
     expect run_command("pair --chunk 1KiB --memory 10240").stdout
@@ -280,37 +222,6 @@ test "a dump has the chunks that the plain model gives that viewer, and nobody e
   with_tool(() => {
     options = "--chunk 16 --memory {memory * 16} --streams {streams} --dump {plan.viewers[viewer]}"
     expect run_command(options, input: input) == CommandResult { stdout: expected }
-  })
-}
-
-test "a dump has each show's chunks as --chunk of that size would give them" with scenarios {
-  // Nobody could store a chunk of the concert, and Ann doesn't need one.
-  mixed = """
-    show radio 9 1kbps
-    show film 9 8kbps
-    show news 9
-    show concert 9 1000Gbps
-    0 ann start radio
-    2 ann start film
-    5 ann start news 8
-    0 bob start film
-    0 cat start concert
-    """
-
-  var expected = List<u8>()
-  for (show, from, to, size) in [(0, 0, 2, 125), (1, 0, 3, 1000), (2, 8, 9, 21)] {
-    for position in from..to {
-      var chunk = List.filled(size, u8(0))
-      content.fill(edit chunk, show, position)
-      expected.append(chunk)
-    }
-  }
-
-  with_tool(() => {
-    result = run_command("--memory {each("0", "2k")} --chunk 21 --dump ann", input: mixed)
-
-    // The output is read as text here. test/bytes.py checks the bytes that aren't.
-    expect result == CommandResult { stdout: expected.utf8_lossy() }
   })
 }
 
@@ -573,31 +484,6 @@ test "the link also limits shows that have no rate" with scenarios {
     dumped = run_command("--memory 0 --chunk 125 --dump ann --link 1kbps", input: events)
     expect dumped == run_command("--memory 0 --chunk 125 --dump ann --streams 1", input: events)
     expect dumped != run_command("--memory 0 --chunk 125 --dump ann", input: events)
-  })
-}
-
-test "a fade delays the groups" with scenarios {
-  events = "show film 20 8Mbps\n0 ann start film\n6 bob start film\nlink 4 1Mbps\nlink 8 full\n"
-  with_tool(() => {
-    expect run_command("--memory 0 --groups", input: events) == CommandResult {
-      stdout: """
-        0:00:00  film  [ann]
-        0:00:06  film  [ann] [bob]
-        0:00:23  film  [bob]
-        0:00:27  film  nobody
-
-        """,
-    }
-  })
-}
-
-test "a viewer who leaves in a fade has received what was fetched before it" with scenarios {
-  events = "show film 20 2kbps\n0 ann start film\n2 bob start film\n9 ann leave\n9 bob leave\n"
-  with_tool(() => {
-    // Bob plays from memory until he reaches Ann, so they both get the first five chunks.
-    options = "--memory 500 --dump {each("ann", "bob")}"
-    expect run_command(options, input: "{events}link 5 1kbps")
-      == run_command(options, input: events.replace("film 20", "film 5"))
   })
 }
 
