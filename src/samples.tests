@@ -5,33 +5,39 @@ import ./schedule { Schedule, parse }
 pub fn random_schedule(seed: u64) -> Schedule { parse(random_schedule_text(seed)) }
 
 // Its chunks have 125 to 1,000 bytes.
-pub fn mixed_schedule(seed: u64) -> Schedule { parse(random_schedule_text(seed, true), 300) }
+pub fn mixed_schedule(seed: u64) -> Schedule { parse(random_schedule_text(seed, "kbps"), 300) }
 
 // A mixed schedule whose link fades, often below a show's rate, and may never recover.
 pub fn stormy_schedule(seed: u64) -> Schedule {
-  parse(random_schedule_text(seed, true) + random_weather(seed), 300)
+  parse(random_schedule_text(seed, "kbps") + random_weather(seed, "kbps"), 300)
 }
 
 // Its shows last a few seconds, so events often come just as someone finishes one.
 pub fn short_schedule(seed: u64) -> Schedule { parse(random_schedule_text(seed, longest: 14)) }
 
 // Link lines in no order, some of them with the same time.
-pub fn random_weather(seed: u64) -> Text {
+pub fn random_weather(seed: u64, rate_unit: Str) -> Text {
   var rng = random.new(~seed), text = ""
   for _ in 0..1 + rng.below(8) {
-    rate = if rng.below(5) == 0 { "full" } else { "{1 + rng.below(1 + rng.below(20))}kbps" }
+    rate = if rng.below(5) == 0 { "full" } else { "{1 + rng.below(1 + rng.below(20))}{rate_unit}" }
     text.add("link {3 * rng.below(30)} {rate}\n")
   }
 
   text
 }
 
-// A crowded schedule of short shows, in which viewers keep running into each other.
-pub fn random_schedule_text(seed: u64, has_rates: Bool = false, longest: Int = 50) -> Text {
+// A crowded schedule of short shows, in which viewers keep running into each other. With a
+// unit, such as "kbps", most of the shows have a rate of 1 to 8 of those.
+pub fn random_schedule_text(seed: u64, rate_unit: Str? = none, longest: Int = 50) -> Text {
   var rng = random.new(seed), text = ""
   lengths = List.filled_by(1 + rng.below(3), _ => 1 + rng.below(longest))
   for show, length in lengths {
-    rate = if has_rates { ["", "1kbps", "2kbps", "3kbps", "8kbps"][rng.below(5)] } else { "" }
+    rate = if rate_unit is some(unit) {
+      ["", "1{unit}", "2{unit}", "3{unit}", "8{unit}"][rng.below(5)]
+    } else {
+      ""
+    }
+
     text.add("show s{show} {length} {rate}\n")
   }
 
