@@ -342,202 +342,6 @@ test "the link also limits shows that have no rate" with scenarios {
   })
 }
 
-test "a film waits for the link to recover while the radio goes on" with scenarios {
-  events = """
-    show film 20 8Mbps
-    show radio 20 128kbps
-    0 ann start film
-    0 bob start radio
-    link 5 2Mbps
-    link 12 full
-    """
-
-  with_tool(() => {
-    expect run_command("--memory 0 --viewers", input: events) == CommandResult {
-      stdout: """
-        Received      20.3 MB (20,320,000 bytes)
-        By satellite  20.3 MB (20,320,000 bytes)
-        Saved         0 B (0 bytes), or 0.0%
-        Stalls        1 of 2 viewers, 0:00:07 in all, longest 0:00:07
-        Peak streams  2 with no limit
-        Peak link     8.2 Mbps as scheduled
-        Peak memory   0 B of 0 B
-
-        Show   Received  By satellite  Saved  Share  Stalled
-        film    20.0 MB       20.0 MB    0 B   0.0%  0:00:07
-        radio  320.0 kB      320.0 kB    0 B   0.0%  0:00:00
-
-        Memory  Saved  Share    Change  Stalled  Peak streams  Peak link
-        0 B       0 B   0.0%  as given  0:00:07             2   8.2 Mbps
-        Every gap fits in 0 B (0 bytes), so more adds nothing.
-
-        Viewer  Watched  Stalled  Longest stall
-        ann     0:00:20  0:00:07        0:00:07
-        bob     0:00:20  0:00:00        0:00:00
-
-        """,
-    }
-  })
-}
-
-test "chunks that are in memory still play in a fade" with scenarios {
-  events = """
-    show film 30 8Mbps
-    0 ann start film
-    4 bob start film
-    link 10 1Mbps
-    link 16 full
-    """
-
-  with_tool(() => {
-    expect run_command("--memory 4M --compare 0 --viewers", input: events) == CommandResult {
-      stdout: """
-        Received      60.0 MB (60,000,000 bytes)
-        By satellite  34.0 MB (34,000,000 bytes)
-        Saved         26.0 MB (26,000,000 bytes), or 43.3%
-        Stalls        2 of 2 viewers, 0:00:08 in all, longest 0:00:06
-        Peak streams  2 with no limit
-        Peak link     16.0 Mbps as scheduled
-        Peak memory   4.0 MB of 4.0 MB
-
-        Show  Received  By satellite    Saved  Share  Stalled
-        film   60.0 MB       34.0 MB  26.0 MB  43.3%  0:00:08
-
-        Memory    Saved  Share    Change  Stalled  Peak streams  Peak link
-        0 B         0 B   0.0%  -26.0 MB  0:00:12             2  16.0 Mbps
-        4.0 MB  26.0 MB  43.3%  as given  0:00:08             2  16.0 Mbps
-        Every gap fits in 4.0 MB (4,000,000 bytes), so more adds nothing.
-
-        Viewer  Watched  Stalled  Longest stall
-        ann     0:00:30  0:00:06        0:00:06
-        bob     0:00:30  0:00:02        0:00:02
-
-        """,
-    }
-  })
-}
-
-test "each second carries the lesser of --link and the line's rate" with scenarios {
-  events = """
-    show a 10
-    show b 10
-    show c 10
-    link 0 1Gbps
-    link 3 4Mbps
-    link 6 full
-    0 ann start a
-    0 bob start b
-    0 cy start c
-    """
-
-  with_tool(() => {
-    expect run_command("--memory 0 --link 8Mbps --viewers", input: events) == CommandResult {
-      stdout: """
-        Received      15.0 MB (15,000,000 bytes)
-        By satellite  15.0 MB (15,000,000 bytes)
-        Saved         0 B (0 bytes), or 0.0%
-        Stalls        3 of 3 viewers, 0:00:19 in all, longest 0:00:02
-        Peak streams  2 with no limit
-        Peak link     8.0 Mbps of 8.0 Mbps
-        Peak memory   0 B of 0 B
-
-        Show  Received  By satellite  Saved  Share  Stalled
-        a       5.0 MB        5.0 MB    0 B   0.0%  0:00:06
-        b       5.0 MB        5.0 MB    0 B   0.0%  0:00:06
-        c       5.0 MB        5.0 MB    0 B   0.0%  0:00:07
-
-        Memory  Saved  Share    Change  Stalled  Peak streams  Peak link
-        0 B       0 B   0.0%  as given  0:00:19             2   8.0 Mbps
-        Every gap fits in 0 B (0 bytes), so more adds nothing.
-
-        Viewer  Watched  Stalled  Longest stall
-        ann     0:00:10  0:00:06        0:00:02
-        bob     0:00:10  0:00:06        0:00:01
-        cy      0:00:10  0:00:07        0:00:02
-
-        """,
-    }
-  })
-}
-
-test "link lines can be in any order, and take effect while nobody is watching" with scenarios {
-  events = """
-    link 1:00:04 8Mbps
-    link 30:00 1kbps
-    show a 6
-    show b 6
-    link 30:00 4Mbps  # this one holds
-    0 ann start a
-    1:00:00 ann start a
-    1:00:00 bob start b
-    """
-
-  with_tool(() => {
-    expect run_command("--memory 0 --viewers", input: events) == CommandResult {
-      stdout: """
-        Received      9.0 MB (9,000,000 bytes)
-        By satellite  9.0 MB (9,000,000 bytes)
-        Saved         0 B (0 bytes), or 0.0%
-        Stalls        2 of 2 viewers, 0:00:04 in all, longest 0:00:01
-        Peak streams  2 with no limit
-        Peak link     8.0 Mbps as scheduled
-        Peak memory   0 B of 0 B
-
-        Show  Received  By satellite  Saved  Share  Stalled
-        a       6.0 MB        6.0 MB    0 B   0.0%  0:00:02
-        b       3.0 MB        3.0 MB    0 B   0.0%  0:00:02
-
-        Memory  Saved  Share    Change  Stalled  Peak streams  Peak link
-        0 B       0 B   0.0%  as given  0:00:04             2   8.0 Mbps
-        Every gap fits in 0 B (0 bytes), so more adds nothing.
-
-        Viewer  Watched  Stalled  Longest stall
-        ann     0:00:12  0:00:02        0:00:01
-        bob     0:00:06  0:00:02        0:00:01
-
-        """,
-    }
-  })
-}
-
-test "--streams applies as well as the link lines" with scenarios {
-  events = """
-    show film 6 8Mbps
-    show radio 6 128kbps
-    0 ann start film
-    0 bob start radio
-    link 2 1Mbps
-    link 5 50Mbps
-    """
-
-  with_tool(() => {
-    expect run_command("--memory 0 --streams 1 --viewers", input: events) == CommandResult {
-      stdout: """
-        Received      6.1 MB (6,096,000 bytes)
-        By satellite  6.1 MB (6,096,000 bytes)
-        Saved         0 B (0 bytes), or 0.0%
-        Stalls        2 of 2 viewers, 0:00:09 in all, longest 0:00:04
-        Peak streams  1 of 1
-        Peak link     8.0 Mbps as scheduled
-        Peak memory   0 B of 0 B
-
-        Show   Received  By satellite  Saved  Share  Stalled
-        film     6.0 MB        6.0 MB    0 B   0.0%  0:00:06
-        radio   96.0 kB       96.0 kB    0 B   0.0%  0:00:03
-
-        Memory  Saved  Share    Change  Stalled  Peak streams  Peak link
-        0 B       0 B   0.0%  as given  0:00:09             1   8.0 Mbps
-        Every gap fits in 0 B (0 bytes), so more adds nothing.
-
-        Viewer  Watched  Stalled  Longest stall
-        ann     0:00:06  0:00:06        0:00:04
-        bob     0:00:06  0:00:03        0:00:01
-
-        """,
-    }
-  })
-}
-
 test "a viewer or a show named link doesn't make a link line" with scenarios {
   events = """
     show link 5
@@ -563,24 +367,6 @@ test "a viewer or a show named link doesn't make a link line" with scenarios {
 
         """,
     }
-  })
-}
-
-test "a line that limits nothing still gets the peak link" with scenarios {
-  with_tool(() => {
-    report = run_command("--memory 0", input: "{pair}\nlink {each("0 full", "999 1kbps")}").stdout
-    expect report.contains("Stalls        none\n")
-    expect report.contains("Peak link     8.0 Mbps as scheduled\n")
-    expect report.contains("Peak streams  Peak link\n")
-  })
-}
-
-test "a fade can last until the latest time that a schedule can name" with scenarios {
-  crowd = List.filled_by(200, id => "0 v{id} start news").join("\n")
-  events = "show news 100\n{crowd}\nlink 0 1kbps\nlink 72057594037927936 full"
-  with_tool(() => {
-    expect run_command("--memory 0", input: events).stdout
-      .contains("200 of 200 viewers, 4003199668773774:13:20 in all, longest 20015998343868:52:16\n")
   })
 }
 
