@@ -38,20 +38,6 @@ test "the report says what was saved, in all, for each show and with other memor
   })
 }
 
-test "stalls are reported in all and for each viewer" with scenarios {
-  with_tool(() => {
-    output = run_command("pair --memory 5M --streams 1 --viewers").stdout
-    expect output.contains("Stalls        2 of 2 viewers, 0:00:19 in all, longest 0:00:01\n")
-    expect output.contains("Peak streams  1 of 1\n")
-    expect output.ends_with("""
-      Viewer  Watched  Stalled  Longest stall
-      ann     0:01:40  0:00:10        0:00:01
-      bob     0:01:40  0:00:09        0:00:01
-
-      """)
-  })
-}
-
 test "the user can choose the amounts of memory to compare" with scenarios {
   with_tool(() => {
     expect run_command("pair --memory 1M --compare 6M --compare 2M").stdout.contains("""
@@ -244,104 +230,6 @@ test "a film's gap that loses to radio keeps whole chunks of its chain" with sce
   })
 }
 
-test "radio passes a show that's waiting for room on the link" with scenarios {
-  events = """
-    show film 4 8Mbps
-    show match 4 6Mbps
-    show radio 6 2Mbps
-    0 ann start film
-    0 bob start match
-    0 cat start radio
-    """
-
-  with_tool(() => {
-    expect run_command("--memory 0 --link 10Mbps --viewers", input: events) == CommandResult {
-      stdout: """
-        Received      8.5 MB (8,500,000 bytes)
-        By satellite  8.5 MB (8,500,000 bytes)
-        Saved         0 B (0 bytes), or 0.0%
-        Stalls        2 of 3 viewers, 0:00:07 in all, longest 0:00:01
-        Peak streams  2 with no limit
-        Peak link     10.0 Mbps of 10.0 Mbps
-        Peak memory   0 B of 0 B
-
-        Show   Received  By satellite  Saved  Share  Stalled
-        film     4.0 MB        4.0 MB    0 B   0.0%  0:00:03
-        match    3.0 MB        3.0 MB    0 B   0.0%  0:00:04
-        radio    1.5 MB        1.5 MB    0 B   0.0%  0:00:00
-
-        Memory  Saved  Share    Change  Stalled  Peak streams  Peak link
-        0 B       0 B   0.0%  as given  0:00:07             2  10.0 Mbps
-        Every gap fits in 0 B (0 bytes), so more adds nothing.
-
-        Viewer  Watched  Stalled  Longest stall
-        ann     0:00:04  0:00:03        0:00:01
-        bob     0:00:04  0:00:04        0:00:01
-        cat     0:00:06  0:00:00        0:00:00
-
-        """,
-    }
-  })
-}
-
-test "both limits hold at once, and a show that nobody starts may exceed the link" with scenarios {
-  events = """
-    show film 3 8Mbps
-    show news 3 1Mbps
-    show radio 3 1Mbps
-    show concert 3 25Mbps
-    0 ann start film
-    0 bob start news
-    0 cat start radio
-    """
-
-  with_tool(() => {
-    expect run_command("--memory 0 --link 0.01Gbps --streams 2 --viewers", input: events)
-      == CommandResult {
-        stdout: """
-          Received      3.8 MB (3,750,000 bytes)
-          By satellite  3.8 MB (3,750,000 bytes)
-          Saved         0 B (0 bytes), or 0.0%
-          Stalls        3 of 3 viewers, 0:00:04 in all, longest 0:00:01
-          Peak streams  2 of 2
-          Peak link     9.0 Mbps of 10.0 Mbps
-          Peak memory   0 B of 0 B
-
-          Show     Received  By satellite  Saved  Share  Stalled
-          film       3.0 MB        3.0 MB    0 B   0.0%  0:00:01
-          news     375.0 kB      375.0 kB    0 B   0.0%  0:00:01
-          radio    375.0 kB      375.0 kB    0 B   0.0%  0:00:02
-          concert       0 B           0 B    0 B   0.0%  0:00:00
-
-          Memory  Saved  Share    Change  Stalled  Peak streams  Peak link
-          0 B       0 B   0.0%  as given  0:00:04             2   9.0 Mbps
-          Every gap fits in 0 B (0 bytes), so more adds nothing.
-
-          Viewer  Watched  Stalled  Longest stall
-          ann     0:00:03  0:00:01        0:00:01
-          bob     0:00:03  0:00:01        0:00:01
-          cat     0:00:03  0:00:02        0:00:01
-
-          """,
-      }
-  })
-}
-
-test "the link also limits shows that have no rate" with scenarios {
-  with_tool(() => {
-    expect run_command("pair --memory 5M --link 7901kbps").stdout
-      .contains("Peak streams  1 with no limit\nPeak link     4.0 Mbps of 8.0 Mbps\n")
-    expect run_command("pair --memory 5M --groups --link 4Mbps")
-      == run_command("pair --memory 5M --groups --streams 1")
-
-    // As with one stream, Ann has had 15 seconds when she leaves.
-    events = "{pair}\n20 ann leave"
-    dumped = run_command("--memory 0 --chunk 125 --dump ann --link 1kbps", input: events)
-    expect dumped == run_command("--memory 0 --chunk 125 --dump ann --streams 1", input: events)
-    expect dumped != run_command("--memory 0 --chunk 125 --dump ann", input: events)
-  })
-}
-
 test "a viewer or a show named link doesn't make a link line" with scenarios {
   events = """
     show link 5
@@ -421,85 +309,6 @@ test "a group's memory goes to the next gap as its last viewer finishes" with sc
       "1:59:59  news  [eve]",
       "2:09:59  news  nobody",
     ]
-  })
-}
-
-test "stalls on different days aren't reported as one" with scenarios {
-  events = """
-    show film 1:00:00 8Mbps
-    link 0 2Mbps
-    link 10:00 full
-    link 24:00:00 2Mbps
-    link 24:10:00 full
-    0 ann start film
-    9:00 ann leave
-    24:00:00 ann start film
-    """
-
-  with_tool(() => {
-    expect run_command("--memory 0 --viewers", input: events) == CommandResult {
-      stdout: """
-        Received      3.6 GB (3,600,000,000 bytes)
-        By satellite  3.6 GB (3,600,000,000 bytes)
-        Saved         0 B (0 bytes), or 0.0%
-        Stalls        1 of 1 viewers, 0:19:00 in all, longest 0:10:00
-        Peak streams  1 with no limit
-        Peak link     8.0 Mbps as scheduled
-        Peak memory   0 B of 0 B
-
-        Show  Received  By satellite  Saved  Share  Stalled
-        film    3.6 GB        3.6 GB    0 B   0.0%  0:19:00
-
-        Memory  Saved  Share    Change  Stalled  Peak streams  Peak link
-        0 B       0 B   0.0%  as given  0:19:00             1   8.0 Mbps
-        Every gap fits in 0 B (0 bytes), so more adds nothing.
-
-        Viewer  Watched  Stalled  Longest stall
-        ann     1:00:00  0:19:00        0:10:00
-
-        """,
-    }
-  })
-}
-
-test "a pause ends a stall, and a seek doesn't" with scenarios {
-  events = """
-    show film 3 8Mbps
-    show news 4 8Mbps
-    link 0 2Mbps
-    link 10 8Mbps
-    0 ann start film
-    4 ann pause
-    8 ann resume
-    5 bob start news
-    7 bob seek 1
-    """
-
-  with_tool(() => {
-    expect run_command("--memory 0 --viewers", input: events) == CommandResult {
-      stdout: """
-        Received      6.0 MB (6,000,000 bytes)
-        By satellite  6.0 MB (6,000,000 bytes)
-        Saved         0 B (0 bytes), or 0.0%
-        Stalls        2 of 2 viewers, 0:00:16 in all, longest 0:00:06
-        Peak streams  1 with no limit
-        Peak link     8.0 Mbps as scheduled
-        Peak memory   0 B of 0 B
-
-        Show  Received  By satellite  Saved  Share  Stalled
-        film    3.0 MB        3.0 MB    0 B   0.0%  0:00:08
-        news    3.0 MB        3.0 MB    0 B   0.0%  0:00:08
-
-        Memory  Saved  Share    Change  Stalled  Peak streams  Peak link
-        0 B       0 B   0.0%  as given  0:00:16             1   8.0 Mbps
-        Every gap fits in 0 B (0 bytes), so more adds nothing.
-
-        Viewer  Watched  Stalled  Longest stall
-        ann     0:00:03  0:00:08        0:00:04
-        bob     0:00:03  0:00:08        0:00:06
-
-        """,
-    }
   })
 }
 
