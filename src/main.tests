@@ -1,6 +1,6 @@
 // Runs the real main on a simulated machine. The tests here are of how it reads a schedule, and
 // those of everything else are in command/, with a file for each subject.
-import server/scenarios { run_command }
+import server/scenarios { run_command, write_file }
 import ./command/figures { cell, report_of, saved_report, summary }
 
 pub const pair = """
@@ -42,5 +42,15 @@ test "a comment ends at a bare CR" with scenarios {
     report = report_of("--memory 0", input)
     expect cell(report, "film", "Received") == "5.0 MB"
     expect report == saved_report("bare_cr")
+  })
+}
+
+test "a comment can start inside a word, and --link is shown rounded up" with scenarios {
+  with_tool(() => {
+    write_file("ship/day.txt", "show talk 20 1Mbps#live\n0 ann start talk#2\n0 bob start talk 10\n")
+    report = report_of("ship/day.txt --memory 1MiB --link 1.544Mbps --compare 0 --viewers", "")
+    expect cell(report, "ann", "Watched") == "0:00:20"
+    expect summary(report, "Peak link") == "1.0 Mbps of 1.6 Mbps"
+    expect report == saved_report("comments_in_words")
   })
 }

@@ -52,3 +52,25 @@ test "a viewer who leaves in a fade has received what was fetched before it" wit
       == run_command(options, input: events.replace("film 20", "film 5"))
   })
 }
+
+test "a dump follows its viewer through a seek and a change of show" with scenarios {
+  events = """
+    show news 9
+    show film 9
+    0 ann start film
+    1 bob start film
+    3 bob seek 7
+    4 bob start news 8
+    """
+
+  var expected = List<u8>()
+  for (show, position) in [(1, 0), (1, 1), (1, 7), (0, 8)] {
+    expected.put_le64(u64(show))
+    expected.put_le64(u64(position))
+  }
+
+  with_tool(() => {
+    expect run_command("--memory 32 --chunk 16 --dump bob", input: events)
+      == CommandResult { stdout: expected.utf8_lossy() }
+  })
+}

@@ -65,3 +65,41 @@ test "groups are followed past the latest time that a schedule can name" with sc
     }
   })
 }
+
+test "a viewer who switches shows changes groups, and can seek back from the end" with scenarios {
+  events = """
+    show news 2:00
+    show film 30
+    0 ann start news
+    5 bob start news
+    12 cat start news
+    20 cat pause
+    40 cat resume
+    50 cat seek 48
+    1:00 ann start film
+    1:10 bob leave
+    1:40 ann seek 25
+    """
+
+  with_tool(() => {
+    expect run_command("--memory 10M --groups", input: events) == CommandResult {
+      stdout: """
+        0:00:00  news  [ann]
+        0:00:05  news  [ann bob]
+        0:00:12  news  [ann bob cat]
+        0:00:20  news  [ann bob cat(paused)]
+        0:00:28  news  [ann bob] [cat(paused)]
+        0:00:40  news  [ann bob] [cat]
+        0:00:50  news  [ann cat bob]
+        0:01:00  news  [cat bob]
+        0:01:00  film  [ann]
+        0:01:10  news  [cat]
+        0:01:29  film  nobody
+        0:01:40  film  [ann]
+        0:01:44  film  nobody
+        0:02:01  news  nobody
+
+        """,
+    }
+  })
+}

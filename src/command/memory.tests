@@ -109,3 +109,14 @@ test "a group's memory goes to the next gap as its last viewer finishes" with sc
     ]
   })
 }
+
+test "the last chunk isn't kept for a follower who seeks far back as it's played" with scenarios {
+  events = "show film 40\n0 ann start film\n3 bob start film\n39 bob seek 10\n"
+  with_tool(() => {
+    report = report_of("--memory 2M --compare 0", events)
+
+    // Bob has had 33 chunks from memory, and later gets the three that were kept before the last.
+    expect cell(report, "film", "Saved") == "18.0 MB"
+    expect report == saved_report("seek_back")
+  })
+}

@@ -1,6 +1,7 @@
 // The runs that are refused, in the order in which NOTES.md gives the errors.
 import server/scenarios { CommandResult, run_command }
 import ../main { pair, with_tool }
+import ./figures { report_of, saved_report, summary }
 
 fn refused(message: Str) -> CommandResult {
   CommandResult { exit_code: 2, stderr: "shipstream: {message}\n" }
@@ -32,6 +33,14 @@ test "a schedule that can't be read is refused" with scenarios {
     expect run_command("x --memory 0") == refused("\"x\": no such file or folder")
     expect run_command("--memory 0", input: "\n0 ann pause")
       == refused("line 2: the viewer isn't watching a show at this time")
+  })
+}
+
+test "an event is judged at its time, and not where its line is" with scenarios {
+  events = "show film 20\n0 ann start film\n9 ann seek 3\n5 ann leave\n"
+  with_tool(() => {
+    expect run_command("--memory 1M", input: events)
+      == refused("line 3: the viewer isn't watching a show at this time")
   })
 }
 
@@ -192,5 +201,42 @@ test "a viewer can finish from memory in such a fade, but not in a trial with no
       "line 4: the link never recovers enough for film, so bob would stall for ever "
         + "in the trial with 0 B of memory"
     )
+  })
+}
+
+test "comparing just the given memory gets round a trial's refusal" with scenarios {
+  events = "show film 1:00 8Mbps\n0 ann start film\n5 bob start film\nlink 1:00 2Mbps\n"
+  with_tool(() => {
+    expect run_command("--memory 5M", input: events) == refused(
+      "line 4: the link never recovers enough for film, so bob would stall for ever "
+        + "in the trial with 0 B of memory"
+    )
+
+    report = report_of("--memory 5M --compare 5M", events)
+    expect summary(report, "Stalls") == "none"
+    expect report == saved_report("fade_outlasted")
+  })
+}
+
+test "of several errors, only the first in NOTES.md's order is given" with scenarios {
+  events = "show opera 9 9Gbps\n0 ann start opera\nlink 2 1kbps\n"
+  (options, last_line, expected) = each(
+    (
+      "--dump ann --link 1Gbps",
+      "link 5",
+      refused("line 4: expected link TIME RATE or link TIME full"),
+    ),
+    ("--dump ann --link 1Gbps", "", too_large_to_dump("opera")),
+    ("--dump zoe --link 1Gbps", "", refused("the show opera has a higher rate than --link")),
+    (
+      "--dump zoe",
+      "",
+      refused("line 3: the link never recovers enough for opera, so ann would stall for ever"),
+    ),
+    ("--dump zoe", "link 5 full", refused("the schedule has no viewer zoe")),
+  )
+
+  with_tool(() => {
+    expect run_command("--memory 0 {options}", input: events + last_line) == expected
   })
 }
