@@ -1,7 +1,8 @@
 // Measures the benefit of adding memory, by playing the same schedule with other amounts of it.
 import parallel
+import ./outcome { Outcome }
 import ./schedule { Schedule, max_total }
-import ./simulation { Outcome, Setup, simulate_all }
+import ./simulation { Setup, simulate_all }
 
 const unlimited: Size = max_total
 
@@ -25,7 +26,7 @@ pub fn compare(schedule: Schedule, setup: Setup, other_amounts: [Int]) -> Compar
   })
 
   // No gap was turned down in the unlimited trial, and none would be with what it reserved.
-  enough = trials[0].outcome.peak_reserved
+  enough = trials[0].outcome.peaks.reserved
   trials[0].memory = enough
   given = copy trials[1]
   trials.sort_by(trial => trial.memory)

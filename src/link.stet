@@ -4,7 +4,8 @@ part proofs/link
 import splitmix
 import ./lane { Lane, Place }
 import ./schedule { Weight }
-import ./viewer { Viewer, Wait }
+import ./stalls { StalledSeconds }
+import ./viewer { Viewer }
 
 // The viewers at one stop, who need a chunk that isn't in memory. `weight` is its size in units.
 // `waited` and `stalled` are the worst among them: the seconds stalled since their last chunk, and
@@ -13,8 +14,8 @@ pub data Request {
   place: Place,
   weight: Weight,
   viewer_count: Size,
-  waited: Wait = 0,
-  stalled: Wait = 0,
+  waited: StalledSeconds = 0,
+  stalled: StalledSeconds = 0,
 }
 
 // Whether every stop that needs a stream has a request, and no other has.
@@ -67,10 +68,10 @@ pub fn gather(edit requests: List<Request>, lanes: [Lane]) {
 // The longest that anyone in the party has been waiting for their next chunk.
 pub spec fn longest_wait(party: [Size], viewers: [Viewer]) -> Int {
   claim result >= 0
-  claim every id in party { id >= viewers.size or viewers[id].waited <= result }
+  claim every id in party { id >= viewers.size or viewers[id].stalls.wait <= result }
 
   id = party.last() else return 0
-  max(longest_wait(party[..party.size - 1], viewers), viewers.get(id)?.waited else 0)
+  max(longest_wait(party[..party.size - 1], viewers), viewers.get(id)?.stalls.wait else 0)
 }
 
 // The longest wait goes first, so nobody waits for ever. After that a stream goes where it spares

@@ -7,10 +7,11 @@ import system
 import ./benefit
 import ./content
 import ./group_log
+import ./outcome { Outcome }
 import ./rate { Rate }
 import ./report { Report }
 import ./schedule { Schedule }
-import ./simulation { Outcome, Setup, Simulation, Streams, simulate_all }
+import ./simulation { Setup, Simulation, Streams, simulate_all }
 import ./slots { StoredBytes, max_stored_bytes }
 
 // Simulates passengers sharing satellite streams through a fixed amount of buffer memory.

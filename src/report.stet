@@ -1,9 +1,10 @@
 // Turns the outcome of a simulation into text.
 import unicode
 import ./benefit { Comparison }
+import ./outcome { Outcome, ShowTotals }
 import ./rate { mbps_text }
 import ./schedule { Schedule, time_text }
-import ./simulation { Outcome, Setup, ShowTotals }
+import ./simulation { Setup }
 
 pub data Report { schedule: read Schedule, has_peak_link: Bool }
 
@@ -51,7 +52,7 @@ pub fn Report.summary(self, setup: Setup, outcome: Outcome) -> Text {
     ["By satellite", exact_size(traffic.fetched)],
     ["Saved", "{exact_size(traffic.saved())}, or {traffic.share_saved()}"],
     ["Stalls", stalls],
-    ["Peak streams", "{outcome.peak_streams.with_commas()} {limit}"],
+    ["Peak streams", "{outcome.peaks.streams.with_commas()} {limit}"],
   ]
 
   if @has_peak_link {
@@ -63,7 +64,7 @@ pub fn Report.summary(self, setup: Setup, outcome: Outcome) -> Text {
     rows.push(["Peak link", "{@peak_link(outcome)} {link_limit}"])
   }
 
-  rows.push(["Peak memory", "{@size(outcome.peak_held)} of {@size(setup.memory)}"])
+  rows.push(["Peak memory", "{@size(outcome.peaks.held)} of {@size(setup.memory)}"])
   unicode.format_table(rows, [])
 }
 
@@ -102,7 +103,7 @@ pub fn Report.by_memory(self, comparison: Comparison) -> Text {
         "{if change < 0 { "-" } else { "+" }}{size_text(change.abs())}"
       },
       time_text(totals.stalled),
-      trial.outcome.peak_streams.with_commas(),
+      trial.outcome.peaks.streams.with_commas(),
     ]
 
     if @has_peak_link { row.push(@peak_link(trial.outcome)) }
@@ -145,7 +146,7 @@ fn Report.in_bytes(self, units: Int) -> i128 { i128(units) * @schedule.unit_byte
 
 pub fn Report.size(self, units: Int) -> Text { size_text(@in_bytes(units)) }
 
-fn Report.peak_link(self, outcome: Outcome) -> Text { mbps_text(@in_bytes(outcome.peak_load)) }
+fn Report.peak_link(self, outcome: Outcome) -> Text { mbps_text(@in_bytes(outcome.peaks.load)) }
 
 fn exact_size(bytes: i128) -> Text { "{size_text(bytes)} ({bytes.text().with_commas()} bytes)" }
 

@@ -4,12 +4,14 @@ import ./content
 import ./gaps { Ranking }
 import ./lane { Group, Lane, Place, are_sound }
 import ./link { Request, longest_wait }
+import ./outcome { Outcome, Peaks, ShowTotals, Stranded }
 import ./planner { Planner, held_in }
 import ./pool { Pool }
 import ./rate { Rate }
 import ./schedule { Event, Schedule, Seconds }
 import ./slots { Sizes, StoredBytes }
-import ./viewer { Viewer, Wait }
+import ./stalls { StalledSeconds }
+import ./viewer { Viewer }
 
 pub data Setup {
   memory: Size,              // In the schedule's units.
@@ -22,61 +24,25 @@ pub data Setup {
 
 pub type Streams = Int where it >= 1
 
-// These count chunks, each of which is a second of viewing.
-pub data ShowTotals { delivered: Size = 0, fetched: Size = 0, stalled: i128 = 0 }
-pub data ViewerTotals { played: Size = 0, stalled: Wait = 0, longest_stall: Wait = 0 }
-
-// The seconds in a row that a viewer stalled, from `start` to just before `end`. Unlike their wait,
-// which only a chunk ends, it's ended by any second in which they don't stall.
-data Stall { start: Int = 0, end: Int = 0 }
-
-// A viewer who would stall for ever, since the link never again has room for their show's chunk.
-pub data Stranded { viewer: Size, show: Size }
-
-// The peaks of memory, and the load on the link in its busiest second, are in units.
-pub data Outcome {
-  shows: List<ShowTotals>,
-  viewers: List<ViewerTotals>,
-  peak_held: Size = 0,
-  peak_reserved: Size = 0,
-  peak_streams: Size = 0,
-  peak_load: Size = 0,
-  stranded: Stranded? = none,  // If there is one, the run was cut short.
-}
-
-fn Outcome.new(schedule: Schedule) -> Outcome {
-  Outcome {
-    shows: List.filled(schedule.shows.size, ShowTotals {}),
-    viewers: List.filled(schedule.viewers.size, ViewerTotals {}),
-  }
-}
-
-pub fn Outcome.totals(self) -> ShowTotals {
-  ShowTotals {
-    delivered: @shows.sum(show => show.delivered),
-    fetched: @shows.sum(show => show.fetched),
-    stalled: @shows.sum(show => show.stalled),
-  }
-}
-
 pub type Simulation {
   schedule: read Schedule,
   setup: Setup,
   next_event: Size = 0,
   now: Int = 0,
   viewers: List<Viewer>,
-  latest_stalls: List<Stall>,  // By viewer.
   playing_count: Size = 0,
   standstill_end: Seconds? = none,  // If everyone is stalled, and will stay so until this time.
   lanes: List<Lane> = [],  // Only the shows that are being watched, in the schedule's order.
   pool: Pool,
   requests: List<Request> = [],
   planner: Planner,
-  pub readonly outcome: Outcome,
+  show_totals: List<ShowTotals>,
+  peaks: Peaks = Peaks {},
+  stranded: Stranded? = none,
 }
   // The chains have the right chunks, and every slot that's in use is in one of them.
   claim are_sound(@lanes, @pool)
-  claim @outcome.peak_held <= @outcome.peak_reserved <= @setup.memory
+  claim @peaks.held <= @peaks.reserved <= @setup.memory
   // Nobody plays in a lane at any show or position but their own.
   claim every lane in @lanes { lane.agrees_with(@viewers) }
   claim every lane in @lanes { is_declared(lane, @schedule) }
@@ -107,10 +73,9 @@ pub fn Simulation.new(schedule: Schedule, setup: Setup) -> Simulation {
     schedule,
     setup,
     viewers: List.filled(schedule.viewers.size, Viewer.new()),
-    latest_stalls: List.filled(schedule.viewers.size, Stall {}),
     pool: Pool.new(slots, sizes),
     planner: Planner.new(setup.ranking),
-    outcome: Outcome.new(schedule),
+    show_totals: List.filled(schedule.shows.size, ShowTotals {}),
   }
 }
 
@@ -120,11 +85,19 @@ pub fn simulate_all(schedule: Schedule, setup: Setup) -> Outcome {
     _ = simulation.step((_, _) => {})
   }
 
-  simulation.outcome
+  simulation.outcome()
+}
+
+// The figures so far.
+fn Simulation.outcome(self) -> Outcome {
+  claim result.peaks.held <= result.peaks.reserved <= @setup.memory
+
+  viewers = @viewers.map(viewer => viewer.totals())
+  Outcome { shows: @show_totals, viewers, peaks: @peaks, stranded: @stranded }
 }
 
 pub fn Simulation.is_over(self) -> Bool {
-  (@playing_count == 0 and @next_event == @schedule.events.size) or @outcome.stranded is not none
+  (@playing_count == 0 and @next_event == @schedule.events.size) or @stranded is not none
 }
 
 // Plays the next second in which anything happens, and returns its time. `receive` is given each
@@ -149,7 +122,7 @@ pub fn Simulation.step(edit self, receive: fn(Size, [u8])) -> Int {
   // If nobody moved and no chunk was released, each second is like this one until the next change.
   if is_all_stalled and @pool.slots_in_use() == chunks_before {
     @standstill_end = @next_change()
-    if @standstill_end is none { @outcome.stranded = @first_stranded() }
+    if @standstill_end is none { @stranded = @first_stranded() }
   }
 
   @now += 1
@@ -285,8 +258,8 @@ fn Simulation.share_link(edit self) {
     for counted, id in party {
       invariant request.waited == longest_wait(party[..counted], @viewers)
 
-      request.waited = max(request.waited, @viewers[id].waited)
-      request.stalled = max(request.stalled, @outcome.viewers[id].stalled)
+      request.waited = max(request.waited, @viewers[id].stalls.wait)
+      request.stalled = max(request.stalled, @viewers[id].stalls.total)
     }
   }
 
@@ -341,18 +314,11 @@ fn Simulation.stall(edit self, place: Place) {
 }
 
 // Counts this many seconds, starting with the one that's being played.
-fn Simulation.count_stall(edit self, place: Place, seconds: Wait) {
+fn Simulation.count_stall(edit self, place: Place, seconds: StalledSeconds) {
   lane = @lanes[place.lane]
-  for id in lane.playing_at(place.stop) {
-    @viewers[id].stall(seconds)
-    edit latest = @latest_stalls[id]
-    if latest.end != @now { latest.start = @now }
-    latest.end = @now + seconds
-    edit totals = @outcome.viewers[id]
-    totals.stalled += seconds
-    totals.longest_stall = max(totals.longest_stall, latest.end - latest.start)
-    @outcome.shows[lane.show].stalled += seconds
-  }
+  party = lane.playing_at(place.stop)
+  for id in party { @viewers[id].stall(@now, seconds) }
+  @show_totals[lane.show].stalled += i128(seconds) * party.size
 }
 
 fn Simulation.play(edit self, receive: fn(Size, [u8])) {
@@ -365,12 +331,11 @@ fn Simulation.play(edit self, receive: fn(Size, [u8])) {
     invariant every each in @lanes { each.agrees_with(@viewers) }
     invariant every each in @lanes { is_declared(each, @schedule) }
 
-    edit totals = @outcome.shows[lane.show]
+    edit totals = @show_totals[lane.show]
     is_group_finishing = lane.is_group_finishing()
     second = lane.play(edit @pool, edit @viewers, (id, chunk) => {
       receive(id, chunk)
       totals.delivered += 1
-      @outcome.viewers[id].played += 1
     })
 
     if is_group_finishing { lane.release_ending(edit @pool) }
@@ -383,8 +348,8 @@ fn Simulation.play(edit self, receive: fn(Size, [u8])) {
   if @setup.streams is some(limit) and streams > limit { panic("the link was overloaded") }
   if @link_room() is some(room) and load > room { panic("the link carried too many bytes") }
   @lanes.retain(lane => not lane.is_empty())
-  @outcome.peak_streams = max(@outcome.peak_streams, streams)
-  @outcome.peak_load = max(@outcome.peak_load, load)
+  @peaks.streams = max(@peaks.streams, streams)
+  @peaks.load = max(@peaks.load, load)
 }
 
 fn Simulation.share_memory(edit self) {
@@ -393,6 +358,6 @@ fn Simulation.share_memory(edit self) {
     panic("a chunk was kept outside the reserved gaps")
   }
 
-  @outcome.peak_held = max(@outcome.peak_held, usage.held)
-  @outcome.peak_reserved = max(@outcome.peak_reserved, usage.reserved)
+  @peaks.held = max(@peaks.held, usage.held)
+  @peaks.reserved = max(@peaks.reserved, usage.reserved)
 }

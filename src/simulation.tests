@@ -1,5 +1,6 @@
 import ./lane { bridged_chunks, held_chunks, reserved_chunks }
 import ./model { Chunk, Model, bytes_of }
+import ./outcome { ViewerTotals }
 import ./panics { panic_of }
 import ./pool { Chain, stored_bytes }
 import ./samples { mixed_schedule, random_schedule, short_schedule, stormy_schedule }
@@ -26,10 +27,7 @@ test "a gap is bridged if all of it fits, and holds no more than its length" {
   expect outcome_of(pair, each(10, 1 << 56)) == Outcome {
     shows: [ShowTotals { delivered: 200, fetched: 110 }, ShowTotals {}],
     viewers: [ViewerTotals { played: 100 }, ViewerTotals { played: 100 }],
-    peak_held: 10,
-    peak_reserved: 10,
-    peak_streams: 2,
-    peak_load: 2,
+    peaks: Peaks { held: 10, reserved: 10, streams: 2, load: 2 },
   }
 }
 
@@ -299,7 +297,7 @@ fn expect_same_as_model(schedule: Schedule, setup: Setup) {
     expect simulation.held() == model.held.keys().sorted()
     expect simulation.reserved() == model.reserved.keys().sorted()
     expect simulation.bridged() == model.bridged
-    expect simulation.outcome == expected
+    expect simulation.outcome() == expected
     expect_no_harm(schedule, model, time)
     expect_nothing_kept_in_vain(simulation)
     groups = simulation.groups_by_show()
@@ -332,6 +330,13 @@ fn stranded_in(schedule: Schedule, take model: Model, end: Int) -> Stranded? {
   Stranded { viewer, show: model.people[viewer].show }
 }
 
+fn Outcome.new(schedule: Schedule) -> Outcome {
+  Outcome {
+    shows: List.filled(schedule.shows.size, ShowTotals {}),
+    viewers: List.filled(schedule.viewers.size, ViewerTotals {}),
+  }
+}
+
 fn Outcome.count_second(edit self, schedule: Schedule, model: Model) {
   for (viewer, (show, _)) in model.deliveries {
     @shows[show].delivered += 1
@@ -346,11 +351,11 @@ fn Outcome.count_second(edit self, schedule: Schedule, model: Model) {
   }
 
   for (show, _) in model.fetched { @shows[show].fetched += 1 }
-  @peak_held = max(@peak_held, bytes_of(schedule, model.held.keys()) / schedule.unit_bytes)
-  @peak_reserved =
-    max(@peak_reserved, bytes_of(schedule, model.reserved.keys()) / schedule.unit_bytes)
-  @peak_streams = max(@peak_streams, model.fetched.size)
-  @peak_load = max(@peak_load, bytes_of(schedule, model.fetched) / schedule.unit_bytes)
+  @peaks.held = max(@peaks.held, bytes_of(schedule, model.held.keys()) / schedule.unit_bytes)
+  @peaks.reserved =
+    max(@peaks.reserved, bytes_of(schedule, model.reserved.keys()) / schedule.unit_bytes)
+  @peaks.streams = max(@peaks.streams, model.fetched.size)
+  @peaks.load = max(@peaks.load, bytes_of(schedule, model.fetched) / schedule.unit_bytes)
 }
 
 // These don't depend on how gaps or streams are chosen.
@@ -446,7 +451,7 @@ test "viewers who are too far apart to be a group never have a chunk kept" (
     events.add("; {time} v{id} start news")
   }
 
-  expect outcome_of(events, memory % 40).peak_held == 0
+  expect outcome_of(events, memory % 40).peaks.held == 0
 }
 
 test "every second agrees with the plain model" (seed: u64, memory: u8, streams: u8) {
@@ -551,7 +556,7 @@ test "stalls are short, come only on a full link, and are all reported" (
   var waits = List<Size>.filled(schedule.viewers.size, 0)
   var stalled_seconds = Set<(Int, Int)>()  // By viewer and time.
   while not simulation.is_over() {
-    fetched_before = simulation.outcome.totals().fetched
+    fetched_before = simulation.outcome().totals().fetched
     var served = Set<Int>()
     time = simulation.step((id, _) => served.add(id))
     for id, viewer in simulation.viewers {
@@ -566,12 +571,12 @@ test "stalls are short, come only on a full link, and are all reported" (
         while stalled_seconds.has((id, time - in_a_row)) { in_a_row += 1 }
         seen[id].longest_stall = max(seen[id].longest_stall, in_a_row)
         expect waits[id] < schedule.viewers.size
-        expect simulation.outcome.totals().fetched - fetched_before == setup.streams
+        expect simulation.outcome().totals().fetched - fetched_before == setup.streams
       }
     }
   }
 
-  expect simulation.outcome.viewers == seen
+  expect simulation.outcome().viewers == seen
 }
 
 // The same, for a link that's only a little faster than the heaviest show.
@@ -586,10 +591,10 @@ test "stalls are short, and come only when the link has too little room" (
   setup = Setup { memory: schedule.in_units(memory % 5000), link: rate_of("{kbps}kbps") }
   var simulation = Simulation.new(schedule, setup), waits = List.filled(schedule.viewers.size, 0)
   while not simulation.is_over() {
-    before = copy simulation.outcome.shows
+    before = simulation.outcome().shows
     var served = Set<Int>(), left = kbps * 125
     _ = simulation.step((id, _) => served.add(id))
-    for show, totals in simulation.outcome.shows {
+    for show, totals in simulation.outcome().shows {
       left -= (totals.fetched - before[show].fetched) * schedule.shows[show].chunk_bytes
     }
 
