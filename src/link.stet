@@ -14,8 +14,8 @@ pub data Request {
   place: Place,
   weight: Weight,
   viewer_count: Size,
-  waited: StalledSeconds = 0,
-  stalled: StalledSeconds = 0,
+  waited: StalledSeconds,
+  stalled: StalledSeconds,
 }
 
 // Whether every stop that needs a stream has a request, and no other has.
@@ -37,13 +37,32 @@ pub spec fn Request.is_needed(self, lanes: [Lane]) -> Bool {
     and lanes[@place.lane].weight == @weight
 }
 
-// Replaces the requests with this second's. Their waits are left at 0, since they seldom matter.
-pub fn gather(edit requests: List<Request>, lanes: [Lane]) {
-  claim are_all_requests(requests, lanes) and every request in requests { request.waited == 0 }
+// The streams and the units that it would take to serve everyone this second.
+pub data Demand { streams: Size = 0, load: Int = 0 }
+
+// This is much quicker than gathering the requests, which only a crowded link needs.
+pub fn demand_of(lanes: [Lane]) -> Demand {
+  var demand = Demand {}
+  for lane in lanes {
+    var streams: Size = 0
+    for stop in 0..lane.stop_count() { streams += Int(lane.needs_stream(stop)) }
+    demand.streams += streams
+    demand.load += streams * lane.weight
+  }
+
+  demand
+}
+
+// Replaces the requests with this second's.
+pub fn gather(edit requests: List<Request>, lanes: [Lane], viewers: [Viewer]) {
+  claim are_all_requests(requests, lanes)
+  claim every request in requests { request.has_its_wait(lanes, viewers) }
 
   requests.clear()
   for index, lane in lanes {
-    invariant every request in requests { request.is_needed(lanes) and request.waited == 0 }
+    invariant every request in requests {
+      request.is_needed(lanes) and request.has_its_wait(lanes, viewers)
+    }
 
     for stop in 0..lane.stop_count() {
       invariant every done in 0..index + 1 {
@@ -56,13 +75,29 @@ pub fn gather(edit requests: List<Request>, lanes: [Lane]) {
 
       if not lane.needs_stream(stop) { continue }
       place = Place { lane: index, stop }
-      requests.push(Request {
-        place,
-        weight: lane.weight,
-        viewer_count: lane.playing_at(stop).size,
-      })
+      requests.push(Request.new(place, lane.weight, lane.playing_at(stop), viewers))
     }
   }
+}
+
+fn Request.new(place: Place, weight: Weight, party: [Size], viewers: [Viewer]) -> Request {
+  claim result.place == place and result.weight == weight
+  claim result.waited == longest_wait(party, viewers)
+
+  var waited: StalledSeconds = 0, stalled: StalledSeconds = 0
+  for counted, id in party {
+    invariant waited == longest_wait(party[..counted], viewers)
+
+    waited = max(waited, viewers[id].stalls.wait)
+    stalled = max(stalled, viewers[id].stalls.total)
+  }
+
+  Request { place, weight, viewer_count: party.size, waited, stalled }
+}
+
+pub spec fn Request.has_its_wait(self, lanes: [Lane], viewers: [Viewer]) -> Bool {
+  @place.lane < lanes.size
+    and @waited == longest_wait(lanes[@place.lane].party(@place.stop), viewers)
 }
 
 // The longest that anyone in the party has been waiting for their next chunk.
@@ -93,9 +128,6 @@ pub spec fn is_as_deserving(served: Request, refused: Request) -> Bool {
         and if served.viewer_count == refused.viewer_count { served.stalled >= refused.stalled }
     }
 }
-
-// The units that these requests' chunks come to.
-pub fn load_of(requests: [Request]) -> Int { requests.sum(request => Int(request.weight)) }
 
 // Takes the requests in order, and serves each that finds a stream free and room for its chunk.
 // Moves those to the front, and returns how many they are.

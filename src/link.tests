@@ -23,7 +23,13 @@ test "it serves those whom a sort would" (drawn: List<(Few, Few, Few)>, pick: u8
 fn served_weights(weights: [Weight], streams: Int, room: Size) -> List<Int> {
   var requests = List.filled_by(weights.size, lane => {
     place = Place { lane, stop: 0 }
-    Request { place, weight: weights[lane], viewer_count: 1, waited: weights.size - lane }
+    Request {
+      place,
+      weight: weights[lane],
+      viewer_count: 1,
+      waited: weights.size - lane,
+      stalled: 0,
+    }
   })
 
   requests.reverse()
