@@ -169,11 +169,6 @@ pub spec fn Lane.is_stalled(self, index: Int) -> Bool {
   0 <= index < @stops.size and @stops[index].is_stalled
 }
 
-// Whether the next `play` will give nobody a chunk.
-pub fn Lane.is_all_stalled(self) -> Bool {
-  @stops.all(stop => stop.is_stalled or stop.playing.is_empty())
-}
-
 // Makes the next `play` pass over this stop.
 pub fn Lane.stall(edit self, index: Size) {
   claim @has_same_chains(old self) and @has_same_viewers(old self)
@@ -184,8 +179,8 @@ pub fn Lane.stall(edit self, index: Size) {
   @stops[index].is_stalled = true
 }
 
-// How many chunks a lane fetched in a second, and how many of its viewers reached the end.
-pub data Second { fetched: Size = 0, finished: Size = 0 }
+// How many chunks a lane delivered and fetched in a second, and how many viewers reached the end.
+pub data Second { delivered: Size = 0, fetched: Size = 0, finished: Size = 0 }
 
 // Gives each playing viewer their next chunk. Those who reach the end drop out of the lane.
 pub fn Lane.play(
@@ -219,6 +214,7 @@ pub fn Lane.play(
       if advance(edit @stops, edit pool, @show, index) { second.fetched += 1 }
       edit stop = @stops[index]
       hand_out(pool.newest(stop.chain), stop.playing, edit viewers, deliver)
+      second.delivered += stop.playing.size
       if stop.position == @length {
         second.finished += stop.playing.size
         stop.playing.clear()

@@ -1,6 +1,9 @@
 // Plays a schedule, one second at a time. In each second the events happen, the link is shared out,
 // everyone who is playing and hasn't stalled gets a chunk, and then the memory is shared out again.
-part simulation_link
+//
+// Then the clock moves on. It skips the seconds in which nobody is playing, and those of a
+// standstill, in which everyone is waiting out a fade. A standstill with no end stops the run.
+part simulation_clock, simulation_link
 
 import ./content
 import ./gaps { Ranking }
@@ -30,10 +33,9 @@ pub type Simulation {
   schedule: read Schedule,
   setup: Setup,
   next_event: Size = 0,
-  now: Int = 0,
+  now: Int,  // The second that's being played, or else the next one to play.
   viewers: List<Viewer>,
   playing_count: Size = 0,
-  standstill_end: Seconds? = none,  // If everyone is stalled, and will stay so until this time.
   lanes: List<Lane> = [],  // Only the shows that are being watched, in the schedule's order.
   pool: Pool,
   requests: List<Request> = [],
@@ -74,6 +76,7 @@ pub fn Simulation.new(schedule: Schedule, setup: Setup) -> Simulation {
   Simulation {
     schedule,
     setup,
+    now: schedule.events.first()?.time else 0,
     viewers: List.filled(schedule.viewers.size, Viewer.new()),
     pool: Pool.new(slots, sizes),
     planner: Planner.new(setup.ranking),
@@ -108,54 +111,17 @@ pub fn Simulation.step(edit self, receive: fn(Size, [u8])) -> Int {
   require not @is_over()
   claim @keeps_to_memory() and @keeps_nothing_in_vain()
 
-  if @playing_count == 0 { @now = @schedule.events[@next_event].time }
-  if @standstill_end.take() is some(end) { @stall_everyone_until(end) }
+  time = @now
   while @schedule.events.get(@next_event) is some(event) and event.time == @now {
     @apply(event)
     @next_event += 1
   }
 
   @share_link()
-  is_all_stalled = @playing_count > 0 and @lanes.all(lane => lane.is_all_stalled())
-  chunks_before = @pool.slots_in_use()
-  @play(receive)
-  @share_memory()
-
-  // If nobody moved and no chunk was released, each second is like this one until the next change.
-  if is_all_stalled and @pool.slots_in_use() == chunks_before {
-    @standstill_end = @next_change()
-    if @standstill_end is none { @stranded = @first_stranded() }
-  }
-
-  @now += 1
-  @now - 1
-}
-
-// The time of the first event or link line after the second that's being played.
-fn Simulation.next_change(self) -> Seconds? {
-  (event, change) = (@schedule.events.get(@next_event)?.time, @schedule.next_link_change(@now))
-  if event is some(first) and change is some(second) {
-    min(first, second)
-  } else {
-    event else change
-  }
-}
-
-// A fade may last for years, so its seconds are counted and not played.
-fn Simulation.stall_everyone_until(edit self, end: Seconds) {
-  for index in 0..@lanes.size {
-    for stop in 0..@lanes[index].stop_count() {
-      @count_stall(Place { lane: index, stop }, end - @now)
-    }
-  }
-
-  @now = end
-}
-
-fn Simulation.first_stranded(self) -> Stranded {
-  viewer = @viewers.find_where(each => each.state == :playing and @is_in_lane(each))
-    else panic("someone is playing")
-  Stranded { viewer, show: @viewers[viewer].show }
+  has_delivered = @play(receive)
+  has_released = @share_memory()
+  @move_clock(has_changed: has_delivered or has_released)
+  time
 }
 
 // Rule 2. The lanes' chains have every slot that's in use, and each counts at its show's size.
@@ -219,10 +185,11 @@ fn Simulation.leave_lane(edit self, id: Size) {
   if viewer.state == :playing { @playing_count -= 1 }
 }
 
-fn Simulation.play(edit self, receive: fn(Size, [u8])) {
+// Returns whether anyone got a chunk.
+fn Simulation.play(edit self, receive: fn(Size, [u8])) -> Bool {
   claim every lane in @lanes { lane.has_no_unused_stop() }
 
-  var streams = 0, load = 0
+  var streams = 0, load = 0, has_delivered = false
   for done, edit lane in @lanes {
     invariant every index in 0..done { @lanes[index].has_no_unused_stop() }
     invariant are_sound(@lanes, @pool)
@@ -231,12 +198,10 @@ fn Simulation.play(edit self, receive: fn(Size, [u8])) {
 
     edit totals = @show_totals[lane.show]
     is_group_finishing = lane.is_group_finishing()
-    second = lane.play(edit @pool, edit @viewers, (id, chunk) => {
-      receive(id, chunk)
-      totals.delivered += 1
-    })
-
+    second = lane.play(edit @pool, edit @viewers, receive)
     if is_group_finishing { lane.release_ending(edit @pool) }
+    if second.delivered > 0 { has_delivered = true }
+    totals.delivered += second.delivered
     totals.fetched += second.fetched
     streams += second.fetched
     load += second.fetched * lane.weight
@@ -248,9 +213,12 @@ fn Simulation.play(edit self, receive: fn(Size, [u8])) {
   @lanes.retain(lane => not lane.is_empty())
   @peaks.streams = max(@peaks.streams, streams)
   @peaks.load = max(@peaks.load, load)
+  has_delivered
 }
 
-fn Simulation.share_memory(edit self) {
+// Returns whether any chunk was released.
+fn Simulation.share_memory(edit self) -> Bool {
+  chunks_before = @pool.slots_in_use()
   usage = @planner.plan(edit @lanes, edit @pool, @setup.memory)
   if @pool.slots_in_use() > usage.chunks or usage.held > usage.reserved {
     panic("a chunk was kept outside the reserved gaps")
@@ -258,4 +226,5 @@ fn Simulation.share_memory(edit self) {
 
   @peaks.held = max(@peaks.held, usage.held)
   @peaks.reserved = max(@peaks.reserved, usage.reserved)
+  usage.chunks < chunks_before
 }

@@ -194,7 +194,7 @@ test "more streams than the link has stop the run" {
     schedule = schedule_of("0 ann start news; 0 bob start film")
     var simulation = Simulation.new(schedule, Setup { memory: 9, streams: 1 })
     for event in schedule.events { simulation.apply(event) }
-    simulation.play((_, _) => {})  // The link hasn't been shared out.
+    _ = simulation.play((_, _) => {})  // The link hasn't been shared out.
   }) == "the link was overloaded"
 }
 
@@ -205,7 +205,7 @@ test "more bytes than the link carries stop the run" {
     schedule = schedule_of("0 ann start news; 0 bob start film")
     var simulation = Simulation.new(schedule, Setup { memory: 9, link: rate_of(text) })
     for event in schedule.events { simulation.apply(event) }
-    simulation.play((_, _) => {})  // The link hasn't been shared out.
+    _ = simulation.play((_, _) => {})  // The link hasn't been shared out.
   }))
 
   expect outcomes == [none, "the link carried too many bytes"]
@@ -216,7 +216,7 @@ test "more bytes than a link line allows stop the run" {
     schedule = schedule_of("0 ann start news; 0 bob start film; link 0 {text}; link 1 full")
     var simulation = Simulation.new(schedule, Setup { memory: 9, link: rate_of("1Gbps") })
     for event in schedule.events { simulation.apply(event) }
-    simulation.play((_, _) => {})  // The link hasn't been shared out.
+    _ = simulation.play((_, _) => {})  // The link hasn't been shared out.
   }))
 
   expect outcomes == [none, "the link carried too many bytes"]
@@ -269,35 +269,22 @@ fn expect_same_as_model(schedule: Schedule, setup: Setup) {
   var model = Model.new(schedule, setup.memory * schedule.unit_bytes, setup.streams)
   model.link = setup.link?.bytes_per_second()
   model.is_shortest_first = setup.ranking == :shortest_first
-  var expected = Outcome.new(schedule), now = 0
+  var expected = Outcome.new(schedule), now = simulation.now
+  play_skipped(schedule, edit model, edit expected, 0, now)
   while not simulation.is_over() {
     var deliveries = List<(Int, Chunk)>()
     time = simulation.step(
       (viewer, bytes) => deliveries.push((viewer, identify(bytes, schedule, setup)))
     )
 
-    // The model also plays the seconds that the simulation skips, and only stalls may happen in
-    // them.
-    while now < time {
-      (held, bridged) = (copy model.held, copy model.bridged)
-      model.run_second(schedule, now)
-      expect model.deliveries.is_empty() and model.held == held
-      expect model.stalls.is_empty() or model.bridged == bridged
-      expected.count_second(schedule, model)
-      expect_no_harm(schedule, model, now)
-      now += 1
-    }
-
-    model.run_second(schedule, now)
-    now += 1
+    expect time == now and simulation.now > now
+    model.run_second(schedule, time)
     expected.count_second(schedule, model)
-    if simulation.is_over() { expected.stranded = stranded_in(schedule, model, now) }
     expect deliveries.sorted() == model.deliveries
     expect simulation.pool.slots_in_use() == model.held.size
     expect simulation.held() == model.held.keys().sorted()
     expect simulation.reserved() == model.reserved.keys().sorted()
     expect simulation.bridged() == model.bridged
-    expect simulation.outcome() == expected
     expect_no_harm(schedule, model, time)
     expect_nothing_kept_in_vain(simulation)
     groups = simulation.groups_by_show()
@@ -308,12 +295,29 @@ fn expect_same_as_model(schedule: Schedule, setup: Setup) {
 
       expect (members else []) == model.groups(schedule, show)
     }
+
+    now = simulation.now
+    play_skipped(schedule, edit model, edit expected, time + 1, now)
+    if simulation.is_over() { expected.stranded = stranded_in(schedule, model, now) }
+    expect simulation.outcome() == expected
   }
 
   expect schedule.events.all(event => event.time < now)
   if expected.stranded is not none { return }
   expect model.playing(schedule).is_empty()
   expect model.people.any(person => person.is_here and person.is_paused) or model.held.is_empty()
+}
+
+// The model also plays the seconds that the simulation skips, and only stalls may happen in them.
+fn play_skipped(schedule: Schedule, edit model: Model, edit expected: Outcome, from: Int, to: Int) {
+  for now in from..to {
+    (held, bridged) = (copy model.held, copy model.bridged)
+    model.run_second(schedule, now)
+    expect model.deliveries.is_empty() and model.held == held
+    expect model.stalls.is_empty() or model.bridged == bridged
+    expected.count_second(schedule, model)
+    expect_no_harm(schedule, model, now)
+  }
 }
 
 // The first viewer who is still playing at the end. No amount of waiting may get anyone a chunk.
