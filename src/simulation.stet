@@ -3,7 +3,7 @@
 //
 // Then the clock moves on. It skips the seconds in which nobody is playing, and those of a
 // standstill, in which everyone is waiting out a fade. A standstill with no end stops the run.
-part simulation_clock, simulation_link
+part simulation_clock, simulation_events, simulation_link
 
 import ./content
 import ./gaps { Ranking }
@@ -112,11 +112,7 @@ pub fn Simulation.step(edit self, receive: fn(Size, [u8])) -> Int {
   claim @keeps_to_memory() and @keeps_nothing_in_vain()
 
   time = @now
-  while @schedule.events.get(@next_event) is some(event) and event.time == @now {
-    @apply(event)
-    @next_event += 1
-  }
-
+  @apply_events()
   @share_link()
   has_delivered = @play(receive)
   has_released = @share_memory()
@@ -141,48 +137,6 @@ pub fn Simulation.groups_by_show(self) -> Map<Size, List<Group>> {
   var groups = Map.of(@lanes, lane => (lane.show, lane.groups()))
   groups.retain((_, each) => not each.is_empty())
   groups
-}
-
-fn Simulation.apply(edit self, event: Event) {
-  @leave_lane(event.viewer)
-  @viewers[event.viewer].apply(event.action)
-  @enter_lane(event.viewer)
-}
-
-// A viewer who has reached the end needs no chunks, unless they seek back.
-fn Simulation.is_in_lane(self, viewer: Viewer) -> Bool {
-  viewer.state != :away and viewer.position < @schedule.shows[viewer.show].length
-}
-
-spec fn Simulation.is_out_of_lanes(self, id: Size) -> Bool {
-  every lane in @lanes {
-    every position: Size { lane.times_playing(id, position) == 0 }
-  }
-}
-
-fn Simulation.enter_lane(edit self, id: Size) {
-  proved require @is_out_of_lanes(id)
-
-  viewer = @viewers[id]
-  if not @is_in_lane(viewer) { return }
-  index = @lanes.partition_point(lane => lane.show < viewer.show)
-  if @lanes.get(index)?.show != viewer.show {
-    length = @schedule.shows[viewer.show].length
-    @lanes.insert(index, Lane.new(viewer.show, length, @schedule.weight(viewer.show)))
-  }
-
-  @lanes[index].add(edit @pool, id, viewer.position, viewer.state == :paused)
-  if viewer.state == :playing { @playing_count += 1 }
-}
-
-fn Simulation.leave_lane(edit self, id: Size) {
-  claim @is_out_of_lanes(id)
-
-  viewer = @viewers[id]
-  if not @is_in_lane(viewer) { return }
-  index = @lanes.partition_point(lane => lane.show < viewer.show)
-  @lanes[index].remove(id, viewer.position, viewer.state == :paused)
-  if viewer.state == :playing { @playing_count -= 1 }
 }
 
 // Returns whether anyone got a chunk.
