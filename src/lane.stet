@@ -3,7 +3,7 @@
 // Chunks flow backward through a lane. Each second, the viewers at a stop take the oldest chunk of
 // the chain ahead of them, or else fetch it from the satellite, and then add it to the chain behind
 // them. So nobody ever searches for a chunk.
-part lane_gaps, lane_memory, proofs/lane, proofs/lane_memory
+part lane_gaps, lane_groups, lane_memory, proofs/lane, proofs/lane_memory
 
 import ./content
 import ./gaps { Bid, Gap, Ranking }
@@ -193,6 +193,25 @@ pub fn Lane.play(
   claim @keeps_chains(pool, old self, old pool) and @agrees_with(viewers)
   claim spares_other_shows(viewers, old viewers, @show) and @has_no_unused_stop()
 
+  // Rule 4. Those who finish leave the lane, and then the plan couldn't tell whose group the last
+  // chunk was in, and might keep it for the next. So that's asked first, while they're still here.
+  is_group_finishing = @is_group_finishing()
+  second = @advance_stops(edit pool, edit viewers, deliver)
+  if is_group_finishing { @release_ending(edit pool) }
+  second
+}
+
+// Moves on each stop that's playing and hasn't stalled. It releases nothing.
+fn Lane.advance_stops(
+  edit self,
+  edit pool: Pool,
+  edit viewers: [Viewer],
+  deliver: fn(Size, [u8]),
+) -> Second {
+  proved require @is_sound(pool) and @agrees_with(viewers)
+  claim @keeps_chains(pool, old self, old pool) and @agrees_with(viewers)
+  claim spares_other_shows(viewers, old viewers, @show) and @has_no_unused_stop()
+
   var second = Second {}, index = 0
   while index < @stops.size {
     invariant 0 <= index and are_lined_up(@stops, @show) and rise_from(@stops, index)
@@ -226,45 +245,6 @@ pub fn Lane.play(
 
   merge_stops(edit @stops, edit pool, proof_only(@show))
   second
-}
-
-// Whether the next `play` gives the show's last chunk to the last viewers of a group.
-pub fn Lane.is_group_finishing(self) -> Bool {
-  stop = @stops.last_where(each => each.position < @length) else return false
-  stop.position == @length - 1
-    and not (stop.playing.is_empty() or stop.is_stalled or @is_followed(stop.position))
-}
-
-// Whether the group of the lane's leading viewers, who are playing at `position`, has anyone else
-// in it. A chosen gap doesn't settle that, since its follower may have gone since it was chosen.
-fn Lane.is_followed(self, position: Seconds) -> Bool {
-  var bridged_from: Int = position
-  for stop in reverse @stops {
-    if stop.position < bridged_from { return false }
-    if not stop.paused.is_empty() or (stop.position < position and not stop.playing.is_empty()) {
-      return true
-    }
-
-    bridged_from = min(bridged_from, stop.position - stop.bridged)
-  }
-
-  false
-}
-
-// Releases the last chunk after such a group has played it, or it would be a chain for another.
-// Any chunks before it stay, as they do whenever a follower goes.
-pub fn Lane.release_ending(edit self, edit pool: Pool) {
-  require @stops.size > 0 and @stops[@stops.size - 1].is_vacant()
-  proved require @is_sound(pool)
-  claim @keeps_chains(pool, old self, old pool) and @has_same_viewers(old self)
-  claim if (old self).has_no_unused_stop() { @has_no_unused_stop() }
-
-  last = @stops.size - 1
-  end = @stops[last].position
-  chain = pool.split(edit @stops[last].chain, @show, end, @stops[last].chain.size - 1)
-  pool.release(edit @stops[last].chain, @show, end)
-  @stops.truncate(last)
-  if chain.size > 0 { @stops.push(Stop { position: end - 1, chain }) }
 }
 
 pub spec fn spares_other_shows(viewers: [Viewer], were: [Viewer], show: Size) -> Bool {
@@ -378,26 +358,4 @@ fn merge_stops(edit stops: List<Stop>, edit pool: Pool, show: ProofOnly<Size>) {
 fn can_merge(behind: Stop, ahead: Stop) -> Bool {
   behind.position == ahead.position
     or (behind.is_vacant() and behind.position == ahead.chain_start())
-}
-
-pub data Member { viewer: Size, is_paused: Bool }
-
-// Viewers who are joined by chosen gaps, with the leader first.
-pub type Group = List<Member>
-
-// Returns the groups that the last plan made, with the one that's furthest into the show first.
-pub fn Lane.groups(self) -> List<Group> {
-  var groups = List<Group>(), bridged_from: Int = @length + 1, is_split = true
-  for stop in reverse @stops {
-    if stop.position < bridged_from { is_split = true }
-    bridged_from = min(bridged_from, stop.position - stop.bridged)
-    if stop.is_vacant() { continue }
-    if is_split { groups.push([]) }
-    is_split = false
-    members = stop.playing.map(viewer => Member { viewer, is_paused: false })
-      + stop.paused.map(viewer => Member { viewer, is_paused: true })
-    groups[groups.size - 1].append(members.sorted_by(member => member.viewer))
-  }
-
-  groups
 }

@@ -25,7 +25,7 @@ pub fn bridged_chunks(lane: Lane) -> List<(Int, Int)> {
   })
 }
 
-// A lane of show 7, with all the memory that it wants.
+// A lane of show 7, which keeps every chunk. It has no plan, and so no groups.
 type Bench {
   lane: Lane = Lane.new(7, 20, 1),
   pool: Pool = Pool.new(100, :same(content.header_bytes)),
@@ -44,7 +44,7 @@ fn Bench.positions(self) -> List<Size> { @viewers.map(viewer => viewer.position)
 fn Bench.play(edit self, seconds: Size) -> Int {
   var fetched = 0, positions = @positions()
   for _ in 0..seconds {
-    second = @lane.play(edit @pool, edit @viewers, (viewer, chunk) => {
+    second = @lane.advance_stops(edit @pool, edit @viewers, (viewer, chunk) => {
       expect content.has_header(chunk, 7, positions[viewer])
       positions[viewer] += 1
     })

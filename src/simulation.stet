@@ -151,9 +151,7 @@ fn Simulation.play(edit self, receive: fn(Size, [u8])) -> Bool {
     invariant every each in @lanes { is_declared(each, @schedule) }
 
     edit totals = @show_totals[lane.show]
-    is_group_finishing = lane.is_group_finishing()
     second = lane.play(edit @pool, edit @viewers, receive)
-    if is_group_finishing { lane.release_ending(edit @pool) }
     if second.delivered > 0 { has_delivered = true }
     totals.delivered += second.delivered
     totals.fetched += second.fetched
