@@ -6,13 +6,13 @@ import settings
 import system
 import ./benefit
 import ./content
+import ./dump
 import ./group_log
-import ./outcome { Outcome }
 import ./rate { Rate }
-import ./report { Report }
+import ./refusal { Refusal }
+import ./report
 import ./schedule { Schedule }
-import ./simulation { Setup, Simulation, Streams, simulate_all }
-import ./slots { StoredBytes, max_stored_bytes }
+import ./simulation { Setup, Streams }
 
 // Simulates passengers sharing satellite streams through a fixed amount of buffer memory.
 data Options {
@@ -56,9 +56,6 @@ ByteCount is FromText {
   }
 }
 
-// Why a run stopped, in words for the user.
-data Refusal { message: Text }
-
 fn read_schedule(file: cli.FileOrDash?, chunk: ByteCount) -> Schedule {
   text = io.reader_or_stdin(file?.path()).read_all() catch e { fail Refusal { message: "{e}" } }
   schedule.parse(text, chunk.bytes) catch mistake {
@@ -75,103 +72,54 @@ fn run(options: Options) {
     ranking: if options.shortest_first { :shortest_first } else { :smallest_first },
   }
 
-  // A dump that's too large is refused first, since no link would make it possible.
-  carried_bytes = largest_chunk(plan, options.dump)
-  if setup.unplayable_show(plan) is some(show) {
-    fail Refusal { message: "the show {plan.shows[show].name} has a higher rate than --link" }
-  }
-
-  // These print as they go, so a run that may have no end is tried first.
-  if (options.groups or options.dump is not none) and plan.may_strand() {
-    refuse_if_stranded(plan, simulate_all(plan, setup))
-  }
-
+  // Each of these makes all of its checks before it prints anything, in the order in NOTES.md.
   if options.dump is some(name) {
-    viewer = plan.viewers.find(name)
-      else fail Refusal { message: "the schedule has no viewer {name}" }
-    dump(plan, Setup { ..setup, carried_bytes }, viewer) catch e {
-      fail Refusal { message: "the output is incomplete: {e}" }
-    }
+    print_dump(plan, setup, name)
   } else if options.groups {
-    group_log.run(plan, setup, line => Console.print(printf.replace_control_chars(line)))
+    print_groups(plan, setup)
   } else {
-    Console.print(report_text(options, plan, setup).trim_end())
+    print_report(plan, setup, options)
   }
 }
 
-// Rule 5. Nobody stalls for ever, so a run in which they would is refused.
-fn refuse_if_stranded(plan: Schedule, outcome: Outcome, trial: Str = "") {
-  stranded = outcome.stranded else return
-  last = plan.link_changes.last() else panic("only a link line can strand a viewer")
-  fail Refusal {
-    message: "line {last.line}: the link never recovers enough for {plan.shows[stranded.show].name}, "
-      + "so {plan.viewers[stranded.viewer]} would stall for ever{trial}",
+fn print_dump(plan: Schedule, setup: Setup, name: Str) {
+  // A dump that's too large is refused first, since no link would make it possible.
+  found = plan.viewers.find(name)
+  if found is some(viewer) { refusal.check_chunks_fit_dump(plan, viewer) }
+  refusal.check_shows_fit_link(plan, setup)
+  refusal.check_run_ends(plan, setup)
+  viewer = found else fail Refusal { message: "the schedule has no viewer {name}" }
+
+  io.with_stdout(write => dump.run(plan, setup, viewer, write)) catch e {
+    fail Refusal { message: "the output is incomplete: {e}" }
   }
 }
 
-// A dump stores no more of any chunk than this, so someone else's show can't be too large for it.
-fn largest_chunk(plan: Schedule, dumped: Text?) -> StoredBytes {
-  var largest: StoredBytes = 0
-  for event in plan.events {
-    if event.action is :start(index, _) and plan.viewers[event.viewer] == dumped {
-      show = plan.shows[index]
-      bytes = StoredBytes.of(show.chunk_bytes) else fail Refusal {
-        message: "the show {show.name} has chunks of over {max_stored_bytes.with_commas()} bytes, "
-          + "which is too large for --dump",
-      }
+fn print_groups(plan: Schedule, setup: Setup) {
+  refusal.check_shows_fit_link(plan, setup)
+  refusal.check_run_ends(plan, setup)
 
-      largest = max(largest, bytes)
-    }
-  }
-
-  largest
+  group_log.run(plan, setup, line => Console.print(printf.replace_control_chars(line)))
 }
 
-fn dump(plan: Schedule, setup: Setup, viewer: Size) {
-  var simulation = Simulation.new(plan, setup), received = List<u8>()
-  io.with_stdout(
-    write => while not simulation.is_over() {
-      _ = simulation.step((receiver, chunk) => if receiver == viewer { received.extend(chunk) })
-      write(received)
-      received.clear()
-    }
-  )
+fn print_report(plan: Schedule, setup: Setup, options: Options) {
+  refusal.check_shows_fit_link(plan, setup)
+  comparison = benefit.compare(plan, setup, other_amounts(plan, setup, options))
+  refusal.check_trials_end(plan, comparison)
+
+  Console.print(report.text(plan, setup, comparison, lists_viewers: options.viewers).trim_end())
 }
 
-fn report_text(options: Options, plan: Schedule, setup: Setup) -> Text {
-  other_amounts = if options.compare.is_empty() {
-    benefit.usual_amounts(setup.memory)
-  } else {
-    options.compare.map(memory => Int(plan.in_units(memory.bytes)))
-  }
-
-  comparison = benefit.compare(plan, setup, other_amounts)
-  outcome = comparison.given.outcome
-  has_peak_link = plan.has_rates or plan.has_link_lines() or setup.link is not none
-  report = Report { schedule: plan, has_peak_link }
-  refuse_if_stranded(plan, outcome)
-  for trial in comparison.trials {
-    refuse_if_stranded(
-      plan,
-      trial.outcome,
-      " in the trial with {report.size(trial.memory)} of memory",
-    )
-  }
-
-  var sections: List<Text> = [
-    report.summary(setup, outcome),
-    report.by_show(outcome),
-    report.by_memory(comparison),
-  ]
-
-  if options.viewers { sections.push(report.by_viewer(outcome)) }
-  sections.join("\n")
+// The amounts of memory that the report tries as well as the given one, in units.
+fn other_amounts(plan: Schedule, setup: Setup, options: Options) -> List<Int> {
+  if options.compare.is_empty() { return benefit.usual_amounts(setup.memory) }
+  options.compare.map(memory => Int(plan.in_units(memory.bytes)))
 }
 
 fn main() -> u8 {
   options = cli.read<Options>("shipstream") catch e { return cli.report(e) }
-  run(options) catch refusal {
-    return io.report(2, "shipstream: {system.unquoted_line(refusal.message)}")
+  run(options) catch e {
+    return io.report(2, "shipstream: {system.unquoted_line(e.message)}")
   }
 
   0

@@ -6,7 +6,21 @@ import ./rate { mbps_text }
 import ./schedule { Schedule, time_text }
 import ./simulation { Setup }
 
-pub data Report { schedule: read Schedule, has_peak_link: Bool }
+pub fn text(schedule: Schedule, setup: Setup, comparison: Comparison, lists_viewers: Bool) -> Text {
+  has_peak_link = schedule.has_rates or schedule.has_link_lines() or setup.link is not none
+  report = Report { schedule, has_peak_link }
+  outcome = comparison.given.outcome
+  var sections: List<Text> = [
+    report.summary(setup, outcome),
+    report.by_show(outcome),
+    report.by_memory(comparison),
+  ]
+
+  if lists_viewers { sections.push(report.by_viewer(outcome)) }
+  sections.join("\n")
+}
+
+data Report { schedule: read Schedule, has_peak_link: Bool }
 
 // The bytes that viewers received, and those that crossed the link.
 data Traffic { delivered: i128 = 0, fetched: i128 = 0 }
@@ -30,7 +44,7 @@ fn Report.traffic(self, outcome: Outcome) -> Traffic {
   all
 }
 
-pub fn Report.summary(self, setup: Setup, outcome: Outcome) -> Text {
+fn Report.summary(self, setup: Setup, outcome: Outcome) -> Text {
   (totals, traffic) = (outcome.totals(), @traffic(outcome))
   stalled_viewers = outcome.viewers.count(viewer => viewer.stalled > 0)
   longest = outcome.viewers.map(viewer => viewer.longest_stall).max()
@@ -68,7 +82,7 @@ pub fn Report.summary(self, setup: Setup, outcome: Outcome) -> Text {
   unicode.format_table(rows, [])
 }
 
-pub fn Report.by_show(self, outcome: Outcome) -> Text {
+fn Report.by_show(self, outcome: Outcome) -> Text {
   var rows: List<List<Text>> = [["Show", "Received", "By satellite", "Saved", "Share", "Stalled"]]
   for index, totals in outcome.shows {
     traffic = @show_traffic(index, totals)
@@ -85,7 +99,7 @@ pub fn Report.by_show(self, outcome: Outcome) -> Text {
   figures(rows)
 }
 
-pub fn Report.by_memory(self, comparison: Comparison) -> Text {
+fn Report.by_memory(self, comparison: Comparison) -> Text {
   var rows: List<List<Text>> = [["Memory", "Saved", "Share", "Change", "Stalled", "Peak streams"]]
   if @has_peak_link { rows[0].push("Peak link") }
   saved_now = @traffic(comparison.given.outcome).saved()
@@ -110,11 +124,11 @@ pub fn Report.by_memory(self, comparison: Comparison) -> Text {
     rows.push(row)
   }
 
-  enough = exact_size(@in_bytes(comparison.enough))
+  enough = exact_size(@schedule.in_bytes(comparison.enough))
   "{figures(rows)}Every gap fits in {enough}, so more adds nothing.\n"
 }
 
-pub fn Report.by_viewer(self, outcome: Outcome) -> Text {
+fn Report.by_viewer(self, outcome: Outcome) -> Text {
   var rows: List<List<Text>> = [["Viewer", "Watched", "Stalled", "Longest stall"]]
   for index, totals in outcome.viewers {
     rows.push([
@@ -142,16 +156,16 @@ fn Traffic.share_saved(self) -> Text {
   "{tenths(@saved() * 100, @delivered)}%"
 }
 
-fn Report.in_bytes(self, units: Int) -> i128 { i128(units) * @schedule.unit_bytes }
+fn Report.size(self, units: Int) -> Text { size_text(@schedule.in_bytes(units)) }
 
-pub fn Report.size(self, units: Int) -> Text { size_text(@in_bytes(units)) }
-
-fn Report.peak_link(self, outcome: Outcome) -> Text { mbps_text(@in_bytes(outcome.peaks.load)) }
+fn Report.peak_link(self, outcome: Outcome) -> Text {
+  mbps_text(@schedule.in_bytes(outcome.peaks.load))
+}
 
 fn exact_size(bytes: i128) -> Text { "{size_text(bytes)} ({bytes.text().with_commas()} bytes)" }
 
 // A count of chunks times their size may not fit in the Int that printf.format_size takes.
-fn size_text(bytes: i128) -> Text {
+pub fn size_text(bytes: i128) -> Text {
   if bytes < 1000 { return "{bytes} B" }
   var unit: i128 = 1000
   for name in ["kB", "MB", "GB", "TB", "PB"] {

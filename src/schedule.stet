@@ -53,6 +53,8 @@ pub type Schedule {
 // Bytes that are too few for another whole unit go unused.
 pub fn Schedule.in_units(self, bytes: Size) -> Size { bytes / @unit_bytes }
 
+pub fn Schedule.in_bytes(self, units: Int) -> i128 { i128(units) * @unit_bytes }
+
 pub fn Schedule.weight(self, show: Size) -> Weight {
   claim result * @unit_bytes == @shows[show].chunk_bytes
 
@@ -93,6 +95,13 @@ pub fn Schedule.next_link_change(self, time: Int) -> Seconds? {
   }
 
   @link_changes.get(@link_changes_by(time))?.time
+}
+
+// In order of time, and once for each start.
+pub fn Schedule.shows_started_by(self, viewer: Size) -> List<Size> {
+  @events.filter_map(event => {
+    if event.viewer == viewer and event.action is :start(show, _) { show } else { none }
+  })
 }
 
 // The first show that anyone starts whose chunks are too large to cross a link with this rate.

@@ -24,7 +24,7 @@ pub data Setup {
   link: Rate? = none,        // The most that it carries in any second, if there's a limit.
   ranking: Ranking = :smallest_first,
   // The most that's really stored of each chunk.
-  carried_bytes: StoredBytes = content.header_bytes,
+  stored_bytes: StoredBytes = content.header_bytes,
 }
 
 pub type Streams = Int where it >= 1
@@ -67,7 +67,7 @@ pub fn Simulation.new(schedule: Schedule, setup: Setup) -> Simulation {
   require setup.unplayable_show(schedule) is none
 
   lightest = List.filled_by(schedule.shows.size, show => schedule.weight(show)).min() else 1
-  sizes = Sizes.of(schedule.shows.map(show => min(show.chunk_bytes, setup.carried_bytes)))
+  sizes = Sizes.of(schedule.shows.map(show => min(show.chunk_bytes, setup.stored_bytes)))
 
   // Each stream receives into a slot of its own, which the plan then keeps or releases.
   // There are never more streams in use than viewers.

@@ -250,7 +250,7 @@ test "the pool has the memory and a slot for each stream, and not one more" {
 // Returns the chunk that the header names, once it has checked the rest of the bytes.
 fn identify(bytes: [u8], schedule: Schedule, setup: Setup) -> Chunk {
   (show, position) = (Int(bytes.load_le64(0)), Int(bytes.load_le64(8)))
-  var whole = List.filled(min(schedule.shows[show].chunk_bytes, setup.carried_bytes), u8(0))
+  var whole = List.filled(min(schedule.shows[show].chunk_bytes, setup.stored_bytes), u8(0))
   content.fill(edit whole, show, position)
   expect bytes == whole
   (show, position)
@@ -459,7 +459,7 @@ test "viewers who are too far apart to be a group never have a chunk kept" (
 }
 
 test "every second agrees with the plain model" (seed: u64, memory: u8, streams: u8) {
-  setup = Setup { memory: memory % 64, streams: Streams.of(streams % 6), carried_bytes: 27 }
+  setup = Setup { memory: memory % 64, streams: Streams.of(streams % 6), stored_bytes: 27 }
   expect_same_as_model(random_schedule(seed), setup)
 }
 
@@ -485,7 +485,7 @@ test "every second agrees with the plain model, for a mix of rates" (
     streams: Streams.of(streams % 6),
     link: link.map(extra => rate_of("{8 + extra % 16}kbps")),
     ranking,
-    carried_bytes: 260,
+    stored_bytes: 260,
   }
 
   expect_same_as_model(schedule, setup)
@@ -538,7 +538,7 @@ test "whole chunks of mixed sizes take no more than the memory" (seed: u64, memo
   schedule = mixed_schedule(seed)
   if schedule.shows.all(show => show.chunk_bytes == schedule.unit_bytes) { return }
   bytes = Int(memory) % 20_000
-  setup = Setup { memory: schedule.in_units(bytes), carried_bytes: 1000 }
+  setup = Setup { memory: schedule.in_units(bytes), stored_bytes: 1000 }
   var simulation = Simulation.new(schedule, setup)
   while not simulation.is_over() {
     _ = simulation.step((_, _) => {})
