@@ -16,20 +16,26 @@ pub data Comparison { given: Trial, enough: Size, trials: List<Trial> }
 pub fn usual_amounts(memory: Size) -> List<Int> { [0, memory * 3 / 2, memory * 2, memory * 4] }
 
 pub fn compare(schedule: Schedule, setup: Setup, other_amounts: [Int]) -> Comparison {
-  var amounts: List<Int> = [setup.memory]
-  for amount in other_amounts { amounts.push_unique(amount) }
-  amounts.insert(0, unlimited)
-  var trials = parallel.map(amounts, memory => {
+  asked = Set.of([Int(setup.memory)] + other_amounts).keys()
+  var trials = parallel.map([Int(unlimited)] + asked, memory => {
     // A multiple of the given memory can be more than all the shows, and then the rest goes unused.
     usable = min(memory, unlimited)
     Trial { memory, outcome: simulate_all(schedule, Setup { ..setup, memory: usable }) }
   })
 
-  // No gap was turned down in the unlimited trial, and none would be with what it reserved.
-  enough = trials[0].outcome.peaks.reserved
-  trials[0].memory = enough
-  given = copy trials[1]
+  given = copy trial_with(trials, setup.memory)
+
+  // No gap was turned down in the unlimited trial, and none would be with just what it reserved.
+  // So it stands for a trial with that much.
+  edit ample = trial_with(edit trials, unlimited)
+  enough = ample.outcome.peaks.reserved
+  ample.memory = enough
+
   trials.sort_by(trial => trial.memory)
   trials.dedup_by(trial => trial.memory)
   Comparison { given, enough, trials }
+}
+
+fn trial_with(trials: [Trial], memory: Int) -> edit Trial {
+  trials.first_where(trial => trial.memory == memory) else panic("that amount was tried")
 }

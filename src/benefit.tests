@@ -55,3 +55,10 @@ test "enough memory is the sum of the gaps, for the longest shows that are accep
 
   expect compare(plan, Setup { memory: 0 }, []).enough == scales.sum(scale => (1 << scale) - 5)
 }
+
+test "the given memory can be as much as the unlimited trial's" {
+  plan = schedule.parse("show news 9\n0 ann start news\n2 bob start news")
+  comparison = compare(plan, Setup { memory: unlimited }, [])
+  expect comparison.given.memory == unlimited and comparison.enough == 2
+  expect comparison.trials.map(trial => trial.memory) == [2, unlimited]
+}

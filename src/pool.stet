@@ -12,7 +12,10 @@ pub unique type Chain {
   last: u32 = 0,
   pub readonly size: Size = 0,
   slots: ProofOnly<List<u32>> = proof_only([]),
-  // It stands for the seconds of this show that come just before `end`.
+  // It stands for the seconds of this show that come just before `end`. These two exist only for
+  // the proofs, since really storing them made a day's cruise at least 9% slower. So code that
+  // needs them, to find a chain's landmarks, is given them by the lane, which has to prove that
+  // they match.
   pub readonly show: ProofOnly<Size> = proof_only(0),
   pub readonly end: ProofOnly<Int> = proof_only(0),
 }
@@ -42,6 +45,8 @@ pub spec fn Chain.is_apart_from(self, other: Chain) -> Bool {
 // A chunk whose position is a multiple of this is a landmark, and its slot can be looked up. So a
 // chain of any length is cut after a short walk, and few chunks pay for the bookkeeping.
 const landmark_spacing = 256
+
+fn landmark_at_or_before(position: Int) -> Int { position - position % landmark_spacing }
 
 // Slots are made when they're first needed, so a huge capacity costs nothing until it's used.
 pub type Pool {
@@ -171,6 +176,7 @@ pub fn Pool.prepend(edit self, edit older: Chain, edit chain: Chain) {
 }
 
 // Empties the chain. Its slots are the first to be reused, while they're still in the CPU's cache.
+// `show` and `end` are the chain's own, which it doesn't store.
 pub fn Pool.release(edit self, edit chain: Chain, show: Size, end: Size) {
   proved require @holds(chain) and chain.ends_at(show, end)
   claim chain.size == 0
@@ -178,15 +184,17 @@ pub fn Pool.release(edit self, edit chain: Chain, show: Size, end: Size) {
   claim @slots_in_use() == (old self).slots_in_use() - old chain.size
 
   if chain.size == 0 { return }
-  if (end - 1) % landmark_spacing < chain.size {
-    forget_landmarks(edit @landmarks, show, end - chain.size, end)
-  }
+
+  // Most chains that are released have one chunk and no landmark, and this spares them the search.
+  start = end - chain.size
+  if landmark_at_or_before(end - 1) >= start { forget_landmarks(edit @landmarks, show, start, end) }
 
   if @bytes.sizes is :by_show(_) { empty_slots(edit @bytes, @links, chain) }
   splice(edit @links, edit chain, edit @free)
 }
 
-// Removes the chain's `count` oldest chunks, and returns them.
+// Removes the chain's `count` oldest chunks, and returns them. `show` and `end` are the chain's
+// own, which it doesn't store.
 pub fn Pool.split(self, edit chain: Chain, show: Size, end: Size, count: Int) -> Chain {
   require 0 <= count <= chain.size
   proved require @holds(chain) and chain.ends_at(show, end)
