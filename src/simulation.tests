@@ -189,37 +189,26 @@ test "one chunk more than was reserved stops the run, even with memory to spare"
     == "a chunk was kept outside the reserved gaps"
 }
 
-test "more streams than the link has stop the run" {
-  expect panic_of(() => {
-    schedule = schedule_of("0 ann start news; 0 bob start film")
-    var simulation = Simulation.new(schedule, Setup { memory: 9, streams: 1 })
-    for event in schedule.events { simulation.apply(event) }
-    _ = simulation.play((_, _) => {})  // The link hasn't been shared out.
-  }) == "the link was overloaded"
+// How a second of two 4Mbps streams panics, if it's played without sharing out the link first.
+fn panic_of_two_streams(setup: Setup, link_lines: Str = "") -> Text? {
+  panic_of(() => {
+    schedule = schedule_of("0 ann start news; 0 bob start film; {link_lines}")
+    var simulation = Simulation.new(schedule, setup)
+    simulation.apply_events()
+    _ = simulation.play((_, _) => {})
+  })
 }
 
 fn rate_of(text: Str) -> Rate { rate.parse(text) else panic("it's a rate") }
 
-test "more bytes than the link carries stop the run" {
-  outcomes = ["8000kbps", "7999kbps"].map(text => panic_of(() => {
-    schedule = schedule_of("0 ann start news; 0 bob start film")
-    var simulation = Simulation.new(schedule, Setup { memory: 9, link: rate_of(text) })
-    for event in schedule.events { simulation.apply(event) }
-    _ = simulation.play((_, _) => {})  // The link hasn't been shared out.
-  }))
-
-  expect outcomes == [none, "the link carried too many bytes"]
+test "more streams than the link has stop the run" {
+  expect panic_of_two_streams(Setup { memory: 9, streams: 1 }) == "the link was overloaded"
 }
 
-test "more bytes than a link line allows stop the run" {
-  outcomes = ["8000kbps", "7999kbps"].map(text => panic_of(() => {
-    schedule = schedule_of("0 ann start news; 0 bob start film; link 0 {text}; link 1 full")
-    var simulation = Simulation.new(schedule, Setup { memory: 9, link: rate_of("1Gbps") })
-    for event in schedule.events { simulation.apply(event) }
-    _ = simulation.play((_, _) => {})  // The link hasn't been shared out.
-  }))
-
-  expect outcomes == [none, "the link carried too many bytes"]
+test "more bytes than --link or a link line allows stop the run" {
+  (limit, message) = each(("8000kbps", none), ("7999kbps", "the link carried too many bytes"))
+  (bought, link_lines) = each((limit, ""), ("1Gbps", "link 0 {limit}; link 1 full"))
+  expect panic_of_two_streams(Setup { memory: 9, link: rate_of(bought) }, link_lines) == message
 }
 
 test "a film that needs the whole link takes turns with a crowd of radio listeners" {
@@ -472,41 +461,32 @@ test "every second agrees with the plain model, as short shows end" (
   expect_same_as_model(short_schedule(seed), setup)
 }
 
+// Generated options for a schedule whose shows have 1 to 8 kbps.
+data MixedOptions { memory: u16, streams: u8, link: u8?, ranking: Ranking }
+
+fn MixedOptions.setup_for(self, schedule: Schedule) -> Setup {
+  Setup {
+    memory: schedule.in_units(@memory % 20_000),
+    streams: Streams.of(@streams % 6),
+    link: @link.map(extra => rate_of("{8 + extra % 16}kbps")),
+    ranking: @ranking,
+  }
+}
+
 test "every second agrees with the plain model, for a mix of rates" (
   seed: u64,
-  memory: u16,
-  streams: u8,
-  link: u8?,
-  ranking: Ranking,
+  options: MixedOptions,
 ) {
   schedule = mixed_schedule(seed)
-  setup = Setup {
-    memory: schedule.in_units(memory % 20_000),
-    streams: Streams.of(streams % 6),
-    link: link.map(extra => rate_of("{8 + extra % 16}kbps")),
-    ranking,
-    stored_bytes: 260,
-  }
-
-  expect_same_as_model(schedule, setup)
+  expect_same_as_model(schedule, Setup { ..options.setup_for(schedule), stored_bytes: 260 })
 }
 
 test "every second agrees with the plain model, as the link's rate changes" (
   seed: u64,
-  memory: u16,
-  streams: u8,
-  link: u8?,
-  ranking: Ranking,
+  options: MixedOptions,
 ) {
   schedule = stormy_schedule(seed)
-  setup = Setup {
-    memory: schedule.in_units(memory % 20_000),
-    streams: Streams.of(streams % 6),
-    link: link.map(extra => rate_of("{8 + extra % 16}kbps")),
-    ranking,
-  }
-
-  expect_same_as_model(schedule, setup)
+  expect_same_as_model(schedule, options.setup_for(schedule))
 }
 
 test "the memory is shared out again after a release, even while everyone is stalled" {
@@ -546,44 +526,61 @@ test "whole chunks of mixed sizes take no more than the memory" (seed: u64, memo
   }
 }
 
+// What crossed the link in a second, and the size of the chunk that each stalled viewer needed.
+data LinkUse { streams: Int = 0, bytes: Int = 0, refused_bytes: List<Int> = [] }
+
 // Rule 5, as the passengers see it. It counts from the chunks that arrive, and trusts neither the
-// program's waits nor the model's.
-test "stalls are short, come only on a full link, and are all reported" (
-  seed: u64,
-  memory: u8,
-  streams: u8,
-) {
-  schedule = random_schedule(seed)
-  setup = Setup { memory: memory % 16, streams: 1 + Int(streams) % 3 }
+// program's counts of stalls nor the model's. `check_second` judges whether they had to stall.
+fn expect_short_stalls(schedule: Schedule, setup: Setup, check_second: fn(LinkUse)) {
   var simulation = Simulation.new(schedule, setup)
   var seen = List.filled(schedule.viewers.size, ViewerTotals {})
   var waits = List<Size>.filled(schedule.viewers.size, 0)
   var stalled_seconds = Set<(Int, Int)>()  // By viewer and time.
   while not simulation.is_over() {
-    fetched_before = simulation.outcome().totals().fetched
-    var served = Set<Int>()
+    before = simulation.outcome().shows
+    var served = Set<Int>(), used = LinkUse {}
     time = simulation.step((id, _) => served.add(id))
+    for show, totals in simulation.outcome().shows {
+      chunks = totals.fetched - before[show].fetched
+      used.streams += chunks
+      used.bytes += chunks * schedule.shows[show].chunk_bytes
+    }
+
     for id, viewer in simulation.viewers {
+      show = schedule.shows[viewer.show]
       if served.has(id) {
         waits[id] = 0
         seen[id].played += 1
-      } else if viewer.state == :playing and viewer.position < schedule.shows[viewer.show].length {
+      } else if viewer.state == :playing and viewer.position < show.length {
+        used.refused_bytes.push(show.chunk_bytes)
         waits[id] += 1
+        expect waits[id] < schedule.viewers.size
         seen[id].stalled += 1
         stalled_seconds.add((id, time))
         var in_a_row = 0
         while stalled_seconds.has((id, time - in_a_row)) { in_a_row += 1 }
         seen[id].longest_stall = max(seen[id].longest_stall, in_a_row)
-        expect waits[id] < schedule.viewers.size
-        expect simulation.outcome().totals().fetched - fetched_before == setup.streams
       }
     }
+
+    check_second(used)
   }
 
   expect simulation.outcome().viewers == seen
 }
 
-// The same, for a link that's only a little faster than the heaviest show.
+test "stalls are short, come only on a full link, and are all reported" (
+  seed: u64,
+  memory: u8,
+  streams: u8,
+) {
+  setup = Setup { memory: memory % 16, streams: 1 + Int(streams) % 3 }
+  expect_short_stalls(random_schedule(seed), setup, used => {
+    expect used.refused_bytes.is_empty() or used.streams == setup.streams
+  })
+}
+
+// The link is only a little faster than the heaviest show.
 test "stalls are short, and come only when the link has too little room" (
   seed: u64,
   memory: u16,
@@ -593,24 +590,8 @@ test "stalls are short, and come only when the link has too little room" (
   heaviest = schedule.shows.map(show => show.chunk_bytes).max() else panic("there are shows")
   kbps = heaviest.ceil_div(125) + Int(extra) % 6
   setup = Setup { memory: schedule.in_units(memory % 5000), link: rate_of("{kbps}kbps") }
-  var simulation = Simulation.new(schedule, setup), waits = List.filled(schedule.viewers.size, 0)
-  while not simulation.is_over() {
-    before = simulation.outcome().shows
-    var served = Set<Int>(), left = kbps * 125
-    _ = simulation.step((id, _) => served.add(id))
-    for show, totals in simulation.outcome().shows {
-      left -= (totals.fetched - before[show].fetched) * schedule.shows[show].chunk_bytes
-    }
-
-    expect left >= 0
-    for id, viewer in simulation.viewers {
-      show = schedule.shows[viewer.show]
-      if served.has(id) {
-        waits[id] = 0
-      } else if viewer.state == :playing and viewer.position < show.length {
-        waits[id] += 1
-        expect waits[id] < schedule.viewers.size and left < show.chunk_bytes
-      }
-    }
-  }
+  expect_short_stalls(schedule, setup, used => {
+    left = kbps * 125 - used.bytes
+    expect left >= 0 and used.refused_bytes.all(bytes => left < bytes)
+  })
 }
