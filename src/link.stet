@@ -85,9 +85,7 @@ fn Request.new(place: Place, weight: Weight, party: [Size], viewers: [Viewer]) -
   claim result.waited == longest_wait(party, viewers)
 
   var waited: StalledSeconds = 0, stalled: StalledSeconds = 0
-  for counted, id in party {
-    invariant waited == longest_wait(party[..counted], viewers)
-
+  for id in party {
     waited = max(waited, viewers[id].stalls.wait)
     stalled = max(stalled, viewers[id].stalls.total)
   }
