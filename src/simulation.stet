@@ -15,7 +15,7 @@ import ./pool { Pool }
 import ./rate { Rate }
 import ./schedule { Event, Schedule, Seconds }
 import ./slots { Sizes, StoredBytes }
-import ./stalls { StalledSeconds }
+import ./stalls { StallRuns, StalledSeconds }
 import ./viewer { Viewer }
 
 pub data Setup {
@@ -35,6 +35,7 @@ pub type Simulation {
   next_event: Size = 0,
   now: Int,  // The second that's being played, or else the next one to play.
   viewers: List<Viewer>,
+  stall_runs: List<StallRuns>,  // By viewer.
   playing_count: Size = 0,
   lanes: List<Lane> = [],  // Only the shows that are being watched, in the schedule's order.
   pool: Pool,
@@ -78,6 +79,7 @@ pub fn Simulation.new(schedule: Schedule, setup: Setup) -> Simulation {
     setup,
     now: schedule.events.first()?.time else 0,
     viewers: List.filled(schedule.viewers.size, Viewer.new()),
+    stall_runs: List.filled(schedule.viewers.size, StallRuns.new()),
     pool: Pool.new(slots, sizes),
     planner: Planner.new(setup.ranking),
     show_totals: List.filled(schedule.shows.size, ShowTotals {}),
@@ -97,7 +99,7 @@ pub fn simulate_all(schedule: Schedule, setup: Setup) -> Outcome {
 fn Simulation.outcome(self) -> Outcome {
   claim result.peaks.held <= result.peaks.reserved <= @setup.memory
 
-  viewers = @viewers.map(viewer => viewer.totals())
+  viewers = List.filled_by(@viewers.size, id => @viewers[id].totals(@stall_runs[id]))
   Outcome { shows: @show_totals, viewers, peaks: @peaks, stranded: @stranded }
 }
 

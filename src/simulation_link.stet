@@ -92,6 +92,6 @@ fn Simulation.stall(edit self, place: Place) {
 fn Simulation.count_stall(edit self, place: Place, seconds: StalledSeconds) {
   lane = @lanes[place.lane]
   party = lane.playing_at(place.stop)
-  for id in party { @viewers[id].stall(@now, seconds) }
+  for id in party { @viewers[id].stall(edit @stall_runs[id], @now, seconds) }
   @show_totals[lane.show].stalled += i128(seconds) * party.size
 }

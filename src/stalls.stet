@@ -1,42 +1,47 @@
 // Counts one viewer's stalls. Each stalled second adds to three things:
-// - their wait, which sets their place in the queue for the link, and which only a chunk ends
-// - their current stall, which is ended by any second in which they don't stall
+// - their wait, which only a chunk ends
 // - their total, which nothing ends
+// - their current run, which is ended by any second in which they don't stall
 
 // A fade can last until the latest time there is, so this takes more than the schedule's Seconds.
 pub type StalledSeconds = Int where it >= 0
 
-pub type Stalls {
-  pub readonly wait: StalledSeconds = 0,
-  pub readonly total: StalledSeconds = 0,
+// These two set a viewer's place in the queue for the link.
+pub type Stalls { pub readonly wait: StalledSeconds = 0, pub readonly total: StalledSeconds = 0 }
+
+// Only the report needs these, so they're kept apart from the Viewer, which every chunk touches.
+// Inside it, they made a run with 100,000 viewers in step 10 to 20% slower.
+pub type StallRuns {
   pub readonly longest: StalledSeconds = 0,
-  // The latest stall ran from this second to just before that one.
-  latest_start: Int = 0,
-  latest_end: Int = 0,
+  // The latest ran from this second to just before that one.
+  start: Int = 0,
+  end: Int = 0,
 }
 
 pub fn Stalls.new() -> Stalls { Stalls {} }
 
+pub fn StallRuns.new() -> StallRuns { StallRuns {} }
+
 // Counts this many seconds, the first of which is at the time `start`.
-pub fn Stalls.add(edit self, start: Int, seconds: StalledSeconds) {
+pub fn Stalls.add(edit self, edit runs: StallRuns, start: Int, seconds: StalledSeconds) {
   claim @wait == old @wait + seconds and @total == old @total + seconds
 
   @wait += seconds
   @total += seconds
-  if start != @latest_end { @latest_start = start }
-  @latest_end = start + seconds
-  @longest = max(@longest, @latest_end - @latest_start)
+  if start != runs.end { runs.start = start }
+  runs.end = start + seconds
+  runs.longest = max(runs.longest, runs.end - runs.start)
 }
 
 pub fn Stalls.end_wait(edit self) { @wait = 0 }
 
-test "a break ends a stall, but not the wait" {
-  var stalls = Stalls.new()
-  stalls.add(10, 2)
-  stalls.add(12, 1)
-  stalls.add(14, 2)
-  expect (stalls.wait, stalls.total, stalls.longest) == (5, 5, 3)
+test "a break ends a run, but not the wait" {
+  var stalls = Stalls.new(), runs = StallRuns.new()
+  stalls.add(edit runs, 10, 2)
+  stalls.add(edit runs, 12, 1)
+  stalls.add(edit runs, 14, 2)
+  expect (stalls.wait, stalls.total, runs.longest) == (5, 5, 3)
   stalls.end_wait()
-  stalls.add(17, 1)
-  expect (stalls.wait, stalls.total, stalls.longest) == (1, 6, 3)
+  stalls.add(edit runs, 17, 1)
+  expect (stalls.wait, stalls.total, runs.longest) == (1, 6, 3)
 }

@@ -4,7 +4,7 @@
 import ./content
 import ./outcome { ViewerTotals }
 import ./schedule { Action, Seconds }
-import ./stalls { StalledSeconds, Stalls }
+import ./stalls { StallRuns, StalledSeconds, Stalls }
 
 pub type State = away | playing | paused
 
@@ -35,10 +35,10 @@ pub fn Viewer.apply(edit self, action: Action) {
   }
 }
 
-pub fn Viewer.stall(edit self, start: Int, seconds: StalledSeconds) {
+pub fn Viewer.stall(edit self, edit runs: StallRuns, start: Int, seconds: StalledSeconds) {
   claim @stalls.wait == old @stalls.wait + seconds
 
-  @stalls.add(start, seconds)
+  @stalls.add(edit runs, start, seconds)
 }
 
 // Shows them a chunk, through `deliver`, and moves them past it.
@@ -54,6 +54,6 @@ pub fn Viewer.receive(edit self, chunk: [u8], deliver: fn([u8])) {
   @stalls.end_wait()
 }
 
-pub fn Viewer.totals(self) -> ViewerTotals {
-  ViewerTotals { played: @played, stalled: @stalls.total, longest_stall: @stalls.longest }
+pub fn Viewer.totals(self, runs: StallRuns) -> ViewerTotals {
+  ViewerTotals { played: @played, stalled: @stalls.total, longest_stall: runs.longest }
 }
