@@ -28,7 +28,6 @@ README.md explains the words that are used here. Comments in the code cite the n
 - Events keep their times whatever the stalls, so a viewer who stalls sees less before they leave. Stalls also bunch viewers together, which saves bytes. So with `--streams`, `--link` or `link` lines, compare amounts of memory by their stalls as well.
 - `start` switches shows for someone who is already watching. A second `pause` or `resume` does nothing, and a viewer who seeks while paused stays paused. A viewer who has reached the end can seek back, until they leave.
 - The run ends when there are no more events and nobody is playing, even if someone is still paused or there are `link` lines to come.
-- A chunk is at least 16 bytes. `k`, `M` and `G` are powers of 1,000.
 
 ### Refusals
 A run that's refused prints nothing but one error, which is the first of these that applies. A show counts as started even if it's only started at its very end.

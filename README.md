@@ -1,6 +1,32 @@
 # shipstream
 
-A simulator that lets passengers watching the same show minutes apart share one satellite stream. It keeps a chain of chunks between each leading viewer and those following, spends a fixed memory on the smallest gaps, and reports the bytes saved, the stalls, the link that it takes and what more memory would buy.
+On a cruise ship, many passengers start the same show a few minutes apart, and the satellite link can't carry it separately for each of them. If the ship keeps in memory what the first passenger has just watched, those who follow can play it from there, and one stream does for them all.
+
+shipstream simulates that. You give it a schedule of who watches what, and an amount of memory. It tells you how many satellite bytes the sharing saves, how long passengers are kept waiting, and what more memory would buy.
+
+## A first run
+
+The file examples/evening.txt is a schedule. It declares two shows with their lengths, and then says what each viewer does and when:
+
+    # Seven passengers and two shows, after dinner.
+    show film 1:35:00
+    show news 30:00
+
+    20:00:00 ann start film
+    20:02:00 bob start film
+    20:05:00 cat start film
+    20:20:00 dan start film
+
+    20:10:00 eve start news
+    20:11:00 fay start news
+    20:15:00 gus start news
+
+    20:30:00 bob pause
+    20:34:00 bob resume
+    20:25:00 fay seek 20:00
+    21:00:00 ann leave
+
+From this folder, build the program and run it with 200 MB of memory, on a link that carries four streams at once:
 
     stet build -o tmp/shipstream
     tmp/shipstream examples/evening.txt --memory 200M --streams 4
@@ -27,6 +53,27 @@ That prints:
     900.0 MB  8.4 GB  65.0%    +3.6 GB  0:00:00             4
     Every gap fits in 900.0 MB (900,000,000 bytes), so more adds nothing.
 
+The lines at the top are about the whole evening:
+- The viewers **received** 12.8 GB, but only 8.0 GB of it came **by satellite**. The difference is what sharing **saved**.
+- A viewer **stalls** in any second in which they want to play and the link has no room for them. Five viewers stalled, for twelve and a half minutes between them, but none for more than a second in a row.
+- The **peaks** are the most streams and the most memory that were in use at once, beside what you gave.
+
+The first table gives the same figures for each show. "Share" is the part of the bytes received that was saved.
+
+Each row of the second table is a *trial*, which plays the same schedule with another amount of memory. "Change" is how much more or less it saves than yours. Here 400 MB would end the stalls, and there's no point in having more than 900 MB.
+
+## How the sharing works
+
+Time moves a second at a time. These words are used in the rest of this page and in the code:
+- A **chunk** is one second of a show. A viewer takes their next chunk from memory if it's there. Otherwise they need a stream, which they share with anyone who is at the same position.
+- A **gap** is the stretch of a show between a viewer, the follower, and the one ahead of them, their leader. Bob starts two minutes after Ann, so his gap is 120 chunks, or 60 MB.
+- A **chain** is the chunks that are kept in memory for a gap. The leader adds to one end and the follower plays from the other. The follower keeps their own stream only until they reach the first chunk that was kept for them.
+- A **group** is the viewers who are joined by gaps that have memory. Groups split and join as people pause, seek and leave.
+
+A gap that has memory saves one stream, however long the gap is. So in each second, the gaps that take the fewest bytes get the memory, whichever shows they're in, until one doesn't fit. Any chunk that is left without memory is released. NOTES.md has the finer rules, such as how ties are broken.
+
+## Options
+
 | Option | Meaning |
 |-|-|
 | `--memory SIZE` | The buffer memory, such as `512M` or `2GiB`. Required. |
@@ -39,9 +86,13 @@ That prints:
 | `--groups` | Print a show's groups each time they change, leader first, in place of the report. |
 | `--dump VIEWER` | Write the bytes that one viewer receives, in place of the report. Their shows' chunks can be 1,000,000,000 bytes at most, which is 8Gbps. |
 
-With no file, it reads standard input. It exits with 2 if an option or the schedule is wrong, if anyone starts a show whose rate exceeds `--link`, if the dumped viewer starts one whose chunk exceeds 1,000,000,000 bytes, or if the last `link` line would leave someone stalled for ever. If its output is lost, as on a full disk, it exits with 101, or with 2 for `--dump`.
+A size can end in `k`, `M` or `G`, which are powers of 1,000, and a chunk has to be at least 16 bytes. With no file, the schedule is read from standard input.
 
-## The schedule
+The program exits with 2 if it refuses a run. It does that if an option or the schedule is wrong, if anyone starts a show whose rate exceeds `--link`, if the dumped viewer starts one whose chunks are too large, or if someone would stall for ever. If its output is lost, as on a full disk, it exits with 101, or with 2 for `--dump`.
+
+## Writing a schedule
+
+Each line has one of these forms:
 
     show NAME LENGTH [RATE]
     TIME VIEWER start SHOW [POSITION]
@@ -52,11 +103,13 @@ With no file, it reads standard input. It exits with 2 if an option or the sched
     link TIME RATE
     link TIME full
 
-Times, lengths and positions are whole seconds, written as `90`, `1:30` or `1:01:30`. A rate is written as `128kbps`, `1.5Mbps` or `1Gbps`, and has to be a whole number of kbps, from 1kbps to 1000Gbps. A name is one word, and `#` starts a comment. A line, and any comment on it, ends at LF, CRLF or a bare CR, in any mix. Declare a show above the lines that use it. Events can be in any order, and those with the same time happen in the order of their lines.
+Times, lengths and positions are whole seconds, written as `90`, `1:30` or `1:01:30`. A rate is written as `128kbps`, `1.5Mbps` or `1Gbps`, and has to be a whole number of kbps, from 1kbps to 1000Gbps. A name is one word. Declare a show above the lines that use it. Events can be in any order, and those with the same time happen in the order of their lines.
 
-From the TIME of a `link` line, the link carries at most its RATE, until the next such line by time. `full` lifts that limit, and the link is full before the first line. These lines can go anywhere, and of two with the same time, the later one holds.
+`#` starts a comment, even inside a word. So `0 ann start ep#2` starts the show `ep`, with no warning. A line, and any comment on it, ends at LF, CRLF or a bare CR, in any mix.
 
-## A mixed catalogue
+A `link` line describes a *fade*, in which the link slows down, as it does in rain. From its TIME, the link carries at most its RATE, until the next such line by time. `full` lifts that limit, and the link is full before the first line. These lines can go anywhere, and of two with the same time, the later one holds.
+
+## Shows with different rates
 
 examples/mixed.txt has two viewers for each of these shows:
 
@@ -87,7 +140,9 @@ examples/mixed.txt has two viewers for each of these shows:
     401.7 MB  17.6 GB  48.9%  +753.1 MB  0:00:00             5  58.2 Mbps
     Every gap fits in 401.7 MB (401,700,000 bytes), so more adds nothing.
 
-"Peak link" is the busiest second, and appears when any show has a rate, the schedule has a `link` line or `--link` is given. It's rounded up to a tenth, so a run with no limits gives a link to buy on which nobody stalls. On a full link, the longest wait goes first, but a chunk that doesn't fit in what's left of the second is passed by any that does, so the radio above never stalls.
+"Peak link" is the link's busiest second. It appears when any show has a rate, the schedule has a `link` line or `--link` is given. It's rounded up to a tenth, so a run with no limits tells you a link to buy on which nobody stalls. The `--link` that you gave is rounded up in the same way, so `--link 1.544Mbps` is shown as "of 1.6 Mbps", though it carries only 1.544.
+
+On a full link, whoever has waited longest goes first. But a chunk that doesn't fit in what's left of the second is passed by any that does, so the radio above never stalls.
 
 **When `--shortest-first` helps.** By default the gaps that take the fewest bytes go first, which is the least memory per stream saved. That suits a link that's short of streams. A gap's length alone is its memory per bit saved, so try `--shortest-first` when you pay by the Mbps and memory is tight. Here, with 310M and no `--link`, it bridges the concert's gap in place of the news's and the radio's. The saving goes from 23.9% to 46.5%, and the peak from 66.2 to 58.2 Mbps. It can also do worse, since choosing stops at the first gap that doesn't fit. With 150M, the concert's gap shuts out all the others, and the saving falls from 13.0% to 6.0%. It makes no difference if all the shows have one rate.
 
@@ -138,36 +193,81 @@ The radio plays on, but the film's chunks don't fit, so Ann waits out the whole 
 
 If the link never recovers, and someone is left playing a show that no longer fits, the run is refused. Add a `link` line that ends the fade, or have the viewer leave. It's refused even if that happens in only one of the report's trials, such as the one with no memory. `--compare` gets round that, since it replaces the usual trials: `--memory 300M --compare 300M` tries just 300M and the amount that every gap fits in.
 
-## How it works
+## Dumps
 
-Time moves a second at a time, and a chunk is one second of a show. Viewers take their next chunk from memory if it's there, and otherwise need a stream, which they share with anyone at the same position. Seconds in which nobody is playing are skipped, and those in which everyone is waiting out a fade are only counted, so years of either cost nothing.
+The shows' bytes are made up, by src/content.stet, and `--dump` lets you check that a viewer gets the right ones. A report keeps only the first 16 bytes of each chunk, so it can simulate more memory than the machine has. A dump is much more costly, in two ways:
+- It holds its buffers in real memory. It stores every viewer's chunks, up to the size of the largest that its own viewer needs, so it can take all of `--memory` and a chunk for each stream.
+- It runs to the end of the schedule, even after its viewer has left.
 
-A gap of 120 seconds costs 120 chunks and saves one stream, so each second the gaps that take the fewest bytes, in all the shows, get the memory, until one doesn't fit. A follower keeps their own stream until they reach the first chunk that was kept for them. Viewers who are joined by such gaps are a group, and every chunk outside the chosen gaps is released. When a chain loses part of its memory, or someone seeks into it, it's cut in the same short time however long it is.
+So give it a small `--chunk` or low rates on a large schedule. Only the dumped viewer's shows have to keep to its limit of 1,000,000,000 bytes a chunk, and the report and `--groups` have no such limit.
 
-The shows' bytes are made up (src/content.stet). A report moves only each chunk's 16-byte header through the pool, so it can simulate more memory than the machine has. A dump holds its buffers in real memory. It moves every viewer's chunks, up to the size of the largest that its own viewer needs, and can take all of `--memory` and a chunk for each stream. So give it a small `--chunk` or low rates on a large schedule. Only the dumped viewer's shows have to keep to its limit of 1,000,000,000 bytes a chunk, and the report and `--groups` have no such limit.
+## How long it takes
 
-`test/cruise.py 7` prints a week's schedule for 7,000 passengers, with 730,000 events and 130,000 hours of viewing. Its report, which is six simulations, took 51 seconds and 84 MB on four cores. `test/cruise.py 7 mixed` gives its shows rates, and with `--link 4Gbps` that took 76 seconds. `test/cruise.py 7 mixed rain` adds a shower each hour, in 100,000 `link` lines, and takes about as long.
+`test/cruise.py 7` prints a week's schedule for 7,000 passengers, with 730,000 events and 130,000 hours of viewing. These are the times for its report, which is six simulations, with `--memory 32G` on four cores. Each run took less than 100 MB of real memory.
 
-## What's proved, checked and tested
+| Schedule | What it adds | Other options | Time |
+|-|-|-|-|
+| `test/cruise.py 7` | | | 60 s |
+| `test/cruise.py 7 mixed` | The shows have rates. | `--link 4Gbps` | 110 s |
+| `test/cruise.py 7 mixed rain` | There's also a shower each hour, in 100,000 `link` lines. | `--link 4Gbps` | 100 s |
 
-The numbers are those of the rules in NOTES.md. A *party* is the viewers who are playing the same second of a show, and so share a stream.
+Seconds in which nobody is playing are skipped, and those in which everyone is waiting out a fade are only counted, so years of either cost nothing. A chain that's days long takes no longer to cut in two than a short one.
 
-Three limits apply to every rule:
-- The proofs cover every schedule, but only runs that don't panic. Just two steps are proved never to panic or loop for ever: choosing the gaps, and choosing who gets the link.
-- They start from a schedule that has been read. Reading it and the options, turning rates and `--memory` into amounts of bytes, and where each event puts a viewer are only tested.
-- They stop short of the output. The report, `--groups` and `--dump` are only tested.
+## What's proved and what's only tested
 
-| Rule | Proved | Only tested |
-|-|-|-|
-| 1. My own bytes | Each byte that a viewer is handed is right for their show and position, and each chunk moves them on by one second (src/viewer.stet). Chains keep their chunks in order, and no memory is lost or used by two chains at once (src/pool.stet, src/lane.stet). | That everyone who is playing and hasn't stalled does get a chunk, and that it's a whole one. |
-| 2. The memory | After each second, the chunks held, each counted at its own show's size, fit in the memory (src/planner.stet, src/simulation.stet). | That during a second, the buffers have only one more chunk for each stream. That chunks of mixed sizes really take only their own bytes. |
-| 3. Cheapest gaps first | Every gap is considered, at its true length and cost (src/lane_gaps.stet). They get memory smallest or shortest first, with the ties in NOTES.md, until one doesn't fit, and the rest are turned down (src/gaps.stet, src/planner.stet). A chain with no playing leader takes memory only for the chunks that it has. | That this choice is made each second, with all the memory and the ranking that you asked for, for playing viewers and then for paused ones. That the gap that doesn't fit keeps part of its chain. |
-| 4. Prompt release | After each second, every chunk that's held is still ahead of a viewer in its group. Releasing the gaps that weren't chosen takes nothing from one that was (src/lane_memory.stet). | That no chunk is released too soon in any other way. That a show's last chunk isn't handed on to another group. Keeping track of who is paused, and where. |
-| 5. The link's limits | Each second's limit is the lesser of `--link` and the `link` line in force. That's the latest to have begun, or the later of two with the same time (src/schedule.stet, src/simulation.stet). When too many bytes are wanted, the parties that are chosen fit the limits that the choice is given (src/link.stet). | That the choice is given that second's limits, and that just those who aren't chosen go without. So "no second carries too much" isn't proved, but it's checked on every run. |
-| 5. Who stalls | Only those who need a stream are refused one. The longest wait goes first, though a smaller chunk may pass it when `--link` or a `link` line limits that second (src/simulation.stet). With the same exception, equal waits go by the party's size and then its stalls. When too many bytes are wanted, the choice leaves a party out only if those ahead leave it no stream or too little room (src/link.stet). Pausing, seeking, switching shows or leaving doesn't change a viewer's wait (src/viewer.stet). | That nobody stalls while there's a stream and room for them. That no wait lasts as many seconds as there are viewers, unless the link has faded below a show's rate. That nobody stalls for ever, since such a run is refused, as is a show that's too large for `--link`. Counting the waits, parties and stalls, also in the seconds that are skipped. |
-| 6. The report | The simulation's count of peak memory is never above the memory. | All of its figures, and that they add up. |
-| 7. The longest stall | Nothing. | That it's the most seconds in a row that one viewer stalled. |
+`stet prove` checks the proofs, and `stet test --scripts` runs the tests. A proof covers every schedule, but they all have three limits:
+- They cover only runs that don't crash. Just two steps are proved never to crash or loop for ever: choosing the gaps, and choosing who gets the link.
+- They start from a schedule that has been read. Reading it and the options, turning rates and `--memory` into bytes, and where each event puts a viewer are only tested.
+- They stop short of the output. The report, `--groups`, `--dump` and the refusals are only tested.
 
-**Checked on every run,** with a panic if it's ever false: the link carries no more streams than it has, and no more bytes in a second than its rate in that second, and the buffers never need room for more chunks than they were given. Each delivered chunk's header, and the chunks held after each second, are checked too, though they're proved. Tests trip each of these five checks.
+### Each viewer gets their own bytes
+It's proved that every byte that a viewer is handed is right for their show and position, and that each chunk moves them on by one second. It's also proved that chains keep their chunks in order, and that no memory is lost or used by two chains at once.
 
-**How it's tested:** on random schedules, with one rate, with a mix and in changing weather, every second is compared with a plain model that has no chains or pool. That covers each viewer's bytes, exactly which chunks are held and reserved, how many are fetched, the groups and who stalls. Rule 4 is also checked directly on the program's memory, with each last chunk judged by the group that played it. The limits on stalls and the longest one are checked by counting the chunks that it delivers. The report's bytes, shares and peaks, each show's stalls, and `--dump` are compared with the model through the whole command. For a mix of rates, that's the total bytes and the peak link, and in changing weather it's the trials' stalls and peaks. The rest is tested by examples. Scripts check the built program's bytes against shows that are made in Python, its groups, the largest chunk that can be dumped, its time on long chains, and that a day of a large cruise adds up, with and without rates and rain.
+It's only tested that everyone who is playing and hasn't stalled does get a chunk, and that it's a whole one.
+
+### The buffers fit in the memory
+It's proved that after each second the chunks that are held fit in the memory, with each counted at its own show's size. The simulation's count of peak memory is proved never to be above it either.
+
+It's only tested that during a second the buffers have just one more chunk for each stream, and that chunks of mixed sizes really take only their own bytes.
+
+### The cheapest gaps get the memory
+It's proved that when gaps are chosen, every one is considered at its true length and cost. They get memory in order until one doesn't fit, and the rest are turned down. Of two that rank the same, one that already has a chain goes first, then the earlier show, and then the earlier position. A chain whose leader has stopped playing takes memory only for the chunks that it has.
+
+It's only tested that this choice is made in every second, with all of your memory and the ranking that you asked for, first for playing viewers and then for paused ones. It's also only tested that the gap that doesn't fit keeps part of its chain.
+
+### Chunks are released promptly
+It's proved that after each second, every chunk that's held is still ahead of a viewer in its group. It's also proved that releasing the gaps that weren't chosen takes nothing from one that was.
+
+It's only tested that no chunk is released too soon in some other way, and that a show's last chunk isn't handed on to another group. Keeping track of who is paused, and where, is only tested too.
+
+### The link isn't overloaded
+It's proved that each second's limit is the lesser of `--link` and the `link` line that's in force. When too many bytes are wanted, the viewers who are chosen are proved to fit the limits that the choice is given.
+
+It's only tested that the choice is given that second's limits, and that just those who aren't chosen go without. So it isn't proved that no second carries too much, but that's checked on every run.
+
+### Stalls are fair
+Viewers who need the same chunk share a stream, so they queue for the link as one party. These things are proved:
+- Only a party that needs a stream is refused one.
+- The party that has waited longest for a chunk goes first. The one exception is that a smaller chunk may pass it, when `--link` or a `link` line limits that second.
+- With the same exception, the choice breaks a tie by the parties' sizes and then by their stalls so far.
+- When too many bytes are wanted, the choice leaves a party out only if those ahead of it leave no stream or too little room.
+- Pausing, seeking, switching shows or leaving doesn't change how long a viewer has waited.
+
+These things are only tested:
+- Nobody stalls while there's a stream and room for them.
+- No wait lasts as many seconds as there are viewers, unless the link has faded below a show's rate.
+- Nobody stalls for ever, since such a run is refused.
+- The waits, the parties' sizes and the stalls are counted correctly, even in the seconds that are skipped.
+
+### The report adds up
+The report's figures are only tested. That includes that they add up, and that the longest stall is the most seconds in a row that one viewer stalled.
+
+### What's checked on every run
+The program stops with a panic if the link carries more streams than it has, if it carries more bytes in a second than its rate, or if the buffers need room for more chunks than they were given. It also checks that each chunk that it delivers is for the right show and position, and that no chunk is kept outside the chosen gaps, though those two are proved. Tests trip each of these five checks.
+
+### How it's tested
+On random schedules, with one rate, with a mix and with fades, every second is compared with a slow, plain model of the rules. That covers each viewer's bytes, exactly which chunks are held and reserved, how many are fetched, the groups and who stalls. Other tests don't rely on the model. They look in the program's memory for chunks that should have been released, and count stalls from the chunks that it delivers.
+
+The whole command is compared with the model too, on the report's bytes, shares and peaks, each show's stalls and `--dump`. With a mix of rates that covers the total bytes and the peak link, and with fades it covers the trials' stalls and peaks. The rest is tested by examples.
+
+The scripts in test/ run the built program. They check its bytes against shows that are made in Python, its groups, the largest chunk that can be dumped, its time on long chains, and that a day of a large cruise adds up, with and without rates and rain.
